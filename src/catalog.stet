@@ -1,0 +1,26 @@
+// The routes for models. A lead technician describes them, and every volunteer can read them.
+import error
+import server/http { Created, Reply, Request, Response, Staff }
+import server/verbs { Verbs }
+import ./model { BadDesign, Design, Model }
+import ./state { database }
+
+pub fn add_routes(edit router: http.Router<Text>) { router.write("POST /models", describe) }
+
+fn describe(lead: Staff<Text>, request: Request, design: Design) -> Response {
+  model = Model(design) catch e { fail design_error(e) }
+  database.write(request, lead, (state, _) => {
+    if state.models.has(model.name) { fail error.conflict("a model has that name", code: "taken") }
+    state.models.insert(model.name, model)
+    Created(model.design()).respond()
+  })
+}
+
+fn design_error(bad: BadDesign) -> error.Error {
+  match bad {
+    :in_part(at, flaw) => {
+      error.with_field(error.bad_request("{flaw.message}", code: "{flaw}"), "parts[{at}]")
+    }
+    :no_symptom => error.bad_request("at least one part needs a symptom", code: "no_symptom")
+  }
+}
