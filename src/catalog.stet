@@ -1,11 +1,16 @@
 // The routes for models. A lead technician describes them, and every volunteer can read them.
 import error
-import server/http { Created, Reply, Request, Response, Staff }
+import json { Json }
+import server/http { Created, Reply, Request, Response, SignedIn, Staff }
 import server/verbs { Verbs }
 import ./model { BadDesign, Design, Model }
 import ./state { database }
 
-pub fn add_routes(edit router: http.Router<Text>) { router.write("POST /models", describe) }
+pub fn add_routes(edit router: http.Router<Text>) {
+  router.write("POST /models", describe)
+  router.read("GET /models", list)
+  router.read("GET /models/:name", show)
+}
 
 fn describe(lead: Staff<Text>, request: Request, design: Design) -> Response {
   model = Model(design) catch e { fail design_error(e) }
@@ -23,4 +28,14 @@ fn design_error(bad: BadDesign) -> error.Error {
     }
     :no_symptom => error.bad_request("at least one part needs a symptom", code: "no_symptom")
   }
+}
+
+data Catalog is Json { models: List<Text> }
+
+fn list(_: SignedIn<Text>, request: Request) -> Catalog {
+  database.read(request, state => Catalog { models: state.models.all().keys() })
+}
+
+fn show(_: SignedIn<Text>, request: Request, name: Str) -> Design {
+  database.read(request, state => error.found(state.models.get(name)).design())
 }

@@ -36,3 +36,13 @@ test "a bad design is refused with the part that's at fault" with scenarios {
     expect reply.text_at("error") == "under_itself" and reply.text_at("field") == "parts[1]"
   })
 }
+
+test "a volunteer reads the catalog" with scenarios {
+  with_server(() => {
+    expect log_in("lead").post("/models", kettle_json()).status() == 201
+    ann = sign_up("ann")
+    expect ann.get("/models").json_at("models") == `["fog-kettle"]`
+    expect ann.get("/models/fog-kettle").json_at("parts.5.under") == `["hood","drip-shield"]`
+    expect ann.get("/models/toaster").status() == 404
+  })
+}
