@@ -1,0 +1,143 @@
+// What a volunteer's tests have shown, and which conditions are still consistent with it. Nothing
+// here can see a part's real condition.
+//
+// A test puts a load on some parts, and passes only if every one of them withstands it. Any number
+// of parts may be faulty, so a pass clears them all, and a failure says that one or more is faulty.
+import server/store
+
+// The number that's stamped on a part. A workshop never uses one twice.
+pub type Serial = Int
+
+// From worst to best.
+pub table Condition | strength: Int {
+  dead              | 0
+  worn              | 1
+  sound             | 2
+}
+
+// A worn part gets through a quick test, and only fails a soak.
+pub table Load | weakest_to_pass: Condition {
+  quick        | :worn
+  soak         | :sound
+}
+
+pub fn Condition.withstands(self, load: Load) -> Bool {
+  claim result == (self is :sound or (self is :worn and load is :quick))
+
+  @strength >= load.weakest_to_pass.strength
+}
+
+// At least one of these parts fails under this load.
+pub data Clue { load: Load, parts: List<Serial> }
+
+// `at_worst` has the parts that have passed a test. Any other might be dead.
+pub type Evidence {
+  at_worst: Map<Serial, Condition> = Map(),
+  pub readonly clues: Set<Clue> = Set(),
+}
+  // A clue doesn't name a part that has been cleared of it.
+  claim every clue in @clues {
+    every serial in clue.parts { not condition_in(@at_worst, serial).withstands(clue.load) }
+  }
+
+pub Evidence is store.Row
+
+pub fn Evidence.new() -> Evidence {
+  claim every conditions: Conditions { result.allows(conditions) }
+
+  Evidence {}
+}
+
+// One way that all of the parts might be. A part that isn't listed counts as dead.
+pub type Conditions = Map<Serial, Condition>
+
+pub fn condition_in(conditions: Conditions, serial: Serial) -> Condition {
+  conditions.get(serial) else :dead
+}
+
+// Whether a test of these parts would pass, if they were in these conditions.
+pub spec fn would_pass(conditions: Conditions, load: Load, parts: [Serial]) -> Bool {
+  every serial in parts { condition_in(conditions, serial).withstands(load) }
+}
+
+// Whether these conditions are consistent with the evidence.
+pub spec fn Evidence.allows(self, conditions: Conditions) -> Bool {
+  (every serial, worst in @at_worst { condition_in(conditions, serial).strength >= worst.strength })
+    and every clue in @clues { not would_pass(conditions, clue.load, clue.parts) }
+}
+
+pub fn Evidence.record(edit self, load: Load, parts: [Serial], passed: Bool) {
+  // A result rules out the conditions that would have given the other result, and no others.
+  claim every conditions: Conditions {
+    @allows(conditions)
+      == ((old self).allows(conditions) and would_pass(conditions, load, parts) == passed)
+  }
+
+  if passed {
+    for serial in parts { @clear(serial, load) }
+  } else {
+    @clues.add(narrowed(@at_worst, load, parts))
+  }
+}
+
+fn Evidence.clear(edit self, serial: Serial, load: Load) {
+  claim every conditions: Conditions {
+    @allows(conditions)
+      == ((old self).allows(conditions) and condition_in(conditions, serial).withstands(load))
+  }
+
+  if condition_in(@at_worst, serial).withstands(load) { return }
+  @at_worst[serial] = load.weakest_to_pass
+  @clues = Set.of(@clues.keys().map(clue => narrowed(@at_worst, clue.load, clue.parts)))
+}
+
+// Returns the clue for a failed test, without the parts that can't be to blame.
+fn narrowed(at_worst: Conditions, load: Load, parts: [Serial]) -> Clue {
+  Clue { load, parts: parts.filter(serial => not condition_in(at_worst, serial).withstands(load)) }
+}
+
+// Drops a part that has left the workshop. It can never be cleared now, so a clue that it might
+// explain will never prove anything of another part.
+pub fn Evidence.forget(edit self, serial: Serial) {
+  claim every conditions: Conditions {
+    if (old self).allows(conditions) { @allows(conditions) }
+  }
+
+  @clues.retain(clue => not clue.parts.has(serial))
+  _ = @at_worst.swap_remove(serial)
+}
+
+pub fn Evidence.could_be(self, serial: Serial, condition: Condition) -> Bool {
+  // Nothing that's consistent with the evidence is ruled out.
+  claim every conditions: Conditions {
+    if @allows(conditions) and condition_in(conditions, serial) == condition { result }
+  }
+
+  condition.strength >= condition_in(@at_worst, serial).strength and @clues.all(clue => {
+    not condition.withstands(clue.load) or clue.parts.any(other => other != serial)
+  })
+}
+
+// Whatever `could_be` says is possible really is. It's consistent with the evidence for the part to
+// be in that condition, while every other part is at its worst.
+pub fn could_be_is_exact(
+  evidence: Evidence,
+  real: Conditions,
+  serial: Serial,
+  condition: Condition,
+) -> ProofOnly<Bool> {
+  claim result
+
+  var example = copy evidence.at_worst
+  example[serial] = condition
+  proof_only(
+    if evidence.allows(real) and evidence.could_be(serial, condition) { evidence.allows(example) }
+  )
+}
+
+// Returns the conditions that a part could be in, from worst to best.
+pub fn Evidence.possible(self, serial: Serial) -> List<Condition> {
+  claim every condition: Condition { result.has(condition) == @could_be(serial, condition) }
+
+  Condition.all.filter(condition => @could_be(serial, condition))
+}

@@ -1,0 +1,55 @@
+import arrays
+
+test "a quick pass leaves a part under suspicion of wear, and a soak clears it" {
+  var evidence = Evidence()
+  expect evidence.possible(1) == [:dead, :worn, :sound]
+  evidence.record(:quick, [1], passed: true)
+  expect evidence.possible(1) == [:worn, :sound]
+  evidence.record(:soak, [1], passed: true)
+  evidence.record(:quick, [1], passed: true)
+  expect evidence.possible(1) == [:sound]
+}
+
+test "a failure is pinned on a part once all of the others are cleared" {
+  var evidence = Evidence()
+  evidence.record(:quick, [1, 2, 3], passed: false)
+  evidence.record(:quick, [1], passed: true)
+  expect evidence.possible(3) == [:dead, :worn, :sound]
+  evidence.record(:quick, [2], passed: true)
+  expect evidence.possible(3) == [:dead]
+}
+
+test "a part that has left isn't taken as cleared" {
+  var evidence = Evidence()
+  evidence.record(:quick, [1, 2], passed: false)
+  evidence.forget(1)
+  expect evidence.possible(2) == [:dead, :worn, :sound] and evidence.clues.is_empty()
+}
+
+type Few = Int where 0 <= it < 4
+data Trial { is_soak: Bool, parts: List<Few> }
+
+fn Trial.passes(self, conditions: [Condition]) -> Bool {
+  not @parts.any(at => conditions[at] is :dead or (@is_soak and conditions[at] is :worn))
+}
+
+test "matches trying every condition of every part" (real: [Condition; 4], trials: List<Trial>) {
+  var evidence = Evidence(), consistent = List<[Condition; 4]>()
+  for n in 0..81 {
+    consistent.push(arrays.map([1, 3, 9, 27], unit => Condition.all[n / unit % 3]))
+  }
+
+  for trial in trials {
+    passed = trial.passes(real)
+    evidence.record(
+      if trial.is_soak { :soak } else { :quick },
+      trial.parts.map(at => Int(at)),
+      passed,
+    )
+    consistent.retain(conditions => trial.passes(conditions) == passed)
+    for serial in 0..4 {
+      expect evidence.possible(serial)
+        == Condition.all.filter(condition => consistent.any(each => each[serial] == condition))
+    }
+  }
+}
