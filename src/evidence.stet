@@ -66,11 +66,18 @@ pub spec fn Evidence.allows(self, conditions: Conditions) -> Bool {
     and every clue in @clues { not would_pass(conditions, clue.load, clue.parts) }
 }
 
+pub spec fn Evidence.implicates(self, serial: Serial) -> Bool {
+  any clue in @clues { clue.parts.has(serial) }
+}
+
 pub fn Evidence.record(edit self, load: Load, parts: [Serial], passed: Bool) {
   // A result rules out the conditions that would have given the other result, and no others.
   claim every conditions: Conditions {
     @allows(conditions)
       == ((old self).allows(conditions) and would_pass(conditions, load, parts) == passed)
+  }
+  claim every serial: Serial {
+    if @implicates(serial) { (old self).implicates(serial) or parts.has(serial) }
   }
 
   if passed {
@@ -85,6 +92,7 @@ fn Evidence.clear(edit self, serial: Serial, load: Load) {
     @allows(conditions)
       == ((old self).allows(conditions) and condition_in(conditions, serial).withstands(load))
   }
+  claim every other: Serial { if @implicates(other) { (old self).implicates(other) } }
 
   if condition_in(@at_worst, serial).withstands(load) { return }
   @at_worst[serial] = load.weakest_to_pass

@@ -1,0 +1,64 @@
+// The hidden condition of each part in a workshop. It's kept by serial, and this module knows
+// nothing of where a part is, so moving one can't change it.
+import server/store
+import ./evidence { Condition, Conditions, Evidence, Load, Serial, condition_in }
+
+pub type Stock { conditions: Conditions = Map(), pub readonly evidence: Evidence = Evidence() }
+  // The evidence never rules out the truth.
+  claim @evidence.allows(@conditions)
+  claim every clue in @evidence.clues {
+    every serial in clue.parts { @conditions.has(serial) }
+  }
+
+  // A part's condition never changes.
+  claim every method { @keeps_conditions_of(old self) }
+
+pub Stock is store.Row
+
+pub fn Stock.new() -> Stock { Stock {} }
+
+pub spec fn Stock.condition(self, serial: Serial) -> Condition? { @conditions.get(serial) }
+
+// Whether each part that's in both has the same condition in both.
+pub spec fn Stock.keeps_conditions_of(self, earlier: Stock) -> Bool {
+  every serial: Serial {
+    if earlier.condition(serial) is some(was) and @condition(serial) is some(now) { now == was }
+  }
+}
+
+pub fn Stock.add(edit self, serial: Serial, condition: Condition) {
+  claim @condition(serial) == condition
+
+  if @conditions.has(serial) { panic("a serial is only used once") }
+  @conditions[serial] = condition
+}
+
+// Runs a test on some parts, and adds its result to the evidence. Returns whether it passed.
+pub fn Stock.passes(edit self, load: Load, parts: [Serial]) -> Bool {
+  require parts.all(serial => @conditions.has(serial))
+  claim result == every serial in parts { @condition(serial)?.withstands(load) == true }
+  claim identical(@conditions, old @conditions)
+
+  passed = parts.all(serial => condition_in(@conditions, serial).withstands(load))
+  @evidence.record(load, parts, passed)
+  passed
+}
+
+// Takes a part out of the workshop for good, and returns its condition.
+pub fn Stock.release(edit self, serial: Serial) -> Condition {
+  claim result == (old self).condition(serial) and @condition(serial) is none
+
+  condition = @conditions.swap_remove(serial) else panic("a part only leaves once")
+  @evidence.forget(serial)
+  condition
+}
+
+// Returns the faults that a part could have, going only by the evidence.
+pub fn Stock.possible_faults(self, serial: Serial) -> List<Condition> {
+  claim if @condition(serial) is some(real) and real is not :sound { result.has(real) }
+  claim every fault: Condition {
+    result.has(fault) == (fault is not :sound and @evidence.could_be(serial, fault))
+  }
+
+  @evidence.possible(serial).filter(condition => condition is not :sound)
+}
