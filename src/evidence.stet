@@ -76,6 +76,7 @@ pub fn Evidence.record(edit self, load: Load, parts: [Serial], passed: Bool) {
     @allows(conditions)
       == ((old self).allows(conditions) and would_pass(conditions, load, parts) == passed)
   }
+
   claim every serial: Serial {
     if @implicates(serial) { (old self).implicates(serial) or parts.has(serial) }
   }
@@ -92,7 +93,10 @@ fn Evidence.clear(edit self, serial: Serial, load: Load) {
     @allows(conditions)
       == ((old self).allows(conditions) and condition_in(conditions, serial).withstands(load))
   }
-  claim every other: Serial { if @implicates(other) { (old self).implicates(other) } }
+
+  claim every other: Serial {
+    if @implicates(other) { (old self).implicates(other) }
+  }
 
   if condition_in(@at_worst, serial).withstands(load) { return }
   @at_worst[serial] = load.weakest_to_pass

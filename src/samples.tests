@@ -7,3 +7,15 @@ const kettle_bytes: [u8] = embed "../models/fog-kettle.json"
 pub fn kettle_json() -> Text { kettle_bytes.utf8_lossy() }
 
 pub fn kettle() -> Model { Model(json.decode<Design>(kettle_bytes)) }
+
+// The serials of the first kettle in a workshop. Add `next_kettle` for each one after it.
+pub const hood = 1
+pub const drip_shield = 2
+pub const spark_cell = 3
+pub const mood_lamp = 4
+pub const dew_pump = 5
+pub const ember_coil = 6
+pub const whistle = 7
+pub const fog_spout = 8
+pub const sigh_valve = 9
+pub const next_kettle = 9
