@@ -1,11 +1,5 @@
 import ./model { Design, PartDesign }
-import ./samples { drip_shield, ember_coil, hood, kettle, next_kettle, spark_cell }
-
-fn kettles(count: Int) -> Layout {
-  var layout = Layout()
-  for _ in 0..count { _ = layout.receive(kettle()) }
-  layout
-}
+import ./samples { drip_shield, ember_coil, hood, kettle, kettles, next_kettle, spark_cell }
 
 test "covers come off from the outside in" {
   var layout = kettles(1)

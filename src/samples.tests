@@ -1,5 +1,6 @@
 // Models that the tests share.
 import json
+import ./layout { Layout }
 import ./model { Design, Model }
 
 const kettle_bytes: [u8] = embed "../models/fog-kettle.json"
@@ -7,6 +8,12 @@ const kettle_bytes: [u8] = embed "../models/fog-kettle.json"
 pub fn kettle_json() -> Text { kettle_bytes.utf8_lossy() }
 
 pub fn kettle() -> Model { Model(json.decode<Design>(kettle_bytes)) }
+
+pub fn kettles(count: Int) -> Layout {
+  var layout = Layout()
+  for _ in 0..count { _ = layout.receive(kettle()) }
+  layout
+}
 
 // The serials of the first kettle in a workshop. Add `next_kettle` for each one after it.
 pub const hood = 1

@@ -1,0 +1,142 @@
+// The jobs that a volunteer can queue: what each one moves, what it tests, and how long it takes.
+// None of that depends on a hidden condition, so a job's effect is known as soon as it's queued.
+import json { Json }
+import ./evidence { Load, Serial }
+import ./layout { Layout, Part, Refusal, Tag }
+import ./model { Name, Symptom }
+
+pub type Job =
+  | run(Run)
+  | probe(Probe)
+  | remove(OnePart)
+  | fit(Fitting)
+  | swap(Swap)
+  | tear_down(OneMachine)
+  | bin(OnePart)
+  | ship(OneMachine)
+
+pub Job is Json { tag = :member("do") }
+
+pub data Run { machine: Tag, load: Load = :quick }
+pub data Probe { part: Serial, load: Load = :quick }
+pub data OnePart { part: Serial }
+pub data Fitting { part: Serial, machine: Tag }
+pub data Swap { part: Serial, other: Serial }
+pub data OneMachine { machine: Tag }
+
+// A symptom shows unless all of these parts withstand the load.
+pub data Sign { symptom: Symptom, parts: List<Serial> }
+
+// What's left to do once the parts have moved, which takes their hidden conditions.
+pub type Effect =
+  | moved
+  | ran(machine: Tag, load: Load, signs: List<Sign>)
+  | probed(load: Load, parts: List<Serial>)
+  | binned(Serial)
+  | shipped(machine: Tag, model: Name, parts: List<(Serial, Name)>)
+
+pub data Work { hours: Int, effect: Effect = :moved }
+
+table test_hours(load: Load) -> Int {
+  :quick => 1
+  :soak  => 6
+}
+
+const packing_hours = 1
+
+// If this fails, `layout` may be left with the job half done.
+pub fn Job.carry_out(self, edit layout: Layout) -> Work {
+  match self {
+    :run(Run { machine, load }) => {
+      Work { hours: test_hours(load), effect: :ran(machine, load, signs(layout, machine)) }
+    }
+    :probe(Probe { part, load }) => {
+      Work { hours: test_hours(load), effect: :probed(load, probed_parts(layout, part)) }
+    }
+    :remove(OnePart { part }) => Work { hours: layout.remove(part) }
+    :fit(Fitting { part, machine }) => Work { hours: layout.fit(part, machine) }
+    :swap(Swap { part, other }) => Work { hours: exchange(edit layout, part, other) }
+    :tear_down(OneMachine { machine }) => Work { hours: tear_down(edit layout, machine) }
+    :bin(OnePart { part }) => {
+      layout.bin(part)
+      Work { hours: 0, effect: :binned(part) }
+    }
+    :ship(OneMachine { machine }) => Work {
+      hours: packing_hours,
+      effect: ship(edit layout, machine),
+    }
+  }
+}
+
+// Returns what can be seen by switching a machine on. Its covers may be off.
+pub fn signs(layout: Layout, tag: Tag) -> List<Sign> {
+  model = layout.model(tag)
+  fitted = layout.fitted(tag)
+  var found = List<Sign>()
+  for at, slot in model.slots {
+    if not slot.is_cover and not fitted.has(at) { fail Refusal.missing_parts(tag) }
+    if slot.symptom is some(symptom) {
+      found.push(Sign { symptom, parts: parts_in(fitted, slot.needs + [at], tag) })
+    }
+  }
+
+  found
+}
+
+// A part on the shelf is tested alone. One in a machine is tested along with all that it needs.
+fn probed_parts(layout: Layout, serial: Serial) -> List<Serial> {
+  claim if succeeds {
+    layout.parts.get(serial) is some(part) and layout.is_exposed(part)
+  }
+
+  part = layout.part(serial)
+  tag = part.machine else return [serial]
+  parts_in(layout.fitted(tag), layout.reach(serial).needs + [part.slot], tag)
+}
+
+fn parts_in(fitted: Map<Size, Serial>, slots: [Size], tag: Tag) -> List<Serial> {
+  slots.map(at => fitted.get(at) else fail Refusal.missing_parts(tag)).sorted()
+}
+
+// Two parts of one kind change places. One of them may be on the shelf.
+fn exchange(edit layout: Layout, serial: Serial, other_serial: Serial) -> Int {
+  part = copy layout.part(serial)
+  other = copy layout.part(other_serial)
+  if serial == other_serial or part.model != other.model or part.slot != other.slot {
+    fail Refusal.does_not_fit(other_serial)
+  }
+
+  if part.machine is none and other.machine is none { fail Refusal.on_shelf(serial) }
+  var hours = 0
+  if part.machine is not none { hours += layout.remove(serial) }
+  if other.machine is not none { hours += layout.remove(other_serial) }
+  if other.machine is some(tag) { hours += layout.fit(serial, tag) }
+  if part.machine is some(tag) { hours += layout.fit(other_serial, tag) }
+  hours
+}
+
+// Strips a machine to the shelf and scraps its frame. That takes half as long as removing each part
+// with care.
+fn tear_down(edit layout: Layout, tag: Tag) -> Int {
+  fitted = layout.fitted(tag)
+  var hours = 0
+  for at in layout.model(tag).removal_order() {
+    if fitted.get(at) is some(serial) { hours += layout.remove(serial) }
+  }
+
+  layout.send_away(tag)
+  hours.ceil_div(2)
+}
+
+fn ship(edit layout: Layout, tag: Tag) -> Effect {
+  model = layout.model(tag)
+  fitted = layout.fitted(tag)
+  var parts = List<(Serial, Name)>()
+  for at, slot in model.slots {
+    parts.push((fitted.get(at) else fail Refusal.missing_parts(tag), slot.name))
+  }
+
+  effect = Effect.shipped(tag, model.name, parts)
+  layout.send_away(tag)
+  effect
+}
