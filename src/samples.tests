@@ -1,5 +1,6 @@
 // Models that the tests share.
 import json
+import ./evidence { Condition, Serial }
 import ./layout { Layout }
 import ./model { Design, Model }
 
@@ -26,3 +27,10 @@ pub const whistle = 7
 pub const fog_spout = 8
 pub const sigh_valve = 9
 pub const next_kettle = 9
+
+// Returns a kettle's conditions, given its faults by the serials above.
+pub fn faults(dead: [Serial], worn: [Serial] = []) -> List<Condition> {
+  List.filled_by(9, at => {
+    if dead.has(at + 1) { Condition.dead } else if worn.has(at + 1) { :worn } else { :sound }
+  })
+}

@@ -35,10 +35,10 @@ pub fn Stock.add(edit self, serial: Serial, condition: Condition) {
 
 // Runs a test on some parts, and adds its result to the evidence. Returns whether it passed.
 pub fn Stock.passes(edit self, load: Load, parts: [Serial]) -> Bool {
-  require parts.all(serial => @conditions.has(serial))
   claim result == every serial in parts { @condition(serial)?.withstands(load) == true }
   claim identical(@conditions, old @conditions)
 
+  if not parts.all(serial => @conditions.has(serial)) { panic("a tested part is in stock") }
   passed = parts.all(serial => condition_in(@conditions, serial).withstands(load))
   @evidence.record(load, parts, passed)
   passed

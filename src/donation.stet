@@ -1,0 +1,27 @@
+// What's wrong with a machine when it's donated.
+import ./evidence { Condition }
+import ./model { Model }
+
+// Returns a condition for each slot. One working part is always dead. About one machine in three
+// also has a worn part, and one in seven has a second dead one, whatever the model's size.
+pub fn draw_conditions(model: Model) -> List<Condition> {
+  working = model.slots.count(slot => not slot.is_cover)
+  chosen = Random.below(working)
+  var conditions = List<Condition>(), passed = 0
+  for slot in model.slots {
+    if slot.is_cover {
+      conditions.push(:sound)
+    } else {
+      conditions.push(if passed == chosen { :dead } else { by_luck(Random.below(6 * working)) })
+      passed += 1
+    }
+  }
+
+  conditions
+}
+
+table by_luck(roll: Int) -> Condition {
+  0     => :dead
+  1..=3 => :worn
+  else  => :sound
+}

@@ -1,0 +1,100 @@
+// One volunteer's workshop: where the parts are, what state they're in, and what's known of that.
+import json { Json }
+import server/store
+import ./evidence { Condition, Load, Serial }
+import ./job { Sign }
+import ./layout { Layout, Tag }
+import ./model { Model, Name, Symptom }
+import ./stock { Stock }
+
+// What was seen when a machine was switched on.
+pub data Seen is Json { load: Load, symptoms: List<Symptom> }
+
+pub type Workshop {
+  pub readonly layout: Layout = Layout(),
+  pub readonly stock: Stock = Stock(),
+  pub readonly last_runs: Map<Tag, Seen> = Map(),
+}
+
+pub Workshop is store.Row
+
+pub fn Workshop.new() -> Workshop { Workshop {} }
+
+// Takes in a machine whose parts are in these conditions, in the order of its slots.
+pub fn Workshop.receive(edit self, model: Model, conditions: [Condition]) -> Tag {
+  require conditions.size == model.slots.size
+
+  tag = @layout.receive(model)
+  fitted = @layout.fitted(tag)
+  for at, serial in fitted { @stock.add(serial, conditions[at]) }
+
+  // This much is known without any bench time: covers are sound, something in a donated machine
+  // is dead, and the donor has said how it behaves.
+  _ = @stock.passes(:soak, fitted.filter_map((at, serial) => if model.slots[at].is_cover {
+    serial
+  } else {
+    none
+  }))
+
+  _ = @stock.passes(:quick, fitted.values())
+  signs = job.signs(@layout, tag) catch _ { panic("a machine arrives whole") }
+  @last_runs[tag] = watch(edit @stock, :quick, signs)
+  tag
+}
+
+fn watch(edit stock: Stock, load: Load, signs: [Sign]) -> Seen {
+  var symptoms = List<Symptom>()
+  for sign in signs {
+    if not stock.passes(load, sign.parts) { symptoms.push(sign.symptom) }
+  }
+
+  Seen { load, symptoms }
+}
+
+// A part that may be faulty. `is_certain` says that it can't be sound, and `clues` counts the
+// failures that it could explain.
+pub data Suspect is Json {
+  serial: Serial,
+  name: Name,
+  could_be: List<Condition>,
+  is_certain: Bool,
+  clues: Int,
+}
+
+// Returns the suspects in a machine, or on the shelf if `place` is none. The likeliest come first.
+pub fn Workshop.suspects(self, place: Tag?) -> List<Suspect> {
+  // Every real fault is listed.
+  claim every serial, part in @layout.parts {
+    if part.machine == place and @stock.condition(serial) is some(real) and real is not :sound {
+      any suspect in result { suspect.serial == serial and suspect.could_be.has(real) }
+    }
+  }
+
+  // Nothing that the evidence rules out is listed.
+  claim every suspect in result {
+    every fault in suspect.could_be { @stock.evidence.could_be(suspect.serial, fault) }
+  }
+
+  // A sound part is never called certainly faulty.
+  claim every suspect in result {
+    if suspect.is_certain { @stock.condition(suspect.serial) != some(:sound) }
+  }
+
+  found = @layout.parts.entry_list().filter_map(entry => {
+    if entry.value.machine == place { @suspect(entry.key, entry.value.name) } else { none }
+  })
+
+  found.sorted_by(suspect => (not suspect.is_certain, -suspect.clues))
+}
+
+fn Workshop.suspect(self, serial: Serial, name: Name) -> Suspect? {
+  could_be = @stock.possible_faults(serial)
+  if could_be.is_empty() { return none }
+  Suspect {
+    serial,
+    name,
+    could_be,
+    is_certain: not @stock.evidence.could_be(serial, :sound),
+    clues: @stock.evidence.clues.count(clue => clue.parts.has(serial)),
+  }
+}
