@@ -8,14 +8,21 @@ import server/auth
 import server/config
 import server/http
 import server/members
+import server/private_rows
 import server/saved_state
+import ./access
 import ./accounts
+import ./bench
 import ./catalog
 import ./state { database, lead_role }
+
+// A volunteer's rows are read only for that volunteer.
+claim never uses private_rows.read_as except [access.viewer_for, access.writer_for]
 
 fn add_routes(edit router: http.Router<Text>) {
   accounts.add_routes(edit router)
   catalog.add_routes(edit router)
+  bench.add_routes(edit router)
   router.health("/healthz", () => true)
 }
 

@@ -1,0 +1,34 @@
+// Who may read which rows. A volunteer has a workshop of their own, and sees no other.
+import server/http
+import server/private_rows { Private, Reader }
+import server/saved_state { Tx }
+import ./state { State }
+import ./workshop { Workshop }
+
+// Who is asking. The field is private, so that a handler can't read a row by itself.
+pub check Viewer { reader: Reader }
+
+pub fn viewer_for(caller: http.SignedIn<Text>) -> Viewer {
+  claim result.reader.owner == caller.id
+
+  Viewer { reader: private_rows.read_as(caller.id) }
+}
+
+// Who a change is for, which a handler can't set.
+pub fn writer_for(tx: Tx) -> Viewer {
+  claim result.reader.owner == tx.user_id
+
+  Viewer { reader: private_rows.read_as(tx.user_id) }
+}
+
+pub fn Viewer.volunteer(self) -> Str { @reader.owner }
+
+// Returns a row that was found under the viewer's key.
+pub fn Viewer.open<T: Copy + Owned>(self, stored: Private<T>) -> T {
+  stored.read(@reader) else panic("a row belongs to the volunteer in its key")
+}
+
+// A volunteer who hasn't begun has an empty workshop.
+pub fn workshop(state: State, viewer: Viewer) -> Workshop {
+  viewer.open(state.workshops.get(viewer.volunteer()) else return Workshop())
+}

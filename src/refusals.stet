@@ -1,0 +1,26 @@
+// The replies for whatever a workshop won't do.
+import error
+import ./layout { Refusal, max_parts_in_workshop, rack_size }
+
+pub fn to_error(refusal: Refusal) -> error.Error {
+  match refusal {
+    :no_such_machine(tag) =>
+      error.conflict("machine {tag} isn't on the rack", code: "no_such_machine")
+    :no_such_part(serial) =>
+      error.conflict("part {serial} isn't in the workshop", code: "no_such_part")
+    :covered_by(serial) => error.conflict("part {serial} has to come off first", code: "covered")
+    :on_shelf(serial) => error.conflict("part {serial} is on the shelf", code: "on_shelf")
+    :in_machine(serial) => error.conflict("part {serial} is in a machine", code: "in_machine")
+    :does_not_fit(serial) => error.conflict("part {serial} doesn't fit there", code: "does_not_fit")
+    :slot_taken(serial) => error.conflict("part {serial} is in that slot", code: "slot_taken")
+    :missing_parts(tag) => error.conflict("machine {tag} has parts missing", code: "missing_parts")
+    :rack_full => error.conflict(
+      "the rack holds {rack_size} machines, so ship one or tear one down",
+      code: "rack_full",
+    )
+    :shelf_full => error.conflict(
+      "a workshop holds {max_parts_in_workshop} parts, so bin some",
+      code: "shelf_full",
+    )
+  }
+}
