@@ -1,0 +1,78 @@
+// A machine that has been sent to its new owner, and what became of it.
+import json { Json }
+import server/store
+import ./evidence { Condition, Serial }
+import ./layout { Tag }
+import ./model { Name }
+
+pub data ShippedPart { serial: Serial, name: Name, condition: Condition }
+
+// `parts` and `due` would give the machine's fate away, so only `report` tells a volunteer of them.
+pub type Shipment {
+  pub readonly machine: Tag,
+  model: Name,
+  shipped_at: Moment,
+  parts: List<ShippedPart>,
+  due: Moment,
+  is_settled: Bool = false,
+}
+
+pub Shipment is store.Row
+
+// How many bench hours a part lasts in use. A machine that outlasts the warranty has held up.
+table hours_in_use(condition: Condition) -> Int {
+  :dead  => 24
+  :worn  => 72
+  :sound => warranty_hours
+}
+
+const warranty_hours = 96
+
+pub fn Shipment.new(
+  machine: Tag,
+  model: Name,
+  parts: List<ShippedPart>,
+  shipped_at: Moment,
+  hour: Duration,
+) -> Shipment {
+  claim result.parts == parts and not result.is_settled
+
+  var hours = warranty_hours
+  for part in parts { hours = min(hours, hours_in_use(part.condition)) }
+  Shipment { machine, model, shipped_at, parts, due: shipped_at + hour * hours }
+}
+
+// Returns when the machine's fate becomes known, or none if it already is.
+pub fn Shipment.settles_at(self) -> Moment? {
+  if @is_settled { none } else { @due }
+}
+
+pub fn Shipment.settle(edit self) { @is_settled = true }
+
+pub type Status = in_use | came_back | held_up
+
+pub data Report {
+  machine: Tag,
+  model: Name,
+  shipped_at: Moment,
+  status: Status = :in_use,
+  settled_at: Moment? = none,
+  faults: List<ShippedPart> = [],
+}
+
+pub Report is Json
+
+pub fn Shipment.report(self) -> Report {
+  claim (result.status is :in_use) == not @is_settled
+  claim (result.status is :came_back)
+    == (@is_settled and any part in @parts { part.condition is not :sound })
+
+  // Until then, nothing in the report depends on the parts.
+  claim if not @is_settled { result.settled_at is none and result.faults.is_empty() }
+
+  report = Report { machine: @machine, model: @model, shipped_at: @shipped_at }
+  if not @is_settled { return report }
+  faults = @parts.filter(part => part.condition is not :sound)
+  status: Status = if faults.is_empty() { :held_up } else { :came_back }
+  Report { ..report, status, settled_at: @due, faults }
+}
