@@ -1,7 +1,8 @@
 // Models that the tests share.
 import json
-import ./evidence { Condition, Serial }
-import ./layout { Layout }
+import ./evidence { Condition, Load, Serial }
+import ./job { Job }
+import ./layout { Layout, Tag }
 import ./model { Design, Model }
 
 const kettle_bytes: [u8] = embed "../models/fog-kettle.json"
@@ -34,3 +35,12 @@ pub fn faults(dead: [Serial], worn: [Serial] = []) -> List<Condition> {
     if dead.has(at + 1) { Condition.dead } else if worn.has(at + 1) { :worn } else { :sound }
   })
 }
+
+pub fn run(machine: Tag, load: Load = :quick) -> Job { :run(job.Run { machine, load }) }
+pub fn probe(part: Serial, load: Load = :quick) -> Job { :probe(job.Probe { part, load }) }
+pub fn remove(part: Serial) -> Job { :remove(job.OnePart { part }) }
+pub fn fit(part: Serial, machine: Tag) -> Job { :fit(job.Fitting { part, machine }) }
+pub fn trade(part: Serial, other: Serial) -> Job { :swap(job.Swap { part, other }) }
+pub fn scrap(machine: Tag) -> Job { :tear_down(job.OneMachine { machine }) }
+pub fn bin(part: Serial) -> Job { :bin(job.OnePart { part }) }
+pub fn send(machine: Tag) -> Job { :ship(job.OneMachine { machine }) }

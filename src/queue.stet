@@ -1,0 +1,61 @@
+// The jobs that are waiting for a bench, which does one at a time.
+import json { Json }
+import server/store
+import ./job { Job }
+import ./layout { Layout, Refusal }
+
+pub const max_queued = 100
+
+pub data Booking is Json { number: Int, job: Job, hours: Int, finishes_at: Moment }
+
+// The first booking is the one in progress. Nothing moves until a job finishes.
+pub type Queue { pub readonly bookings: List<Booking> = [], last_number: Int = 0 }
+pub Queue is store.Row
+
+pub fn Queue.new() -> Queue { Queue {} }
+
+// `at` is the job's position among those that were to be added.
+pub type NotBooked = refused(at: Size, why: Refusal) | queue_full
+
+// Adds all of the jobs or none. Each is tried on the layout as it will be when its turn comes, so
+// one that's accepted can't fail later. `hour` is how long a bench hour takes.
+pub fn Queue.book(edit self, layout: Layout, jobs: [Job], now: Moment, hour: Duration) {
+  if @bookings.size + jobs.size > max_queued { fail NotBooked.queue_full }
+  var planned = copy layout
+  for booking in @bookings {
+    _ = booking.job.carry_out(edit planned) catch _ { panic("a queued job can be done") }
+  }
+
+  var added = List<Booking>(), free_at = max(now, @bookings.last()?.finishes_at else now)
+  for at, job in jobs {
+    work = job.carry_out(edit planned) catch why { fail NotBooked.refused(at, why) }
+    free_at += hour * work.hours
+    added.push(Booking {
+      number: @last_number + at + 1,
+      job,
+      hours: work.hours,
+      finishes_at: free_at,
+    })
+  }
+
+  @last_number += added.size
+  @bookings.append(added)
+}
+
+// Cancels a job and all of those behind it, which may count on it. Returns false if there's no such
+// job in the queue.
+pub fn Queue.cancel_from(edit self, number: Int) -> Bool {
+  @bookings.truncate(@bookings.find_where(booking => booking.number == number) else return false)
+  true
+}
+
+pub fn Queue.next_finish(self) -> Moment? { @bookings.first()?.finishes_at }
+
+// Removes the job in progress and returns it, if its time is up.
+pub fn Queue.pop_finished(edit self, now: Moment) -> Booking? {
+  claim (result is not none) == ((old self).next_finish() is some(finish) and finish <= now)
+  claim old @bookings == if result is some(first) { [first] + @bookings } else { @bookings }
+
+  if try @next_finish() > now { return none }
+  @bookings.remove(0)
+}
