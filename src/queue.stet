@@ -15,7 +15,7 @@ pub Queue is store.Row
 pub fn Queue.new() -> Queue { Queue {} }
 
 // `at` is the job's position among those that were to be added.
-pub type NotBooked = refused(at: Size, why: Refusal) | queue_full
+pub type NotBooked = refused(at: Size, why: Refusal) | queue_full | too_many_clues
 
 // Adds all of the jobs or none. Each is tried on the layout as it will be when its turn comes, so
 // one that's accepted can't fail later. `hour` is how long a bench hour takes.

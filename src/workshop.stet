@@ -1,11 +1,16 @@
-// One volunteer's workshop: where the parts are, what state they're in, and what's known of that.
+// One volunteer's workshop: where the parts are, what state they're in, and the work on the bench.
 import json { Json }
 import server/store
 import ./evidence { Condition, Load, Serial }
-import ./job { Sign }
+import ./job { Job, Sign }
 import ./layout { Layout, Tag }
 import ./model { Model, Name, Symptom }
+import ./queue { Booking, NotBooked, Queue }
+import ./shipment { Shipment, ShippedPart }
 import ./stock { Stock }
+
+// Beyond this, a workshop takes no more tests until some of the parts in its clues have left.
+pub const max_clues = 1_000
 
 // What was seen when a machine was switched on.
 pub data Seen is Json { load: Load, symptoms: List<Symptom> }
@@ -14,6 +19,7 @@ pub type Workshop {
   pub readonly layout: Layout = Layout(),
   pub readonly stock: Stock = Stock(),
   pub readonly last_runs: Map<Tag, Seen> = Map(),
+  pub readonly queue: Queue = Queue(),
 }
 
 pub Workshop is store.Row
@@ -49,6 +55,66 @@ fn watch(edit stock: Stock, load: Load, signs: [Sign]) -> Seen {
   }
 
   Seen { load, symptoms }
+}
+
+pub fn Workshop.book(edit self, jobs: [Job], now: Moment, hour: Duration) {
+  if @stock.evidence.clues.size >= max_clues and jobs.any(job => job is :run(_) | :probe(_)) {
+    fail NotBooked.too_many_clues
+  }
+
+  @queue.book(@layout, jobs, now, hour)
+}
+
+pub fn Workshop.cancel_from(edit self, number: Int) -> Bool { @queue.cancel_from(number) }
+
+pub data Reading { parts: List<Serial>, passed: Bool }
+
+// A finished job. A run has `symptoms`, and a probe has a `reading`.
+pub data Entry {
+  number: Int,
+  job: Job,
+  hours: Int,
+  finished_at: Moment,
+  symptoms: List<Symptom>? = none,
+  reading: Reading? = none,
+}
+
+pub Entry is Json
+
+pub data Finished { entry: Entry, shipment: Shipment? = none }
+
+// Finishes the job in progress, if its time is up.
+pub fn Workshop.finish_job(edit self, now: Moment, hour: Duration) -> Finished? {
+  Booking { number, job, hours, finishes_at } = try @queue.pop_finished(now)
+  work = job.carry_out(edit @layout) catch _ { panic("a queued job can be done") }
+  var done = Finished { entry: Entry { number, job, hours, finished_at: finishes_at } }
+  match work.effect {
+    :moved => {}
+    :ran(tag, load, signs) => {
+      seen = watch(edit @stock, load, signs)
+      done.entry.symptoms = seen.symptoms
+      @last_runs[tag] = seen
+    }
+    :probed(load, parts) => {
+      done.entry.reading = Reading { parts, passed: @stock.passes(load, parts) }
+    }
+    :binned(serial) => _ = @stock.release(serial)
+    :shipped(tag, model, parts) => {
+      done.shipment = Shipment(tag, model, release_all(edit @stock, parts), finishes_at, hour)
+    }
+  }
+
+  @last_runs.retain((tag, _) => @layout.machines.has(tag))
+  done
+}
+
+fn release_all(edit stock: Stock, parts: [(Serial, Name)]) -> List<ShippedPart> {
+  var released = List<ShippedPart>()
+  for (serial, name) in parts {
+    released.push(ShippedPart { serial, name, condition: stock.release(serial) })
+  }
+
+  released
 }
 
 // A part that may be faulty. `is_certain` says that it can't be sound, and `clues` counts the
