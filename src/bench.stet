@@ -2,22 +2,24 @@
 import error
 import json { Json }
 import server/http { Created, Reply, Request, Response, SignedIn }
-import server/private_rows { Private }
-import server/saved_state { Tx }
 import server/verbs { Verbs }
 import ./access
 import ./donation
+import ./job { Job }
 import ./layout { Tag }
 import ./model { Name }
+import ./passing_time { change_workshop }
+import ./queue { Booking }
 import ./refusals
-import ./state { State, database }
+import ./state { database }
 import ./views { MachineView, WorkshopView }
-import ./workshop { Workshop }
 
 pub fn add_routes(edit router: http.Router<Text>) {
   router.read("GET /workshop", show_workshop)
   router.write("POST /machines", take_donation)
   router.read("GET /machines/:tag", show_machine)
+  router.write("POST /jobs", book)
+  router.write("DELETE /jobs/:number", cancel)
 }
 
 fn show_workshop(caller: SignedIn<Text>, request: Request) -> WorkshopView {
@@ -35,19 +37,37 @@ fn show_machine(caller: SignedIn<Text>, request: Request, tag: Tag) -> MachineVi
 data Donation is Json { model: Name }
 
 fn take_donation(caller: SignedIn<Text>, request: Request, wanted: Donation) -> Response {
+  pace = passing_time.pace()
   database.write(request, caller, (state, tx) => {
     model = error.check_field("model", state.models.get(wanted.model), "isn't in the catalog")
-    var workshop = access.workshop(state, access.writer_for(tx))
-    tag = workshop.receive(model, donation.draw_conditions(model)) catch refusal {
-      fail refusals.to_error(refusal)
-    }
-
-    reply = Created(views.machine(workshop, tag)).respond()
-    save(edit state, tx, workshop)
-    reply
+    conditions = donation.draw_conditions(model)
+    change_workshop(edit state, tx, pace, workshop => {
+      tag = workshop.receive(model, conditions) catch why { fail refusals.to_error(why) }
+      Created(views.machine(workshop, tag)).respond()
+    })
   })
 }
 
-fn save(edit state: State, tx: Tx, take workshop: Workshop) {
-  state.workshops.put(tx.user_id, Private(tx.user_id, workshop))
+type Jobs = List<Job> where not it.is_empty(), "can't be empty"
+data NewJobs is Json { jobs: Jobs }
+data Booked is Json { jobs: List<Booking> }
+
+fn book(caller: SignedIn<Text>, request: Request, new: NewJobs) -> Response {
+  pace = passing_time.pace()
+  database.write(request, caller, (state, tx) => {
+    change_workshop(edit state, tx, pace, workshop => {
+      workshop.book(new.jobs, tx.now, pace.hour) catch why { fail refusals.booking_error(why) }
+      Created(Booked { jobs: workshop.queue.bookings.last_items(new.jobs.size) }).respond()
+    })
+  })
+}
+
+fn cancel(caller: SignedIn<Text>, request: Request, number: Int) -> Response {
+  pace = passing_time.pace()
+  database.write(request, caller, (state, tx) => {
+    change_workshop(edit state, tx, pace, workshop => {
+      if not workshop.cancel_from(number) { fail error.not_found() }
+      http.empty(204)
+    })
+  })
 }

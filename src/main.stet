@@ -14,6 +14,8 @@ import ./access
 import ./accounts
 import ./bench
 import ./catalog
+import ./passing_time
+import ./reports
 import ./state { database, lead_role }
 
 // A volunteer's rows are read only for that volunteer.
@@ -23,6 +25,8 @@ fn add_routes(edit router: http.Router<Text>) {
   accounts.add_routes(edit router)
   catalog.add_routes(edit router)
   bench.add_routes(edit router)
+  reports.add_routes(edit router)
+  passing_time.add_tasks(edit router)
   router.health("/healthz", () => true)
 }
 
@@ -34,6 +38,7 @@ fn main() {
   system.private_file_modes()  // so that this machine's other users can't read what it saves
   host = settings.host("HOST") else "127.0.0.1"
   port = settings.port("PORT") else 8080
+  pace = passing_time.pace_from_settings()
   http_config = http.Config { max_body: 262_144, staff_role: lead_role }
 
   // Check the settings first, since opening the data may upgrade it, and that can't be undone.
@@ -41,15 +46,17 @@ fn main() {
   with saved_state.Store = database.open() {
     members.add_admin_from_env("LEAD_NAME", "LEAD_PASSWORD", database, role: lead_role)
     cores.each(config.core_count(port), _ => {
-      http.serve(
-        host,
-        port,
-        http_config,
-        sign_in,
-        http.coded_errors,
-        add_routes,
-        store: database.upkeep(),
-      )
+      with settings.Given = settings.give(pace) {
+        http.serve(
+          host,
+          port,
+          http_config,
+          sign_in,
+          http.coded_errors,
+          add_routes,
+          store: database.upkeep(),
+        )
+      }
     })
   }
 }

@@ -1,7 +1,9 @@
 // These tests run the real server on a simulated network, disk and clock.
+import json
 import tasks
-import server/scenarios { Reply, TestClient, anonymous, as_user, kill, start }
-import ./samples { kettle_json }
+import server/scenarios { Reply, TestClient, anonymous, as_user, kill, start, wait }
+import ./job { Job }
+import ./samples { dew_pump, hood, kettle_json, probe, remove, run }
 
 const lead_settings: List<Text> = ["LEAD_NAME=lead", "LEAD_PASSWORD=lead password"]
 
@@ -82,5 +84,69 @@ test "requests at the same time can't overfill the rack" with scenarios {
     for _ in 0..3 { expect take_kettle(ann).status() == 201 }
     statuses = simulate(only: [], () => tasks.map_index(3, _ => take_kettle(ann).status()))
     expect statuses.sorted() == [201, 409, 409]
+  })
+}
+
+fn book(client: TestClient, jobs: List<Job>) -> Reply {
+  client.post("/jobs", json.object().put("jobs", jobs).finish())
+}
+
+fn with_ann_and_kettle(scenario: fn(TestClient)) {
+  with_kettles(() => {
+    ann = sign_up("ann")
+    expect take_kettle(ann).status() == 201
+    scenario(ann)
+  })
+}
+
+test "jobs finish between visits, even across a restart" with scenarios {
+  with_ann_and_kettle(ann => {
+    jobs = `{"jobs":[{"do":"remove","part":1},{"do":"probe","part":5,"load":"soak"}]}`
+    expect ann.post("/jobs", jobs).int_at("jobs.1.hours") == 6
+    wait(59m)
+    expect ann.get("/journal").int_at("items.size") == 0
+    wait(2m)
+    expect ann.get("/machines/1").json_at("missing") == `["hood"]`
+    expect ann.get("/workshop").int_at("queue.0.number") == 2
+
+    kill()
+    wait(24h)
+    start([])
+    wait(1s)
+    newest = ann.get("/journal?limit=1")
+    expect newest.json_at("items.0.reading.parts") == "[3,5]"
+    expect ann.get("/journal?from={newest.text_at("next")}").int_at("items.0.number") == 1
+    expect ann.get("/workshop").text_at("shelf.parts.0.name") == "hood"
+  })
+}
+
+test "a job that can't be done is named, and none of its batch is queued" with scenarios {
+  with_ann_and_kettle(ann => {
+    reply = book(ann, [run(1), probe(dew_pump)])
+    expect reply.status() == 409 and reply.text_at("error") == "covered"
+    expect reply.text_at("field") == "jobs[1]"
+    expect book(ann, []).status() == 400
+    expect ann.get("/workshop").int_at("queue.size") == 0
+  })
+}
+
+test "a job can be canceled until it has finished" with scenarios {
+  with_ann_and_kettle(ann => {
+    expect book(ann, [run(1), remove(hood), remove(dew_pump)]).status() == 201
+    wait(90m)
+    expect ann.delete("/jobs/1").status() == 404 and ann.delete("/jobs/2").status() == 204
+    wait(24h)
+    expect ann.get("/journal").int_at("items.size") == 1
+    expect ann.get("/machines/1").int_at("missing.size") == 0
+  })
+}
+
+test "BENCH_HOUR sets the pace" with scenarios {
+  scenarios.run(main, settings: lead_settings + ["BENCH_HOUR=10s"], () => {
+    lead = log_in("lead")
+    expect lead.post("/models", kettle_json()).status() == 201 and take_kettle(lead).status() == 201
+    expect book(lead, [run(1, :soak), run(1)]).status() == 201
+    wait(65s)
+    expect lead.get("/journal").int_at("items.size") == 1
   })
 }

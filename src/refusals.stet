@@ -1,6 +1,7 @@
 // The replies for whatever a workshop won't do.
 import error
 import ./layout { Refusal, max_parts_in_workshop, rack_size }
+import ./queue { NotBooked, max_queued }
 
 pub fn to_error(refusal: Refusal) -> error.Error {
   match refusal {
@@ -22,5 +23,15 @@ pub fn to_error(refusal: Refusal) -> error.Error {
       "a workshop holds {max_parts_in_workshop} parts, so bin some",
       code: "shelf_full",
     )
+  }
+}
+
+pub fn booking_error(failure: NotBooked) -> error.Error {
+  match failure {
+    :refused(at, why) => error.with_field(to_error(why), "jobs[{at}]")
+    :queue_full => error.conflict("the queue holds {max_queued} jobs", code: "queue_full")
+    :too_many_clues => {
+      error.conflict("bin or ship some suspect parts before more tests", code: "too_many_clues")
+    }
   }
 }

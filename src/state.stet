@@ -2,32 +2,52 @@
 import server/private_rows { Private }
 import server/saved_state { Tx }
 import server/store
+import ./layout { Tag }
 import ./model { Model }
-import ./workshop { Workshop }
+import ./shipment { Shipment }
+import ./workshop { Entry, Workshop }
 
 // The role of a lead technician. Volunteers have role 0.
 pub const lead_role = 1
 
+pub data WorkshopIndexes { next_finish: store.Due }
+
+pub WorkshopIndexes is store.Indexes<Text, Private<Workshop>> {
+  fn add_keys(edit self, _volunteer: Text, stored: Private<Workshop>) {
+    @next_finish.add(stored.read_for_index(@next_finish).queue.next_finish())
+  }
+}
+
+// Models are kept by name. Every other key begins with a volunteer's id.
 pub type State {
-  pub models: store.Table<Text, Model> = store.Table(),                 // by name
-  pub workshops: store.Table<Text, Private<Workshop>> = store.Table(),  // by volunteer
+  pub models: store.Table<Text, Model> = store.Table(),
+  pub workshops: store.Table<Text, Private<Workshop>, store.InMemory, WorkshopIndexes> =
+    store.Table(),
+  pub journal: store.Table<(Text, Int), Private<Entry>> = store.Table(),  // by the job's number
+  pub shipments: store.Table<(Text, Tag), Private<Shipment>> = store.Table(),
 }
 
 pub State is store.Tables
 
 pub const database = saved_state.Database<State>.new()
 
-// Deletes the rows of a volunteer who has left. The library calls it as that volunteer.
-pub fn State.remove_member(edit self, edit tx: Tx, _member_id: Str) {
-  State { models: _, workshops: _ } = self  // A new table won't compile until it's listed here.
+// Deletes some rows of a volunteer who has left, and returns whether there may be more. The library
+// calls it as that volunteer.
+pub fn State.remove_member(edit self, edit tx: Tx, _member_id: Str) -> Bool {
+  // A new table won't compile until it's listed here.
+  State { models: _, workshops: _, journal: _, shipments: _ } = self
   @workshops.remove(tx.user_id)
+  entries = @journal.remove_range(:under(tx.user_id), limit: 1_000)
+  shipments = @shipments.remove_range(:under(tx.user_id), limit: 1_000)
+  not entries.is_empty() or not shipments.is_empty()
 }
 
 pub State is saved_state.Stored {
   keeps_members = true
 
   fn rules(before: State, after: State, edit tx: Tx) {
-    State { models, workshops } = after  // A new table won't compile until it's listed here.
+    // A new table won't compile until it's listed here.
+    State { models, workshops, journal, shipments } = after
 
     // Parts fit any machine whose model has the same name, so a name can't change its meaning.
     tx.guard_rule("a model never changes", models.all_old_rows(before.models, _ => false))
@@ -37,6 +57,8 @@ pub State is saved_state.Stored {
     tx.guard_rule("at most 1,000 models", models.size() <= 1_000, message: "The catalog is full.")
 
     own_rows = workshops.all_changes(before.workshops, (id, _, row) => is_own(tx.user_id, id, row))
+      and journal.all_changes(before.journal, ((id, _), _, row) => is_own(tx.user_id, id, row))
+      and shipments.all_changes(before.shipments, ((id, _), _, row) => is_own(tx.user_id, id, row))
     tx.guard_rule("a volunteer changes only their own rows", own_rows)
   }
 }

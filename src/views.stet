@@ -3,6 +3,7 @@ import json { Json }
 import ./evidence { Clue, Serial }
 import ./layout { Tag }
 import ./model { Name }
+import ./queue { Booking }
 import ./workshop { Seen, Suspect, Workshop }
 
 // `under` has the parts that would have to come off to reach this one, in that order.
@@ -48,7 +49,7 @@ pub fn machine(workshop: Workshop, tag: Tag) -> MachineView {
 
 pub data LoosePart { serial: Serial, model: Name, name: Name }
 pub data Shelf { parts: List<LoosePart>, suspects: List<Suspect> }
-pub data WorkshopView is Json { machines: List<MachineView>, shelf: Shelf }
+pub data WorkshopView is Json { machines: List<MachineView>, shelf: Shelf, queue: List<Booking> }
 
 pub fn whole(workshop: Workshop) -> WorkshopView {
   loose = workshop.layout.parts.filter_map((serial, part) => {
@@ -62,5 +63,6 @@ pub fn whole(workshop: Workshop) -> WorkshopView {
   WorkshopView {
     machines: workshop.layout.machines.keys().map(tag => machine(workshop, tag)),
     shelf: Shelf { parts: loose, suspects: workshop.suspects(none) },
+    queue: workshop.queue.bookings,
   }
 }
