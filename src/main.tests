@@ -3,7 +3,8 @@ import json
 import tasks
 import server/scenarios { Reply, TestClient, anonymous, as_user, kill, start, wait }
 import ./job { Job }
-import ./samples { dew_pump, hood, kettle_json, probe, remove, run }
+import ./views
+import ./samples { dew_pump, hood, kettle_json, probe, remove, run, scrap, send, trade }
 
 const lead_settings: List<Text> = ["LEAD_NAME=lead", "LEAD_PASSWORD=lead password"]
 
@@ -148,5 +149,62 @@ test "BENCH_HOUR sets the pace" with scenarios {
     expect book(lead, [run(1, :soak), run(1)]).status() == 201
     wait(65s)
     expect lead.get("/journal").int_at("items.size") == 1
+  })
+}
+
+test "a machine that's shipped as it came is back a day later, with its fault named"
+    with scenarios {
+  with_ann_and_kettle(ann => {
+    expect take_kettle(ann).status() == 201 and book(ann, [send(1), scrap(2)]).status() == 201
+    wait(24h + 59m)
+    early = ann.get("/shipments")
+    expect early.text_at("items.0.status") == "in_use" and early.int_at("items.0.faults.size") == 0
+    expect ann.get("/workshop").int_at("tally.came_back") == 0
+
+    wait(2m)
+    late = ann.get("/shipments")
+    expect late.text_at("items.0.status") == "came_back" and late.contains(`"condition":"dead"`)
+    wait(100h)
+    expect ann.get("/workshop").json_at("tally")
+      == `{"bench_hours":7,"torn_down":1,"shipped":1,"came_back":1,"held_up":0}`
+  })
+}
+
+// In this model the bell needs the cell, and neither is covered.
+const doorbell = `{"name":"doorbell","parts":[{"name":"cell"},{"name":"bell","needs":["cell"],"symptom":"Silent."}]}`
+
+// Tears down doorbells and soaks their parts, until the shelf has a cleared one of this name.
+fn salvage(client: TestClient, name: Str) -> Int {
+  loop {
+    shelf = json.decode<views.WorkshopView>(client.get("/workshop").body).shelf
+    for part in shelf.parts {
+      is_cleared = shelf.suspects.all(suspect => suspect.serial != part.serial)
+      if part.name == name and is_cleared { return part.serial }
+    }
+
+    donor = client.post("/machines", `{"model":"doorbell"}`)
+    (cell, bell) = (donor.int_at("parts.0.serial"), donor.int_at("parts.1.serial"))
+    jobs: List<Job> = [scrap(donor.int_at("machine")), probe(cell, :soak), probe(bell, :soak)]
+    expect book(client, jobs).status() == 201
+    wait(14h)
+  }
+}
+
+test "a machine that's rebuilt from cleared parts has no suspects, and holds up" with scenarios {
+  with_server(() => {
+    expect log_in("lead").post("/models", doorbell).status() == 201
+    ann = sign_up("ann")
+    expect ann.post("/machines", `{"model":"doorbell"}`).status() == 201
+    expect book(ann, [trade(1, salvage(ann, "cell")), trade(2, salvage(ann, "bell"))]).status()
+      == 201
+    wait(5h)
+    expect ann.get("/machines/1").int_at("suspects.size") == 0
+
+    expect book(ann, [send(1)]).status() == 201
+    wait(96h)
+    expect ann.get("/shipments").text_at("items.0.status") == "in_use"
+    wait(2h)
+    expect ann.get("/shipments").text_at("items.0.status") == "held_up"
+    expect ann.get("/workshop").int_at("tally.held_up") == 1
   })
 }

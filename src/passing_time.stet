@@ -5,6 +5,7 @@ import server/jobs
 import server/private_rows { Private }
 import server/saved_state { Tx }
 import ./access
+import ./layout { Tag }
 import ./state { State, database }
 import ./workshop { Workshop }
 
@@ -34,6 +35,26 @@ pub fn add_tasks(edit router: http.Router<Text>) {
       },
     )
   })
+
+  database.background(edit router, operator => {
+    current = pace()
+    jobs.when_due(
+      database,
+      state => state.shipments.times(it => it.settles),
+      (state, tx, key) => {
+        tx.act_for(operator, key.0)
+        settle(edit state, tx, current, key.1)
+      },
+    )
+  })
+}
+
+fn settle(edit state: State, tx: Tx, current: Pace, machine: Tag) {
+  key = (tx.user_id, machine)
+  var shipment =
+    access.writer_for(tx).open(state.shipments.get(key) else panic("a due row is there"))
+  change_workshop(edit state, tx, current, workshop => workshop.settle(edit shipment))
+  state.shipments.put(key, Private(tx.user_id, shipment))
 }
 
 // Every change to a workshop goes through here. It first finishes the jobs whose time is up, so a

@@ -6,6 +6,7 @@ import ./layout { Tag }
 import ./model { Name }
 
 pub data ShippedPart { serial: Serial, name: Name, condition: Condition }
+pub ShippedPart is Json
 
 // `parts` and `due` would give the machine's fate away, so only `report` tells a volunteer of them.
 pub type Shipment {

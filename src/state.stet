@@ -18,13 +18,22 @@ pub WorkshopIndexes is store.Indexes<Text, Private<Workshop>> {
   }
 }
 
+pub data ShipmentIndexes { settles: store.Due }
+
+pub ShipmentIndexes is store.Indexes<(Text, Tag), Private<Shipment>> {
+  fn add_keys(edit self, _key: (Text, Tag), stored: Private<Shipment>) {
+    @settles.add(stored.read_for_index(@settles).settles_at())
+  }
+}
+
 // Models are kept by name. Every other key begins with a volunteer's id.
 pub type State {
   pub models: store.Table<Text, Model> = store.Table(),
   pub workshops: store.Table<Text, Private<Workshop>, store.InMemory, WorkshopIndexes> =
     store.Table(),
   pub journal: store.Table<(Text, Int), Private<Entry>> = store.Table(),  // by the job's number
-  pub shipments: store.Table<(Text, Tag), Private<Shipment>> = store.Table(),
+  pub shipments: store.Table<(Text, Tag), Private<Shipment>, store.InMemory, ShipmentIndexes> =
+    store.Table(),
 }
 
 pub State is store.Tables

@@ -4,7 +4,7 @@ import ./evidence { Clue, Serial }
 import ./layout { Tag }
 import ./model { Name }
 import ./queue { Booking }
-import ./workshop { Seen, Suspect, Workshop }
+import ./workshop { Seen, Suspect, Tally, Workshop }
 
 // `under` has the parts that would have to come off to reach this one, in that order.
 pub data FittedPart { serial: Serial, name: Name, under: List<Serial> }
@@ -49,7 +49,13 @@ pub fn machine(workshop: Workshop, tag: Tag) -> MachineView {
 
 pub data LoosePart { serial: Serial, model: Name, name: Name }
 pub data Shelf { parts: List<LoosePart>, suspects: List<Suspect> }
-pub data WorkshopView is Json { machines: List<MachineView>, shelf: Shelf, queue: List<Booking> }
+
+pub data WorkshopView is Json {
+  machines: List<MachineView>,
+  shelf: Shelf,
+  queue: List<Booking>,
+  tally: Tally,
+}
 
 pub fn whole(workshop: Workshop) -> WorkshopView {
   loose = workshop.layout.parts.filter_map((serial, part) => {
@@ -64,5 +70,6 @@ pub fn whole(workshop: Workshop) -> WorkshopView {
     machines: workshop.layout.machines.keys().map(tag => machine(workshop, tag)),
     shelf: Shelf { parts: loose, suspects: workshop.suspects(none) },
     queue: workshop.queue.bookings,
+    tally: workshop.tally,
   }
 }

@@ -15,11 +15,23 @@ pub const max_clues = 1_000
 // What was seen when a machine was switched on.
 pub data Seen is Json { load: Load, symptoms: List<Symptom> }
 
+// How a volunteer has done so far. A machine that's still in use counts only as shipped.
+pub data Tally {
+  bench_hours: Int = 0,
+  torn_down: Int = 0,
+  shipped: Int = 0,
+  came_back: Int = 0,
+  held_up: Int = 0,
+}
+
+pub Tally is Json
+
 pub type Workshop {
   pub readonly layout: Layout = Layout(),
   pub readonly stock: Stock = Stock(),
   pub readonly last_runs: Map<Tag, Seen> = Map(),
   pub readonly queue: Queue = Queue(),
+  pub readonly tally: Tally = Tally {},
 }
 
 pub Workshop is store.Row
@@ -104,6 +116,9 @@ pub fn Workshop.finish_job(edit self, now: Moment, hour: Duration) -> Finished? 
     }
   }
 
+  @tally.bench_hours += hours
+  if job is :tear_down(_) { @tally.torn_down += 1 }
+  if job is :ship(_) { @tally.shipped += 1 }
   @last_runs.retain((tag, _) => @layout.machines.has(tag))
   done
 }
@@ -115,6 +130,12 @@ fn release_all(edit stock: Stock, parts: [(Serial, Name)]) -> List<ShippedPart> 
   }
 
   released
+}
+
+// Makes a shipped machine's fate known, and counts it.
+pub fn Workshop.settle(edit self, edit shipment: Shipment) {
+  shipment.settle()
+  if shipment.report().status is :came_back { @tally.came_back += 1 } else { @tally.held_up += 1 }
 }
 
 // A part that may be faulty. `is_certain` says that it can't be sound, and `clues` counts the
