@@ -1,4 +1,5 @@
 // Who may read which rows. A volunteer has a workshop of their own, and sees no other.
+// A lead technician also sees each volunteer's tally and shipments.
 import server/http
 import server/private_rows { Private, Reader }
 import server/saved_state { Tx }
@@ -19,6 +20,13 @@ pub fn writer_for(tx: Tx) -> Viewer {
   claim result.reader.owner == tx.user_id
 
   Viewer { reader: private_rows.read_as(tx.user_id) }
+}
+
+// Lets a lead technician look over a volunteer's shoulder.
+pub fn supervisor_of(_lead: http.Staff<Text>, volunteer: Str) -> Viewer {
+  claim result.reader.owner == volunteer
+
+  Viewer { reader: private_rows.read_as(volunteer) }
 }
 
 pub fn Viewer.volunteer(self) -> Str { @reader.owner }

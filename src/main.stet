@@ -18,8 +18,12 @@ import ./passing_time
 import ./reports
 import ./state { database, lead_role }
 
-// A volunteer's rows are read only for that volunteer.
-claim never uses private_rows.read_as except [access.viewer_for, access.writer_for]
+// A volunteer's rows are read only for that volunteer, or for a lead technician.
+claim never uses private_rows.read_as except [
+  access.viewer_for,
+  access.writer_for,
+  access.supervisor_of,
+]
 
 fn add_routes(edit router: http.Router<Text>) {
   accounts.add_routes(edit router)

@@ -208,3 +208,22 @@ test "a machine that's rebuilt from cleared parts has no suspects, and holds up"
     expect ann.get("/workshop").int_at("tally.held_up") == 1
   })
 }
+
+test "a lead technician sees whose machines came back, until the volunteer leaves" with scenarios {
+  with_ann_and_kettle(ann => {
+    lead = log_in("lead")
+    expect book(ann, [send(1)]).status() == 201
+    wait(26h)
+    standings = lead.get("/volunteers")
+    expect standings.text_at("items.0.name") == "ann"
+    expect standings.int_at("items.0.tally.came_back") == 1
+    path = "/volunteers/{standings.text_at("items.0.id")}/shipments"
+    expect lead.get(path).body == ann.get("/shipments").body
+    expect ann.get("/volunteers").status() == 403 and ann.get(path).status() == 403
+
+    expect take_kettle(ann).status() == 201 and book(ann, [send(2)]).status() == 201
+    expect ann.call("DELETE", "/me", `{"password":"ann password"}`).status() == 204
+    wait(26h)
+    expect lead.get("/volunteers").int_at("items.size") == 0 and lead.get(path).status() == 404
+  })
+}

@@ -1,15 +1,18 @@
 // The routes that tell of what's done.
+import error
 import json { Json }
-import server/http { Request, SignedIn }
+import server/http { Request, SignedIn, Staff }
 import server/verbs { Verbs }
 import ./access { Viewer }
 import ./shipment { Report }
 import ./state { State, database }
-import ./workshop { Entry }
+import ./workshop { Entry, Tally }
 
 pub fn add_routes(edit router: http.Router<Text>) {
   router.read("GET /journal", journal)
   router.read("GET /shipments", own_shipments)
+  router.read("GET /volunteers", volunteers)
+  router.read("GET /volunteers/:id/shipments", shipments_of)
 }
 
 type PageSize = Int where 1 <= it <= 200
@@ -36,4 +39,24 @@ fn shipments(state: State, viewer: Viewer, wanted: Wanted) -> Page<Report> {
   rows = state.shipments.all().under(viewer.volunteer()).reversed()
   page = rows.page(wanted.from, wanted.limit, (_, stored) => viewer.open(stored).report())
   Page { items: page.items, next: page.next }
+}
+
+data Standing is Json { id: Text, name: Text, tally: Tally }
+
+// Lists the volunteers who have begun.
+fn volunteers(lead: Staff<Text>, request: Request, wanted: Wanted) -> Page<Standing> {
+  accounts = database.members()
+  database.read(request, state => {
+    page = state.workshops.all().page(wanted.from, wanted.limit, (id, stored) => {
+      member = try accounts.get(id)  // A workshop is deleted just after its volunteer's account.
+      Standing { id, name: member.name, tally: access.supervisor_of(lead, id).open(stored).tally }
+    })
+
+    Page { items: page.items, next: page.next }
+  })
+}
+
+fn shipments_of(lead: Staff<Text>, request: Request, id: Str, wanted: Wanted) -> Page<Report> {
+  _ = error.found(database.members().get(id))
+  database.read(request, state => shipments(state, access.supervisor_of(lead, id), wanted))
 }

@@ -1,6 +1,6 @@
 // These tests break each rule in `State.rules` on purpose. The routes never do, so nothing else
 // would notice if a rule were weakened.
-import ./samples { kettle }
+import ./samples { kettle, send }
 
 // Returns whether the rules let a volunteer make this edit, in a State where Ann has begun.
 fn is_allowed(user_id: Str, make_edit: fn(edit State)) -> Bool {
@@ -23,4 +23,37 @@ test "a volunteer changes only their own workshop" {
   expect is_allowed("bo", state => state.workshops.put("bo", Private("bo", Workshop())))
   expect not is_allowed("bo", state => state.workshops.remove("ann"))
   expect not is_allowed("bo", state => state.workshops.put("bo", Private("ann", Workshop())))
+}
+
+fn add_history(edit state: State, volunteer: Str, number: Int) {
+  entry = Entry { number, job: send(number), hours: 1, finished_at: Moment.epoch() }
+  state.journal.put((volunteer, number), Private(volunteer, entry))
+  shipment = Shipment(number, "toy", [], Moment.epoch(), 1h)
+  state.shipments.put((volunteer, number), Private(volunteer, shipment))
+}
+
+test "a volunteer adds only to their own journal and shipments" {
+  expect is_allowed("ann", state => add_history(edit state, "ann", 1))
+  expect not is_allowed("bo", state => {
+    add_history(edit state, "ann", 1)
+    state.journal.remove(("ann", 1))
+  })
+
+  expect not is_allowed("bo", state => {
+    add_history(edit state, "ann", 1)
+    state.shipments.remove(("ann", 1))
+  })
+}
+
+test "all of a removed volunteer's rows are deleted, and nobody else's are" {
+  var state = State {}, tx = saved_state.fake_tx("ann", Moment.epoch())
+  for volunteer in ["ann", "bo"] {
+    state.workshops.put(volunteer, Private(volunteer, Workshop()))
+    for number in 0..1_001 { add_history(edit state, volunteer, number) }
+  }
+
+  while state.remove_member(edit tx, "ann") {}
+  expect state.workshops.all().keys() == ["bo"]
+  expect state.journal.count_under("ann") == 0 and state.journal.size() == 1_001
+  expect state.shipments.count_under("ann") == 0 and state.shipments.size() == 1_001
 }
