@@ -1,10 +1,13 @@
 // These tests run the real server on a simulated network, disk and clock.
 import json
 import tasks
+import server/access_test { Customer }
+import server/request_search
 import server/scenarios { Reply, TestClient, anonymous, as_user, kill, start, wait }
+import server/two_worlds
 import ./job { Job }
 import ./views
-import ./samples { dew_pump, hood, kettle_json, probe, remove, run, scrap, send, trade }
+import ./samples { bin, dew_pump, fit, hood, kettle_json, probe, remove, run, scrap, send, trade }
 
 const lead_settings: List<Text> = ["LEAD_NAME=lead", "LEAD_PASSWORD=lead password"]
 
@@ -225,5 +228,95 @@ test "a lead technician sees whose machines came back, until the volunteer leave
     expect ann.call("DELETE", "/me", `{"password":"ann password"}`).status() == 204
     wait(26h)
     expect lead.get("/volunteers").int_at("items.size") == 0 and lead.get(path).status() == 404
+  })
+}
+
+test "two requests at the same time can't put one part in two machines" with scenarios {
+  with_ann_and_kettle(ann => {
+    expect take_kettle(ann).status() == 201 and take_kettle(ann).status() == 201
+    expect book(ann, [remove(3), remove(12), remove(21)]).status() == 201
+    statuses =
+      simulate(only: [], () => tasks.map_index(2, i => book(ann, [fit(3, i + 2)]).status()))
+    expect statuses.sorted() == [201, 409]
+    wait(6h)
+    expect ann.get("/machines/2").int_at("missing.size")
+        + ann.get("/machines/3").int_at("missing.size")
+      == 1
+  })
+}
+
+test "whatever fails, a job is queued once and done once" with scenarios {
+  with_ann_and_kettle(ann => {
+    retrying = ann.with_header("idempotency-key", "morning")
+    jobs: List<Job> = [run(1), send(1)]
+    first = simulate(() => book(retrying, jobs))
+    if first.end is :status(201) { expect ann.get("/workshop").int_at("queue.size") == 2 }
+    expect book(retrying, jobs).status() == 201
+    wait(3h)
+    expect ann.get("/journal").int_at("items.size") == 2
+  })
+}
+
+test "whatever fails between visits, a machine ships once and comes back once" with scenarios {
+  with_ann_and_kettle(ann => {
+    expect book(ann, [run(1), send(1)]).status() == 201
+    simulate(() => wait(27h))
+    wait(5m)
+    expect ann.get("/journal").int_at("items.size") == 2
+    expect ann.get("/shipments").int_at("items.size") == 1
+    expect ann.get("/workshop").json_at("tally")
+      == `{"bench_hours":2,"torn_down":0,"shipped":1,"came_back":1,"held_up":0}`
+  })
+}
+
+// At this pace the set-up's sessions are still fresh when it ends, as `DELETE /me` needs.
+fn with_quick_kettles(scenario: fn()) {
+  scenarios.run(main, settings: lead_settings + ["BENCH_HOUR=1m"], () => {
+    expect log_in("lead").post("/models", kettle_json()).status() == 201
+    scenario()
+  })
+}
+
+// A volunteer with a shipment, a part on the shelf and a job in the queue. The next three tests
+// find each route by themselves.
+fn set_up_customer(name: Str) -> Customer {
+  (volunteer, spare, lead) = (sign_up(name), log_in(name), log_in("lead"))
+  expect take_kettle(volunteer).status() == 201 and take_kettle(volunteer).status() == 201
+  expect book(volunteer, [send(2), remove(hood)]).status() == 201
+  wait(121s)
+  expect take_kettle(volunteer).status() == 201
+  jobs: List<Job> = [
+    run(1, :soak),
+    scrap(3),
+    probe(dew_pump),
+    trade(dew_pump, 23),
+    bin(19),
+    fit(hood, 1),
+  ]
+  for job in jobs { expect book(volunteer, [job]).status() == 201 }
+  Customer {
+    people: [volunteer],
+    staff: [lead],
+    staff_only: ["POST /models", "/volunteers/*"],
+    leavers: [(spare, spare.new_request("POST", "/logout", ""))],
+  }
+}
+
+test "each route keeps volunteers apart" with scenarios {
+  set_time_limit(5m)
+  access_test.run(with_quick_kettles, set_up_customer, [:shared("GET /models/:name")])
+}
+
+test "no sequence of requests breaks a rule or causes a panic" (seed: request_search.Seed)
+    with scenarios {
+  set_time_limit(5m)
+  request_search.run(with_quick_kettles, seed, set_up_customer)
+}
+
+test "no other volunteer can tell what Ann has queued" with scenarios {
+  set_time_limit(2m)
+  two_worlds.run(with_quick_kettles, worlds => {
+    (ann, bo) = (set_up_customer("ann").people[0], set_up_customer("bo").people[0])
+    _ = worlds.secretly(owner: ann, outsiders: [bo, anonymous()], () => book(ann, [scrap(1)]))
   })
 }
