@@ -153,3 +153,15 @@ pub fn Evidence.possible(self, serial: Serial) -> List<Condition> {
 
   Condition.all.filter(condition => @could_be(serial, condition))
 }
+
+// Returns the clues that still point somewhere. A failure that's explained by a part that's known
+// to be faulty says nothing against the other parts in that test.
+pub fn Evidence.telling_clues(self) -> List<Clue> {
+  @clues.keys().filter(clue => {
+    clue.parts.size == 1 or not clue.parts.any(serial => @is_known_to_fail(serial, clue.load))
+  })
+}
+
+fn Evidence.is_known_to_fail(self, serial: Serial, load: Load) -> Bool {
+  @clues.has(Clue { load, parts: [serial] }) or @clues.has(Clue { load: :quick, parts: [serial] })
+}

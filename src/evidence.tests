@@ -19,6 +19,18 @@ test "a failure is pinned on a part once all of the others are cleared" {
   expect evidence.possible(3) == [:dead]
 }
 
+test "a failure that a known fault explains isn't held against other parts" {
+  var evidence = Evidence()
+  evidence.record(:quick, [1, 2], passed: false)
+  evidence.record(:soak, [1, 3], passed: false)
+  evidence.record(:soak, [1], passed: false)
+
+  // Part 1 might only be worn, which wouldn't explain the quick test.
+  expect evidence.telling_clues().map(clue => clue.parts) == [[1, 2], [1]]
+  evidence.record(:quick, [1], passed: false)
+  expect evidence.telling_clues().all(clue => clue.parts == [1])
+}
+
 test "a part that has left isn't taken as cleared" {
   var evidence = Evidence()
   evidence.record(:quick, [1, 2], passed: false)

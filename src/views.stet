@@ -35,7 +35,7 @@ pub fn machine(workshop: Workshop, tag: Tag) -> MachineView {
   }
 
   serials = Set.of(fitted.values())
-  clues = workshop.stock.evidence.clues.keys()
+  clues = workshop.stock.evidence.telling_clues()
   MachineView {
     machine: tag,
     model: model.name,

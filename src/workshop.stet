@@ -1,7 +1,7 @@
 // One volunteer's workshop: where the parts are, what state they're in, and the work on the bench.
 import json { Json }
 import server/store
-import ./evidence { Condition, Load, Serial }
+import ./evidence { Clue, Condition, Load, Serial }
 import ./job { Job, Sign }
 import ./layout { Layout, Tag }
 import ./model { Model, Name, Symptom }
@@ -167,14 +167,15 @@ pub fn Workshop.suspects(self, place: Tag?) -> List<Suspect> {
     if suspect.is_certain { @stock.condition(suspect.serial) != some(:sound) }
   }
 
+  clues = @stock.evidence.telling_clues()
   found = @layout.parts.entry_list().filter_map(entry => {
-    if entry.value.machine == place { @suspect(entry.key, entry.value.name) } else { none }
+    if entry.value.machine == place { @suspect(entry.key, entry.value.name, clues) } else { none }
   })
 
-  found.sorted_by(suspect => (not suspect.is_certain, -suspect.clues))
+  found.sorted_by(suspect => (not suspect.is_certain, -suspect.clues, -suspect.could_be.size))
 }
 
-fn Workshop.suspect(self, serial: Serial, name: Name) -> Suspect? {
+fn Workshop.suspect(self, serial: Serial, name: Name, clues: [Clue]) -> Suspect? {
   could_be = @stock.possible_faults(serial)
   if could_be.is_empty() { return none }
   Suspect {
@@ -182,6 +183,6 @@ fn Workshop.suspect(self, serial: Serial, name: Name) -> Suspect? {
     name,
     could_be,
     is_certain: not @stock.evidence.could_be(serial, :sound),
-    clues: @stock.evidence.clues.count(clue => clue.parts.has(serial)),
+    clues: clues.count(clue => clue.parts.has(serial)),
   }
 }

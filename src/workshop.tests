@@ -22,6 +22,11 @@ test "a machine arrives with symptoms, and the part that explains most of them c
   expect suspects[6].could_be == [:worn] and suspects[6].clues == 0
 }
 
+test "once a fault is pinned down, no other part is blamed for the symptoms" {
+  suspects = workshop_with([faults([mood_lamp])]).suspects(1)
+  expect suspects[0].serial == mood_lamp and suspects[1..].all(suspect => suspect.clues == 0)
+}
+
 test "a machine with no symptoms has its dead part where it doesn't show" {
   workshop = workshop_with([faults([sigh_valve])])
   expect workshop.last_runs[1].symptoms == []
