@@ -7,6 +7,10 @@ import ./model { Design, Model }
 
 const kettle_bytes: [u8] = embed "../models/fog-kettle.json"
 
+const loom_bytes: [u8] = embed "../models/echo-loom.json"
+
+pub fn loom() -> Model { Model(json.decode<Design>(loom_bytes)) }
+
 pub fn kettle_json() -> Text { kettle_bytes.utf8_lossy() }
 
 pub fn kettle() -> Model { Model(json.decode<Design>(kettle_bytes)) }

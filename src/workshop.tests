@@ -1,7 +1,7 @@
 import ./model { Design, PartDesign }
 import ./samples {
-  bin, dew_pump, ember_coil, faults, fit, hood, kettle, mood_lamp, next_kettle, probe, remove, run,
-  scrap, send, sigh_valve, spark_cell, trade,
+  bin, dew_pump, ember_coil, faults, fit, hood, kettle, loom, mood_lamp, next_kettle, probe, remove,
+  run, scrap, send, sigh_valve, spark_cell, trade,
 }
 
 const noon = Moment.epoch() + 12h
@@ -78,6 +78,15 @@ test "a worn part from a donor gets through a quick run, and the machine comes b
   expect shipment.report().faults
     == [ShippedPart { serial: spare, name: "dew-pump", condition: :worn }]
   expect workshop.last_runs.is_empty()
+}
+
+test "two probes along a chain find a fault that the symptoms leave open" {
+  var workshop = Workshop(), conditions = List.filled(12, Condition.sound)
+  conditions[7] = :dead
+  _ = workshop.receive(loom(), conditions)
+  expect workshop.suspects(1).count(suspect => suspect.could_be.has(:dead)) == 5
+  _ = workshop.work([remove(1), remove(2), probe(8), probe(7)])
+  expect workshop.suspects(1)[0].name == "vowel-comb" and workshop.suspects(1)[0].is_certain
 }
 
 test "a probe in a machine is failed by a part that it needs, and one on the shelf isn't" {
