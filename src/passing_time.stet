@@ -31,7 +31,7 @@ pub fn add_tasks(edit router: http.Router<Text>) {
       state => state.workshops.times(it => it.next_finish),
       (state, tx, id) => {
         tx.act_for(operator, id)
-        change_workshop(edit state, tx, current, _ => {})
+        finish_next_job(edit state, tx, current)
       },
     )
   })
@@ -49,6 +49,24 @@ pub fn add_tasks(edit router: http.Router<Text>) {
   })
 }
 
+// After an outage a whole queue may be due. A change for each job keeps other writers from waiting.
+fn finish_next_job(edit state: State, tx: Tx, current: Pace) {
+  var workshop = access.workshop(state, access.writer_for(tx))
+  due = workshop.queue.next_finish() else panic("a workshop that's due has a job")
+  finish_jobs(edit state, tx, edit workshop, min(due, tx.now), current)
+  state.workshops.put(tx.user_id, Private(tx.user_id, workshop))
+}
+
+fn finish_jobs(edit state: State, tx: Tx, edit workshop: Workshop, until: Moment, current: Pace) {
+  id = tx.user_id
+  while workshop.finish_job(until, current.hour) is some(done) {
+    state.journal.insert((id, done.entry.number), Private(id, done.entry))
+    if done.shipment is some(shipment) {
+      state.shipments.insert((id, shipment.machine), Private(id, shipment))
+    }
+  }
+}
+
 fn settle(edit state: State, tx: Tx, current: Pace, machine: Tag) {
   key = (tx.user_id, machine)
   var shipment =
@@ -57,24 +75,17 @@ fn settle(edit state: State, tx: Tx, current: Pace, machine: Tag) {
   state.shipments.put(key, Private(tx.user_id, shipment))
 }
 
-// Every change to a workshop goes through here. It first finishes the jobs whose time is up, so a
-// request can't cancel one just because the background task is running late.
+// Changes the workshop of the volunteer that `tx` is for. It first finishes the jobs whose time is
+// up, so a request can't cancel one just because the background task is running late.
 pub fn change_workshop<R, E>(
   edit state: State,
   tx: Tx,
-  pace: Pace,
+  current: Pace,
   change: fn(edit Workshop) -> R fails E,
 ) -> R {
-  id = tx.user_id
   var workshop = access.workshop(state, access.writer_for(tx))
-  while workshop.finish_job(tx.now, pace.hour) is some(done) {
-    state.journal.insert((id, done.entry.number), Private(id, done.entry))
-    if done.shipment is some(shipment) {
-      state.shipments.insert((id, shipment.machine), Private(id, shipment))
-    }
-  }
-
+  finish_jobs(edit state, tx, edit workshop, tx.now, current)
   answer = change(edit workshop)
-  state.workshops.put(id, Private(id, workshop))
+  state.workshops.put(tx.user_id, Private(tx.user_id, workshop))
   answer
 }
