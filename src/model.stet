@@ -97,6 +97,11 @@ fn Design.positions(self, names: [Name]) -> List<Size>? {
 
 // Returns everything that can be reached from `start` by one link or more.
 fn follow(links: [List<Size>], start: Size) -> List<Size> {
+  claim every next in links[start] { result.has(next) }
+  claim every from in result {
+    every next in links[from] { result.has(next) }
+  }
+
   var found = copy links[start], done = 0
   while done < found.size {
     from = found[done]

@@ -43,6 +43,8 @@ pub fn Shipment.new(
   Shipment { machine, model, shipped_at, parts, due: shipped_at + hour * hours }
 }
 
+pub spec fn Shipment.contents(self) -> [ShippedPart] { @parts }
+
 // Returns when the machine's fate becomes known, or none if it already is.
 pub fn Shipment.settles_at(self) -> Moment? {
   if @is_settled { none } else { @due }

@@ -26,8 +26,15 @@ pub spec fn Stock.keeps_conditions_of(self, earlier: Stock) -> Bool {
   }
 }
 
+// Whether each part that was in stock earlier still is, in the same condition.
+pub spec fn Stock.has_all_of(self, earlier: Stock) -> Bool {
+  every serial: Serial {
+    earlier.condition(serial) is none or @condition(serial) == earlier.condition(serial)
+  }
+}
+
 pub fn Stock.add(edit self, serial: Serial, condition: Condition) {
-  claim @condition(serial) == condition
+  claim @condition(serial) == condition and @has_all_of(old self)
 
   if @conditions.has(serial) { panic("a serial is only used once") }
   @conditions[serial] = condition

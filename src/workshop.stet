@@ -33,6 +33,8 @@ pub type Workshop {
   pub readonly queue: Queue = Queue(),
   pub readonly tally: Tally = Tally {},
 }
+  // Whatever is done in a workshop, each part that stays in it keeps its condition.
+  claim every method { @stock.keeps_conditions_of(old @stock) }
 
 pub Workshop is store.Row
 
@@ -44,7 +46,11 @@ pub fn Workshop.receive(edit self, model: Model, conditions: [Condition]) -> Tag
 
   tag = @layout.receive(model)
   fitted = @layout.fitted(tag)
-  for at, serial in fitted { @stock.add(serial, conditions[at]) }
+  for at, serial in fitted {
+    invariant @stock.has_all_of(old @stock)
+
+    @stock.add(serial, conditions[at])
+  }
 
   // This much is known without any bench time: covers are sound, something in a donated machine
   // is dead, and the donor has said how it behaves.
@@ -61,6 +67,8 @@ pub fn Workshop.receive(edit self, model: Model, conditions: [Condition]) -> Tag
 }
 
 fn watch(edit stock: Stock, load: Load, signs: [Sign]) -> Seen {
+  claim stock.has_all_of(old stock)
+
   var symptoms = List<Symptom>()
   for sign in signs {
     if not stock.passes(load, sign.parts) { symptoms.push(sign.symptom) }
@@ -97,6 +105,17 @@ pub data Finished { entry: Entry, shipment: Shipment? = none }
 
 // Finishes the job in progress, if its time is up.
 pub fn Workshop.finish_job(edit self, now: Moment, hour: Duration) -> Finished? {
+  // Until a job's time is up, nothing moves and nothing is learned.
+  claim (result is not none) == ((old @queue).next_finish() is some(finish) and finish <= now)
+  claim if result is none {
+    identical(@layout, old @layout) and identical(@stock, old @stock)
+  }
+
+  // A part is shipped in the condition that it had.
+  claim if result?.shipment is some(shipment) {
+    every part in shipment.contents() { (old @stock).condition(part.serial) == part.condition }
+  }
+
   Booking { number, job, hours, finishes_at } = try @queue.pop_finished(now)
   work = job.carry_out(edit @layout) catch _ { panic("a queued job can be done") }
   var done = Finished { entry: Entry { number, job, hours, finished_at: finishes_at } }
@@ -124,6 +143,8 @@ pub fn Workshop.finish_job(edit self, now: Moment, hour: Duration) -> Finished? 
 }
 
 fn release_all(edit stock: Stock, parts: [(Serial, Name)]) -> List<ShippedPart> {
+  claim every part in result { (old stock).condition(part.serial) == part.condition }
+
   var released = List<ShippedPart>()
   for (serial, name) in parts {
     released.push(ShippedPart { serial, name, condition: stock.release(serial) })
