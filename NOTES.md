@@ -13,3 +13,19 @@
 5. I learn about a part only from a test that has had its bench hours, or once its machine's fate is known.
 6. A job that was accepted is done once, in its turn, whether or not I'm there.
 7. A shipped machine comes back if it had a faulty part, and never otherwise.
+
+## Other rules
+- Anyone who can reach the server may join as a volunteer. To add another lead technician, start it with a new `LEAD_NAME`.
+- Names of models and parts are 1 to 40 lower-case letters, digits or hyphens. A symptom has up to 200 characters, and a part takes 1 to 100 hours.
+- A model needs at least one symptom, and no part may need itself or be under itself. A working part may cover another.
+- A model can't be edited or removed, so a correction needs a new name. The catalog shows indirect needs and covers as well as direct ones.
+- A donation takes no bench time, and comes with the symptoms of a quick run. About one in three has a worn part, and one in seven has a second dead one.
+- A cover is in the way of everything beneath it, even if the covers between were left off.
+- A job has no effect until it finishes. So a machine holds its place on the rack until then, and a canceled job costs no bench hours.
+- A probe in a machine is refused if something that the part needs has been removed.
+- A failure that a known fault explains isn't shown as a clue against other parts.
+- When a part is binned or shipped, the clues that name it are dropped. What a shipment's report reveals isn't added to the evidence.
+- Changing `BENCH_HOUR` doesn't move the times of jobs that are queued, or of machines that are out.
+- The journal and a volunteer's shipments list the highest number first.
+- Quotas, each refused with 409: 1,000 models, and for each volunteer 500 parts and 100 queued jobs. With 1,000 clues, no test can be queued until some suspect parts have left.
+- Deleting an account deletes its workshop, journal and shipments.
