@@ -1,13 +1,13 @@
 // These tests break each rule in `State.rules` on purpose. The routes never do, so nothing else
 // would notice if a rule were weakened.
-import ./samples { kettle, send }
+import ./samples { kettle, loom, send }
 
-// Returns whether the rules let a volunteer make this edit, in a State where Ann has begun.
-fn is_allowed(user_id: Str, make_edit: fn(edit State)) -> Bool {
+// Returns whether the rules let this user make this edit, in a State where Ann has begun.
+fn is_allowed(user_id: Str, make_edit: fn(edit State), role: Int = 0) -> Bool {
   var before = State {}
   before.models.put("fog-kettle", kettle())
   before.workshops.put("ann", Private("ann", Workshop()))
-  var after = copy before, tx = saved_state.fake_tx(user_id, Moment.epoch())
+  var after = copy before, tx = saved_state.fake_tx(user_id, Moment.epoch(), role)
   make_edit(edit after)
   saved_state.run_rules(before, after, edit tx)
   tx.broken_rule is none
@@ -16,6 +16,21 @@ fn is_allowed(user_id: Str, make_edit: fn(edit State)) -> Bool {
 test "a volunteer can't add a model or remove one" {
   expect not is_allowed("ann", state => state.models.put("other", kettle()))
   expect not is_allowed("ann", state => state.models.remove("fog-kettle"))
+}
+
+test "even a lead technician can't change a model" {
+  expect not is_allowed("lead", state => state.models.put("fog-kettle", loom()), lead_role)
+  expect not is_allowed("lead", state => state.models.remove("fog-kettle"), lead_role)
+}
+
+fn add_models(edit state: State, count: Int) {
+  model = kettle()
+  for number in 0..count { state.models.put("{number}", model) }
+}
+
+test "the catalog holds 1,000 models" {
+  expect is_allowed("lead", state => add_models(edit state, 999), lead_role)
+  expect not is_allowed("lead", state => add_models(edit state, 1_000), lead_role)
 }
 
 test "a volunteer changes only their own workshop" {

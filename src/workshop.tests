@@ -1,3 +1,4 @@
+import ./queue { max_queued }
 import ./model { Design, PartDesign }
 import ./samples {
   bin, dew_pump, ember_coil, faults, fit, hood, kettle, loom, mood_lamp, next_kettle, probe, remove,
@@ -126,6 +127,7 @@ fn toy() -> Model {
 const toy_covers: List<List<Int>> = [[1, 2, 3], [3], [], []]
 
 type ToyPart = Int where 1 <= it <= 12
+type Layers = Int where 0 <= it <= 3
 type ToyTag = Int where 1 <= it <= 3
 
 type Move =
@@ -251,6 +253,7 @@ fn Workshop.expect_like(self, plain: Plain) {
 // All of the moves are queued before any is done, and the ones that aren't allowed are refused.
 test "matches a plain version of the game" (
   working: [(Condition, Condition); 3],
+  opened: [Layers; 3],
   moves: List<Move>,
   more: [Move; 40],
 ) {
@@ -263,8 +266,17 @@ test "matches a plain version of the game" (
     plain.conditions.extend(conditions)
   }
 
+  // Random moves would seldom dig down to a cell, so some of the layers over it come off first.
+  var script = List<Move>()
+  for at, layers in opened {
+    for serial in [4, 2, 3].first_items(layers) { script.push(:remove(twin(serial, at + 1))) }
+  }
+
+  script.extend(moves.first_items(max_queued - script.size - more.size))
+  script.extend(more)
+
   var expected = List<(Bool, Plain)>()
-  for move in moves.first_items(60).map(each => each) + more.map(each => each) {
+  for move in script {
     is_booked = {
       workshop.book([move.job()], noon, 1h)
       true
