@@ -1,5 +1,3 @@
-import arrays
-
 test "a quick pass leaves a part under suspicion of wear, and a soak clears it" {
   var evidence = Evidence()
   expect evidence.possible(1) == [:dead, :worn, :sound]
@@ -46,9 +44,9 @@ fn Trial.passes(self, conditions: [Condition]) -> Bool {
 }
 
 test "matches trying every condition of every part" (real: [Condition; 4], trials: List<Trial>) {
-  var evidence = Evidence(), consistent = List<[Condition; 4]>()
+  var evidence = Evidence(), consistent = List<List<Condition>>()
   for n in 0..81 {
-    consistent.push(arrays.map([1, 3, 9, 27], unit => Condition.all[n / unit % 3]))
+    consistent.push([1, 3, 9, 27].map(unit => Condition.all[n / unit % 3]))
   }
 
   for trial in trials {

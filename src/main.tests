@@ -260,8 +260,11 @@ test "whatever fails, a job is queued once and done once" with scenarios {
 test "whatever fails between visits, a machine ships once and comes back once" with scenarios {
   with_ann_and_kettle(ann => {
     expect book(ann, [run(1), send(1)]).status() == 201
-    simulate(() => wait(27h))
-    wait(5m)
+
+    // The faults come as the run finishes, as the machine ships, or as it comes back.
+    wait(each(1h, 2h, 26h) - 1s)
+    simulate(() => wait(2s))
+    wait(27h)
     expect ann.get("/journal").int_at("items.size") == 2
     expect ann.get("/shipments").int_at("items.size") == 1
     expect ann.get("/workshop").json_at("tally")
