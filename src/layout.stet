@@ -2,7 +2,7 @@
 // on a copy without giving anything away.
 import server/store
 import ./evidence { Serial }
-import ./model { Model, Name, Slot }
+import ./model { Design, Model, Name, Slot }
 
 // The rack is small, so that some machines have to be given up for parts.
 pub const rack_size = 4
@@ -47,6 +47,12 @@ pub type Layout {
         (old self).is_exposed(was) and (old self).is_exposed(now)
       }
     }
+  }
+
+  // A machine is of one model for as long as it's on the rack, and never returns once it has left.
+  claim every method {
+    @last_tag >= old @last_tag
+      and every tag, model in @machines { (old @machines).get(tag) == model or tag > old @last_tag }
   }
 
   // A part that has left the workshop never turns up in it again.
@@ -100,6 +106,37 @@ pub spec fn Layout.is_exposed(self, part: Part) -> Bool {
   if part.machine is some(tag) { @is_uncovered(tag, part.slot) }
 }
 
+// Rule 4 in the lead technician's terms. If they put the first slot in `chain` under the second,
+// that under the third and so on, the first can't be reached while any of the others has its part.
+pub proof fn described_covers_are_in_the_way(
+  design: Design,
+  layout: Layout,
+  tag: Tag,
+  chain: [Size],
+) {
+  require every i in 1..chain.size { design.says(chain[i - 1], :under, chain[i]) }
+  require chain.size > 0 and layout.is_uncovered(tag, chain[0])
+
+  claim if Model(design) returns model and layout.machines.get(tag) == model {
+    every _, part in layout.parts {
+      every i in 1..chain.size { part.machine != tag or part.slot != chain[i] }
+    }
+  }
+
+  if Model(design) returns model and layout.machines.get(tag) == model {
+    chain_stays_within(design, chain, model.slots[chain[0]].under, chain.size)
+  }
+}
+
+proof fn chain_stays_within(design: Design, chain: [Size], list: [Size], end: Int) {
+  require every i in 1..chain.size { design.says(chain[i - 1], :under, chain[i]) }
+  require 0 < end <= chain.size and design.stays_within(chain[0], :under, list)
+
+  claim every i in 1..end { list.has(chain[i]) }
+
+  if end > 1 { chain_stays_within(design, chain, list, end - 1) }
+}
+
 // Returns a slot of a machine, or fails if anything covers it.
 fn Layout.reach_slot(self, tag: Tag, at: Size) -> read Slot {
   claim succeeds == @is_uncovered(tag, at)
@@ -123,6 +160,10 @@ pub fn Layout.reach(self, serial: Serial) -> read Slot {
 
 // Puts a whole machine on the rack.
 pub fn Layout.receive(edit self, model: Model) -> Tag {
+  claim if succeeds {
+    @machines.get(result) == model and not (old @machines).has(result)
+  }
+
   if @machines.size >= rack_size { fail Refusal.rack_full }
   if @parts.size + model.slots.size > max_parts_in_workshop { fail Refusal.shelf_full }
   @last_tag += 1

@@ -55,16 +55,81 @@ pub table Flaw  | message: Literal {
 
 pub type BadDesign = in_part(at: Size, flaw: Flaw) | no_symptom
 
+// The two ways in which one part can name another.
+pub type Link = needs | under
+
+// Whether the lead technician wrote that the part at `from` needs, or is under, the one at `to`.
+pub spec fn Design.says(self, from: Int, link: Link, to: Int) -> Bool {
+  @parts.get(from) is some(part)
+    and @parts.get(to) is some(other)
+    and if link is :needs { part.needs.has(other.name) } else { part.under.has(other.name) }
+}
+
+// Whether `list` has each part that the one at `start` names, each that those name, and so on.
+pub spec fn Design.stays_within(self, start: Int, link: Link, list: [Size]) -> Bool {
+  every from in 0..@parts.size {
+    every to in 0..@parts.size {
+      if (from == start or list.has(from)) and @says(from, link, to) { list.has(to) }
+    }
+  }
+}
+
+// Whether `list` has those parts and no others.
+pub spec fn Design.leads_to_just(self, start: Int, link: Link, list: [Size]) -> Bool {
+  @stays_within(start, link, list) and every other: List<Size> {
+    if @stays_within(start, link, other) {
+      every at in list { other.has(at) }
+    }
+  }
+}
+
 pub fn Model.new(design: Design) -> Model {
+  // Each part that was described has a slot, in the same order.
+  claim if succeeds {
+    result.name == design.name
+      and result.slots.size == design.parts.size
+      and every at, slot in result.slots {
+        design.parts.get(at) is some(part)
+          and (slot.name, slot.is_cover, slot.hours, slot.symptom)
+            == (part.name, part.is_cover, part.hours, part.symptom)
+      }
+  }
+
+  // A slot lists every cover and every need that was described, however indirect, and no other.
+  claim if succeeds {
+    every at, slot in result.slots { design.leads_to_just(at, :under, slot.under) }
+  }
+
+  claim if succeeds {
+    every at, slot in result.slots { design.leads_to_just(at, :needs, slot.needs) }
+  }
+
   var needs = List<List<Size>>(), under = List<List<Size>>()
   for at, part in design.parts {
+    invariant needs.size == at and under.size == at
+    invariant every i in 0..at { design.position(design.parts[i].name) == i }
+    invariant every i in 0..at { design.are_positions(under[i], design.parts[i].under) }
+    invariant every i in 0..at { design.are_positions(needs[i], design.parts[i].needs) }
+
     if design.position(part.name) != at { fail BadDesign.in_part(at, :repeated_name) }
     needs.push(design.positions(part.needs) else fail BadDesign.in_part(at, :unknown_name))
     under.push(design.positions(part.under) else fail BadDesign.in_part(at, :unknown_name))
   }
 
+  prove every i in 0..design.parts.size {
+    every j: Size { under[i].has(j) == design.says(i, :under, j) }
+  }
+
+  prove every i in 0..design.parts.size {
+    every j: Size { needs[i].has(j) == design.says(i, :needs, j) }
+  }
+
   var slots = List<Slot>()
   for at, part in design.parts {
+    invariant slots.size == at
+    invariant every i, slot in slots { design.leads_to_just(i, :under, slot.under) }
+    invariant every i, slot in slots { design.leads_to_just(i, :needs, slot.needs) }
+
     PartDesign { name, is_cover, hours, symptom, .. } = part
     slot = Slot {
       name,
@@ -88,11 +153,26 @@ pub fn Model.new(design: Design) -> Model {
 
 fn Design.position(self, name: Str) -> Size? { @parts.find_where(part => part.name == name) }
 
+spec fn Design.are_positions(self, list: [Size], names: [Name]) -> Bool {
+  (every name in names { @position(name) is some(at) and list.has(at) })
+    and every at in list { @parts.get(at) is some(part) and names.has(part.name) }
+}
+
 // Returns none if one of the names is unknown.
 fn Design.positions(self, names: [Name]) -> List<Size>? {
+  claim if result is some(list) { @are_positions(list, names) }
+
   var found = List<Size>()
   for name in names { found.push_unique(try @position(name)) }
   found
+}
+
+spec fn has_all_linked(list: [Size], links: [List<Size>], start: Size) -> Bool {
+  every from, targets in links {
+    if from == start or list.has(from) {
+      every next in targets { list.has(next) }
+    }
+  }
 }
 
 // Returns everything that can be reached from `start` by one link or more.
@@ -100,6 +180,13 @@ fn follow(links: [List<Size>], start: Size) -> List<Size> {
   claim every next in links[start] { result.has(next) }
   claim every from in result {
     every next in links[from] { result.has(next) }
+  }
+
+  // It's the least list that has them.
+  claim every list: List<Size> {
+    if has_all_linked(list, links, start) {
+      every at in result { list.has(at) }
+    }
   }
 
   var found = copy links[start], done = 0
@@ -115,6 +202,8 @@ fn follow(links: [List<Size>], start: Size) -> List<Size> {
 // Returns every slot, in an order that takes each cover off before whatever is under it. A part is
 // under all that its covers are under, so it has more covers than any of them.
 pub fn Model.removal_order(self) -> List<Size> {
+  claim every at in 0..@slots.size { result.has(at) }
+
   order: List<Size> = List.filled_by(@slots.size, at => at)
   order.sorted_by(at => @slots[at].under.size)
 }
