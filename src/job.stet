@@ -44,8 +44,55 @@ table test_hours(load: Load) -> Int {
 
 const packing_hours = 1
 
+// What a job makes of a part, which is none if it's no longer in the workshop.
+spec fn Job.leaves(self, before: Layout, serial: Serial) -> Part? {
+  was = try before.parts.get(serial)
+  match self {
+    :remove(OnePart { part }) if serial == part => Part { ..was, machine: none }
+    :fit(Fitting { part, machine }) if serial == part => Part { ..was, machine }
+    :swap(Swap { part, other }) if serial == part =>
+      before.parts.get(other).map(twin => Part { ..was, machine: twin.machine })
+    :swap(Swap { part, other }) if serial == other =>
+      before.parts.get(part).map(twin => Part { ..was, machine: twin.machine })
+    :tear_down(OneMachine { machine }) if was.machine == machine => Part { ..was, machine: none }
+    :bin(OnePart { part }) if serial == part => none
+    :ship(OneMachine { machine }) if was.machine == machine => none
+    else => was
+  }
+}
+
+pub spec fn Effect.takes_away(self, serial: Serial) -> Bool {
+  match self {
+    :binned(binned) => binned == serial
+    :shipped(_, _, parts) => any part in parts { part.0 == serial }
+    :moved | :ran(_, _, _) | :probed(_, _) => false
+  }
+}
+
 // If this fails, `layout` may be left with the job half done.
 pub fn Job.carry_out(self, edit layout: Layout) -> Work {
+  // A job moves the parts that it's meant to, and no others.
+  claim if succeeds {
+    every serial: Serial { layout.parts.get(serial) == @leaves(old layout, serial) }
+  }
+
+  // No part is lost. Each is still in the workshop, or else is named as binned or shipped.
+  claim if succeeds {
+    every serial: Serial {
+      result.effect.takes_away(serial)
+        == ((old layout).parts.has(serial) and not layout.parts.has(serial))
+    }
+  }
+
+  claim if succeeds { (result.effect is :shipped(_, _, _)) == (self is :ship(_)) }
+
+  // A swap reaches both of its parts.
+  claim if succeeds and self is :swap(Swap { part, other }) {
+    every serial, was in (old layout).parts {
+      if serial == part or serial == other { (old layout).is_exposed(was) }
+    }
+  }
+
   match self {
     :run(Run { machine, load }) => {
       Work { hours: test_hours(load), effect: :ran(machine, load, signs(layout, machine)) }
@@ -100,6 +147,13 @@ fn parts_in(fitted: Map<Size, Serial>, slots: [Size], tag: Tag) -> List<Serial> 
 
 // Two parts of one kind change places. One of them may be on the shelf.
 fn exchange(edit layout: Layout, serial: Serial, other_serial: Serial) -> Int {
+  claim if succeeds {
+    every any_serial: Serial {
+      layout.parts.get(any_serial)
+        == Job.swap(Swap { part: serial, other: other_serial }).leaves(old layout, any_serial)
+    }
+  }
+
   part = copy layout.part(serial)
   other = copy layout.part(other_serial)
   if serial == other_serial or part.model != other.model or part.slot != other.slot {
@@ -118,9 +172,27 @@ fn exchange(edit layout: Layout, serial: Serial, other_serial: Serial) -> Int {
 // Strips a machine to the shelf and scraps its frame. That takes half as long as removing each part
 // with care.
 fn tear_down(edit layout: Layout, tag: Tag) -> Int {
+  claim if succeeds {
+    every serial: Serial {
+      layout.parts.get(serial)
+        == Job.tear_down(OneMachine { machine: tag }).leaves(old layout, serial)
+    }
+  }
+
   fitted = layout.fitted(tag)
   var hours = 0
-  for at in layout.model(tag).removal_order() {
+  order = layout.model(tag).removal_order()
+  for done, at in order {
+    invariant every serial: Serial { layout.parts.has(serial) == (old layout).parts.has(serial) }
+    invariant every serial, was in (old layout).parts {
+      layout.parts.get(serial)
+        == if was.machine == tag and order[..done].has(was.slot) {
+          Part { ..was, machine: none }
+        } else {
+          was
+        }
+    }
+
     if fitted.get(at) is some(serial) { hours += layout.remove(serial) }
   }
 
@@ -129,6 +201,24 @@ fn tear_down(edit layout: Layout, tag: Tag) -> Int {
 }
 
 fn ship(edit layout: Layout, tag: Tag) -> Effect {
+  // Only a whole machine is shipped, with each of its parts once.
+  claim if succeeds {
+    result is :shipped(machine, _, parts)
+      and machine == tag
+      and (old layout).machines.get(tag)?.slots.size == parts.size
+      and every at, part in parts { (old layout).is_in_slot(part.0, tag, at) }
+  }
+
+  claim if succeeds {
+    every serial, part in (old layout).parts { result.takes_away(serial) == (part.machine == tag) }
+  }
+
+  claim if succeeds {
+    every serial: Serial {
+      layout.parts.get(serial) == Job.ship(OneMachine { machine: tag }).leaves(old layout, serial)
+    }
+  }
+
   model = layout.model(tag)
   fitted = layout.fitted(tag)
   var parts = List<(Serial, Name)>()

@@ -29,6 +29,13 @@ pub type Layout {
     if part.machine is some(tag) { @machines.has(tag) }
   }
 
+  // A part in a machine is in one of its slots, and was made for that model.
+  claim every _, part in @parts {
+    if part.machine is some(tag) and @machines.get(tag) is some(model) {
+      part.slot < model.slots.size and part.model == model.name
+    }
+  }
+
   // No slot holds two parts.
   // allow(slow-guard): a workshop has at most 500 parts.
   claim every serial, part in @parts {
@@ -85,8 +92,17 @@ pub fn Layout.part(self, serial: Serial) -> read Part {
   @parts.get(serial) else fail Refusal.no_such_part(serial)
 }
 
+pub spec fn Layout.is_in_slot(self, serial: Serial, tag: Tag, at: Int) -> Bool {
+  @parts.get(serial) is some(part) and part.machine == tag and part.slot == at
+}
+
 // Returns the part in each of a machine's slots that has one.
 pub fn Layout.fitted(self, tag: Tag) -> Map<Size, Serial> {
+  claim every at, serial in result { @is_in_slot(serial, tag, at) }
+  claim every serial, part in @parts {
+    if part.machine == tag { result.get(part.slot) == serial }
+  }
+
   var found = Map<Size, Serial>()
   for serial, part in @parts {
     if part.machine == tag { found[part.slot] = serial }
@@ -191,6 +207,7 @@ spec fn Layout.has_moved_only(self, earlier: Layout, serial: Serial, to: Tag?) -
 // Moves a part to the shelf, and returns the hours that it takes.
 pub fn Layout.remove(edit self, serial: Serial) -> Int {
   claim if succeeds { @has_moved_only(old self, serial, to: none) }
+  claim identical(@machines, old @machines)
 
   hours = @reach(serial).hours
   @parts[serial] = Part { ..@part(serial), machine: none }
@@ -200,6 +217,7 @@ pub fn Layout.remove(edit self, serial: Serial) -> Int {
 // Moves a part from the shelf into a machine, and returns the hours that it takes.
 pub fn Layout.fit(edit self, serial: Serial, tag: Tag) -> Int {
   claim if succeeds { @has_moved_only(old self, serial, to: tag) }
+  claim identical(@machines, old @machines)
 
   part = @part(serial)
   if part.machine is not none { fail Refusal.in_machine(serial) }
@@ -215,6 +233,13 @@ pub fn Layout.fit(edit self, serial: Serial, tag: Tag) -> Int {
 
 // Throws away a part from the shelf.
 pub fn Layout.bin(edit self, serial: Serial) {
+  claim succeeds == ((old @parts).get(serial) is some(part) and part.machine is none)
+  claim if succeeds {
+    every other: Serial {
+      @parts.get(other) == if other == serial { none } else { (old @parts).get(other) }
+    }
+  }
+
   if @part(serial).machine is not none { fail Refusal.in_machine(serial) }
   @parts.retain((other, _) => other != serial)
 }
@@ -223,6 +248,7 @@ pub fn Layout.bin(edit self, serial: Serial) {
 pub fn Layout.send_away(edit self, tag: Tag) {
   claim not @machines.has(tag)
   claim every serial, part in old @parts { @parts.has(serial) == (part.machine != tag) }
+  claim every serial, part in @parts { (old @parts).get(serial) == part }
 
   @parts.retain((_, part) => part.machine != tag)
   @machines.retain((other, _) => other != tag)
