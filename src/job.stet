@@ -3,7 +3,7 @@
 import json { Json }
 import ./evidence { Load, Serial }
 import ./layout { Layout, Part, Refusal, Tag }
-import ./model { Name, Symptom }
+import ./model { Model, Name, Symptom }
 
 pub type Job =
   | run(Run)
@@ -61,6 +61,20 @@ spec fn Job.leaves(self, before: Layout, serial: Serial) -> Part? {
   }
 }
 
+pub spec fn Job.has_effect(self, before: Layout, effect: Effect) -> Bool {
+  match self {
+    :run(run) => effect is :ran(tag, load, found)
+      and (tag, load) == (run.machine, run.load)
+      and are_signs_of(found, before, tag)
+    :probe(probe) => effect is :probed(load, parts)
+      and load == probe.load
+      and are_probed_with(parts, before, probe.part)
+    :bin(bin) => effect == :binned(bin.part)
+    :ship(ship) => effect is :shipped(tag, _, _) and tag == ship.machine
+    :remove(_) | :fit(_) | :swap(_) | :tear_down(_) => effect is :moved
+  }
+}
+
 pub spec fn Effect.takes_away(self, serial: Serial) -> Bool {
   match self {
     :binned(binned) => binned == serial
@@ -84,7 +98,8 @@ pub fn Job.carry_out(self, edit layout: Layout) -> Work {
     }
   }
 
-  claim if succeeds { (result.effect is :shipped(_, _, _)) == (self is :ship(_)) }
+  // A test puts the load that was asked for on the right parts, and no other job tests anything.
+  claim if succeeds { @has_effect(old layout, result.effect) }
 
   // A swap reaches both of its parts.
   claim if succeeds and self is :swap(Swap { part, other }) {
@@ -115,15 +130,48 @@ pub fn Job.carry_out(self, edit layout: Layout) -> Work {
   }
 }
 
+// Whether `parts` are just the one in a machine's slot, and those in the slots that it needs.
+spec fn are_behind(parts: [Serial], layout: Layout, tag: Tag, at: Int) -> Bool {
+  opaque
+  layout.machines.get(tag)?.slots.get(at) is some(slot) and every serial: Serial {
+    parts.has(serial)
+      == (layout.parts.get(serial) is some(part)
+        and part.machine == tag
+        and (part.slot == at or slot.needs.has(part.slot)))
+  }
+}
+
+// The positions, up to `end`, of the slots that have a symptom.
+spec fn with_symptoms(model: Model, end: Int) -> [Int] {
+  range_list(0, end).filter(at => model.slots.get(at)?.symptom is not none)
+}
+
+// Whether each of these slots has its sign, with its symptom and the parts behind it.
+spec fn are_signs_at(found: [Sign], layout: Layout, tag: Tag, slots: [Int]) -> Bool {
+  found.size == slots.size and every i, sign in found {
+    layout.machines.get(tag)?.slots.get(slots[i])?.symptom == sign.symptom
+      and are_behind(sign.parts, layout, tag, slots[i])
+  }
+}
+
+spec fn are_signs_of(found: [Sign], layout: Layout, tag: Tag) -> Bool {
+  layout.machines.get(tag) is some(model)
+    and are_signs_at(found, layout, tag, with_symptoms(model, model.slots.size))
+}
+
 // Returns what can be seen by switching a machine on. Its covers may be off.
 pub fn signs(layout: Layout, tag: Tag) -> List<Sign> {
+  claim if succeeds { are_signs_of(result, layout, tag) }
+
   model = layout.model(tag)
   fitted = layout.fitted(tag)
   var found = List<Sign>()
   for at, slot in model.slots {
+    invariant are_signs_at(found, layout, tag, with_symptoms(model, at))
+
     if not slot.is_cover and not fitted.has(at) { fail Refusal.missing_parts(tag) }
     if slot.symptom is some(symptom) {
-      found.push(Sign { symptom, parts: parts_in(fitted, slot.needs + [at], tag) })
+      found.push(Sign { symptom, parts: parts_behind(layout, fitted, tag, at) })
     }
   }
 
@@ -131,18 +179,44 @@ pub fn signs(layout: Layout, tag: Tag) -> List<Sign> {
 }
 
 // A part on the shelf is tested alone. One in a machine is tested along with all that it needs.
+spec fn are_probed_with(parts: [Serial], layout: Layout, serial: Serial) -> Bool {
+  layout.parts.get(serial) is some(part)
+    and if part.machine is some(tag) {
+      are_behind(parts, layout, tag, part.slot)
+    } else {
+      parts == [serial]
+    }
+}
+
 fn probed_parts(layout: Layout, serial: Serial) -> List<Serial> {
   claim if succeeds {
     layout.parts.get(serial) is some(part) and layout.is_exposed(part)
   }
 
+  claim if succeeds { are_probed_with(result, layout, serial) }
+
   part = layout.part(serial)
   tag = part.machine else return [serial]
-  parts_in(layout.fitted(tag), layout.reach(serial).needs + [part.slot], tag)
+  _ = layout.reach(serial)
+  parts_behind(layout, layout.fitted(tag), tag, part.slot)
 }
 
-fn parts_in(fitted: Map<Size, Serial>, slots: [Size], tag: Tag) -> List<Serial> {
-  slots.map(at => fitted.get(at) else fail Refusal.missing_parts(tag)).sorted()
+// `fitted` is passed in so that a run doesn't work it out again for each symptom.
+fn parts_behind(layout: Layout, fitted: Map<Size, Serial>, tag: Tag, at: Size) -> List<Serial> {
+  proved require layout.has_fitted(tag, fitted)
+  claim if succeeds { are_behind(result, layout, tag, at) }
+
+  slots = layout.model(tag).slots[at].needs + [at]
+  found = slots.map(each => fitted.get(each) else fail Refusal.missing_parts(tag))
+  prove every serial in found {
+    layout.parts.get(serial) is some(part) and part.machine == tag and slots.has(part.slot)
+  }
+
+  prove every serial, part in layout.parts {
+    if part.machine == tag and slots.has(part.slot) { found.has(serial) }
+  }
+
+  found.sorted()
 }
 
 // Two parts of one kind change places. One of them may be on the shelf.

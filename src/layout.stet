@@ -96,12 +96,16 @@ pub spec fn Layout.is_in_slot(self, serial: Serial, tag: Tag, at: Int) -> Bool {
   @parts.get(serial) is some(part) and part.machine == tag and part.slot == at
 }
 
+// Whether `fitted` has each of a machine's parts under its slot, and nothing else.
+pub spec fn Layout.has_fitted(self, tag: Tag, fitted: Map<Size, Serial>) -> Bool {
+  (every at, serial in fitted { @is_in_slot(serial, tag, at) }) and every serial, part in @parts {
+    if part.machine == tag { fitted.get(part.slot) == serial }
+  }
+}
+
 // Returns the part in each of a machine's slots that has one.
 pub fn Layout.fitted(self, tag: Tag) -> Map<Size, Serial> {
-  claim every at, serial in result { @is_in_slot(serial, tag, at) }
-  claim every serial, part in @parts {
-    if part.machine == tag { result.get(part.slot) == serial }
-  }
+  claim @has_fitted(tag, result)
 
   var found = Map<Size, Serial>()
   for serial, part in @parts {
