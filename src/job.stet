@@ -45,7 +45,7 @@ table test_hours(load: Load) -> Int {
 const packing_hours = 1
 
 // What a job makes of a part, which is none if it's no longer in the workshop.
-spec fn Job.leaves(self, before: Layout, serial: Serial) -> Part? {
+pub spec fn Job.leaves(self, before: Layout, serial: Serial) -> Part? {
   was = try before.parts.get(serial)
   match self {
     :remove(OnePart { part }) if serial == part => Part { ..was, machine: none }
@@ -101,6 +101,14 @@ pub fn Job.carry_out(self, edit layout: Layout) -> Work {
   // A test puts the load that was asked for on the right parts, and no other job tests anything.
   claim if succeeds { @has_effect(old layout, result.effect) }
 
+  claim if succeeds and result.effect is :shipped(tag, _, parts) {
+    are_whole(parts, old layout, tag)
+  }
+
+  claim if succeeds and self is :ship(gone) | :tear_down(gone) {
+    not layout.machines.has(gone.machine)
+  }
+
   // A swap reaches both of its parts.
   claim if succeeds and self is :swap(Swap { part, other }) {
     every serial, was in (old layout).parts {
@@ -133,12 +141,14 @@ pub fn Job.carry_out(self, edit layout: Layout) -> Work {
 // Whether `parts` are just the one in a machine's slot, and those in the slots that it needs.
 spec fn are_behind(parts: [Serial], layout: Layout, tag: Tag, at: Int) -> Bool {
   opaque
-  layout.machines.get(tag)?.slots.get(at) is some(slot) and every serial: Serial {
-    parts.has(serial)
-      == (layout.parts.get(serial) is some(part)
-        and part.machine == tag
-        and (part.slot == at or slot.needs.has(part.slot)))
-  }
+
+  claim if result { parts.all(serial => layout.parts.has(serial)) }
+
+  layout.machines.get(tag)?.slots.get(at) is some(slot)
+    and (every serial in parts { layout.parts.has(serial) })
+    and every serial, part in layout.parts {
+      parts.has(serial) == (part.machine == tag and (part.slot == at or slot.needs.has(part.slot)))
+    }
 }
 
 // The positions, up to `end`, of the slots that have a symptom.
@@ -274,13 +284,15 @@ fn tear_down(edit layout: Layout, tag: Tag) -> Int {
   hours.ceil_div(2)
 }
 
+// Whether `parts` has the part in each of a machine's slots, in order.
+pub spec fn are_whole(parts: [(Serial, Name)], layout: Layout, tag: Tag) -> Bool {
+  layout.machines.get(tag)?.slots.size == parts.size
+    and every at, part in parts { layout.is_in_slot(part.0, tag, at) }
+}
+
 fn ship(edit layout: Layout, tag: Tag) -> Effect {
-  // Only a whole machine is shipped, with each of its parts once.
   claim if succeeds {
-    result is :shipped(machine, _, parts)
-      and machine == tag
-      and (old layout).machines.get(tag)?.slots.size == parts.size
-      and every at, part in parts { (old layout).is_in_slot(part.0, tag, at) }
+    result is :shipped(machine, _, parts) and machine == tag and are_whole(parts, old layout, tag)
   }
 
   claim if succeeds {

@@ -36,7 +36,7 @@ pub fn Shipment.new(
   shipped_at: Moment,
   hour: Duration,
 ) -> Shipment {
-  claim result.parts == parts and not result.is_settled
+  claim result.machine == machine and result.parts == parts and not result.is_settled
 
   var hours = warranty_hours
   for part in parts { hours = min(hours, hours_in_use(part.condition)) }
@@ -44,6 +44,10 @@ pub fn Shipment.new(
 }
 
 pub spec fn Shipment.contents(self) -> [ShippedPart] { @parts }
+
+pub spec fn Shipment.has_part(self, serial: Serial) -> Bool {
+  any part in @parts { part.serial == serial }
+}
 
 // Returns when the machine's fate becomes known, or none if it already is.
 pub fn Shipment.settles_at(self) -> Moment? {

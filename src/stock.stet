@@ -19,6 +19,8 @@ pub fn Stock.new() -> Stock { Stock {} }
 
 pub spec fn Stock.condition(self, serial: Serial) -> Condition? { @conditions.get(serial) }
 
+pub spec fn Stock.truth(self) -> Conditions { @conditions }
+
 // Whether each part that's in both has the same condition in both.
 pub spec fn Stock.keeps_conditions_of(self, earlier: Stock) -> Bool {
   every serial: Serial {
@@ -33,8 +35,15 @@ pub spec fn Stock.has_all_of(self, earlier: Stock) -> Bool {
   }
 }
 
+spec fn Stock.differs_only_at(self, earlier: Stock, serial: Serial) -> Bool {
+  every other: Serial {
+    other == serial or @condition(other) == earlier.condition(other)
+  }
+}
+
 pub fn Stock.add(edit self, serial: Serial, condition: Condition) {
-  claim @condition(serial) == condition and @has_all_of(old self)
+  proved require @condition(serial) is none
+  claim @condition(serial) == condition and @differs_only_at(old self, serial)
 
   if @conditions.has(serial) { panic("a serial is only used once") }
   @conditions[serial] = condition
@@ -42,6 +51,7 @@ pub fn Stock.add(edit self, serial: Serial, condition: Condition) {
 
 // Runs a test on some parts, and adds its result to the evidence. Returns whether it passed.
 pub fn Stock.passes(edit self, load: Load, parts: [Serial]) -> Bool {
+  proved require every serial in parts { @condition(serial) is not none }
   claim result == every serial in parts { @condition(serial)?.withstands(load) == true }
   claim identical(@conditions, old @conditions)
 
@@ -53,7 +63,9 @@ pub fn Stock.passes(edit self, load: Load, parts: [Serial]) -> Bool {
 
 // Takes a part out of the workshop for good, and returns its condition.
 pub fn Stock.release(edit self, serial: Serial) -> Condition {
+  proved require @condition(serial) is not none
   claim result == (old self).condition(serial) and @condition(serial) is none
+  claim @differs_only_at(old self, serial)
 
   condition = @conditions.swap_remove(serial) else panic("a part only leaves once")
   @evidence.forget(serial)

@@ -33,6 +33,10 @@ pub type Workshop {
   pub readonly queue: Queue = Queue(),
   pub readonly tally: Tally = Tally {},
 }
+  // Each part in the workshop has a hidden condition, and nothing else has one.
+  claim every serial, _ in @layout.parts { @stock.condition(serial) is not none }
+  claim every serial, _ in @stock.truth() { @layout.parts.has(serial) }
+
   // Whatever is done in a workshop, each part that stays in it keeps its condition.
   claim every method { @stock.keeps_conditions_of(old @stock) }
 
@@ -43,31 +47,67 @@ pub fn Workshop.new() -> Workshop { Workshop {} }
 // Takes in a machine whose parts are in these conditions, in the order of its slots.
 pub fn Workshop.receive(edit self, model: Model, conditions: [Condition]) -> Tag {
   require conditions.size == model.slots.size
+  claim if succeeds {
+    @layout.machines.get(result) == model and every serial, part in @layout.parts {
+      if part.machine == result { @stock.condition(serial) == conditions.get(part.slot) }
+    }
+  }
+
+  // No other part is touched.
+  claim every serial, part in old @layout.parts { @layout.parts.get(serial) == part }
 
   tag = @layout.receive(model)
   fitted = @layout.fitted(tag)
   for at, serial in fitted {
     invariant @stock.has_all_of(old @stock)
+    invariant every other, part in @layout.parts {
+      if part.machine == tag {
+        @stock.condition(other)
+          == if _rest.has(part.slot) { none } else { conditions.get(part.slot) }
+      }
+    }
+
+    invariant every other: Serial { @stock.condition(other) is none or @layout.parts.has(other) }
 
     @stock.add(serial, conditions[at])
   }
 
+  prove every serial, part in @layout.parts {
+    if part.machine != tag { (old @layout).parts.has(serial) }
+  }
+
+  prove every serial, _ in old @layout.parts { (old @stock).condition(serial) is not none }
+  prove every serial, _ in old @layout.parts { @stock.condition(serial) is not none }
+  prove every _, part in @layout.parts {
+    if part.machine == tag { part.slot < conditions.size }
+  }
+
+  prove every serial, part in @layout.parts {
+    if part.machine == tag { @stock.condition(serial) == conditions.get(part.slot) }
+  }
+
+  prove every serial, _ in @layout.parts { @stock.condition(serial) is not none }
+  spec stocked = @stock
+
   // This much is known without any bench time: covers are sound, something in a donated machine
   // is dead, and the donor has said how it behaves.
-  _ = @stock.passes(:soak, fitted.filter_map((at, serial) => if model.slots[at].is_cover {
-    serial
-  } else {
-    none
-  }))
-
-  _ = @stock.passes(:quick, fitted.values())
+  serials = fitted.values()
+  prove every serial in serials { @layout.parts.get(serial)?.machine == tag }
+  covers = serials.filter(serial => model.slots[@layout.parts[serial].slot].is_cover)
+  _ = @stock.passes(:soak, covers)
+  _ = @stock.passes(:quick, serials)
+  prove identical(@stock.truth(), stocked.truth())
   signs = job.signs(@layout, tag) catch _ { panic("a machine arrives whole") }
   @last_runs[tag] = watch(edit @stock, :quick, signs)
   tag
 }
 
 fn watch(edit stock: Stock, load: Load, signs: [Sign]) -> Seen {
-  claim stock.has_all_of(old stock)
+  proved require every sign in signs {
+    every serial in sign.parts { stock.condition(serial) is not none }
+  }
+
+  claim identical(stock.truth(), (old stock).truth())
 
   var symptoms = List<Symptom>()
   for sign in signs {
@@ -101,6 +141,10 @@ pub data Entry {
 
 pub Entry is Json
 
+pub fn Entry.booking(self) -> Booking {
+  Booking { number: @number, job: @job, hours: @hours, finishes_at: @finished_at }
+}
+
 pub data Finished { entry: Entry, shipment: Shipment? = none }
 
 // Finishes the job in progress, if its time is up.
@@ -114,6 +158,34 @@ pub fn Workshop.finish_job(edit self, now: Moment, hour: Duration) -> Finished? 
   // A part is shipped in the condition that it had.
   claim if result?.shipment is some(shipment) {
     every part in shipment.contents() { (old @stock).condition(part.serial) == part.condition }
+  }
+
+  // A shipment has just the parts that were in its machine, and none of them is still here.
+  claim if result?.shipment is some(shipment) {
+    every serial, part in old @layout.parts {
+      shipment.has_part(serial) == (part.machine == shipment.machine)
+    }
+  }
+
+  claim if result?.shipment is some(shipment) {
+    not @layout.machines.has(shipment.machine)
+      and every part in shipment.contents() { not @layout.parts.has(part.serial) }
+  }
+
+  // No part is lost. It's still here, or was shipped, or the job was to bin it.
+  claim if result is some(done) {
+    every serial, _ in old @layout.parts {
+      @layout.parts.has(serial)
+        or done.shipment?.has_part(serial) == true
+        or done.entry.job is :bin(binned) and binned.part == serial
+    }
+  }
+
+  // What's done is the first job in the queue, and the journal is told of that one.
+  claim if result is some(Finished { entry, .. }) {
+    old @queue.bookings == [entry.booking()] + @queue.bookings and every serial: Serial {
+      @layout.parts.get(serial) == entry.job.leaves(old @layout, serial)
+    }
   }
 
   Booking { number, job, hours, finishes_at } = try @queue.pop_finished(now)
@@ -143,10 +215,31 @@ pub fn Workshop.finish_job(edit self, now: Moment, hour: Duration) -> Finished? 
 }
 
 fn release_all(edit stock: Stock, parts: [(Serial, Name)]) -> List<ShippedPart> {
+  proved require every part in parts { stock.condition(part.0) is not none }
+  proved require every j in 0..parts.size {
+    every i in 0..j { parts[i].0 != parts[j].0 }
+  }
+
+  claim result.size == parts.size and every at, part in result { part.serial == parts[at].0 }
   claim every part in result { (old stock).condition(part.serial) == part.condition }
+  claim every serial: Serial {
+    stock.condition(serial)
+      == if parts.any(part => part.0 == serial) { none } else { (old stock).condition(serial) }
+  }
 
   var released = List<ShippedPart>()
-  for (serial, name) in parts {
+  for done, (serial, name) in parts {
+    invariant released.size == done and every at, part in released { part.serial == parts[at].0 }
+    invariant every part in released { (old stock).condition(part.serial) == part.condition }
+    invariant every other: Serial {
+      stock.condition(other)
+        == if parts[..done].any(part => part.0 == other) {
+          none
+        } else {
+          (old stock).condition(other)
+        }
+    }
+
     released.push(ShippedPart { serial, name, condition: stock.release(serial) })
   }
 
@@ -171,11 +264,21 @@ pub data Suspect is Json {
 
 // Returns the suspects in a machine, or on the shelf if `place` is none. The likeliest come first.
 pub fn Workshop.suspects(self, place: Tag?) -> List<Suspect> {
-  // Every real fault is listed.
+  // Every part there is sound, or else is listed with its real fault.
   claim every serial, part in @layout.parts {
-    if part.machine == place and @stock.condition(serial) is some(real) and real is not :sound {
-      any suspect in result { suspect.serial == serial and suspect.could_be.has(real) }
+    if part.machine == place {
+      @stock.condition(serial) is some(real)
+        and (real is :sound
+          or any suspect in result { suspect.serial == serial and suspect.could_be.has(real) })
     }
+  }
+
+  // Each suspect is there, and has a fault that it could be.
+  claim every suspect in result {
+    @layout.parts.get(suspect.serial) is some(part)
+      and part.machine == place
+      and not suspect.could_be.is_empty()
+      and not suspect.could_be.has(:sound)
   }
 
   // Nothing that the evidence rules out is listed.
