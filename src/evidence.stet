@@ -115,6 +115,13 @@ pub fn Evidence.forget(edit self, serial: Serial) {
     if (old self).allows(conditions) { @allows(conditions) }
   }
 
+  // What's known of the other parts stays as it was.
+  claim every other: Serial {
+    every condition: Condition {
+      other == serial or @could_be(other, condition) == (old self).could_be(other, condition)
+    }
+  }
+
   @clues.retain(clue => not clue.parts.has(serial))
   _ = @at_worst.swap_remove(serial)
 }

@@ -164,7 +164,7 @@ spec fn are_signs_at(found: [Sign], layout: Layout, tag: Tag, slots: [Int]) -> B
   }
 }
 
-spec fn are_signs_of(found: [Sign], layout: Layout, tag: Tag) -> Bool {
+pub spec fn are_signs_of(found: [Sign], layout: Layout, tag: Tag) -> Bool {
   layout.machines.get(tag) is some(model)
     and are_signs_at(found, layout, tag, with_symptoms(model, model.slots.size))
 }
@@ -189,7 +189,7 @@ pub fn signs(layout: Layout, tag: Tag) -> List<Sign> {
 }
 
 // A part on the shelf is tested alone. One in a machine is tested along with all that it needs.
-spec fn are_probed_with(parts: [Serial], layout: Layout, serial: Serial) -> Bool {
+pub spec fn are_probed_with(parts: [Serial], layout: Layout, serial: Serial) -> Bool {
   layout.parts.get(serial) is some(part)
     and if part.machine is some(tag) {
       are_behind(parts, layout, tag, part.slot)

@@ -1,7 +1,7 @@
 // The hidden condition of each part in a workshop. It's kept by serial, and this module knows
 // nothing of where a part is, so moving one can't change it.
 import server/store
-import ./evidence { Condition, Conditions, Evidence, Load, Serial, condition_in }
+import ./evidence { Condition, Conditions, Evidence, Load, Serial, condition_in, would_pass }
 
 pub type Stock { conditions: Conditions = Map(), pub readonly evidence: Evidence = Evidence() }
   // The evidence never rules out the truth.
@@ -49,11 +49,35 @@ pub fn Stock.add(edit self, serial: Serial, condition: Condition) {
   @conditions[serial] = condition
 }
 
+// Whether the evidence has gained just the true results of testing each of these sets of parts.
+pub spec fn Stock.has_learned(self, earlier: Stock, load: Load, tests: [[Serial]]) -> Bool {
+  every other: Conditions {
+    @evidence.allows(other)
+      == (earlier.evidence.allows(other) and every parts in tests {
+        would_pass(other, load, parts) == would_pass(earlier.conditions, load, parts)
+      })
+  }
+}
+
+// Whether nothing more is ruled out than was, and nothing is forgotten of a part that's still here.
+pub spec fn Stock.knows_as_much_as(self, earlier: Stock) -> Bool {
+  (every other: Conditions {
+    if earlier.evidence.allows(other) { @evidence.allows(other) }
+  })
+    and every serial, _ in @conditions {
+      every condition: Condition {
+        @evidence.could_be(serial, condition) == earlier.evidence.could_be(serial, condition)
+      }
+    }
+}
+
 // Runs a test on some parts, and adds its result to the evidence. Returns whether it passed.
 pub fn Stock.passes(edit self, load: Load, parts: [Serial]) -> Bool {
   proved require every serial in parts { @condition(serial) is not none }
   claim result == every serial in parts { @condition(serial)?.withstands(load) == true }
   claim identical(@conditions, old @conditions)
+  claim result == would_pass(@conditions, load, parts)
+  claim @has_learned(old self, load, [parts])
 
   if not parts.all(serial => @conditions.has(serial)) { panic("a tested part is in stock") }
   passed = parts.all(serial => condition_in(@conditions, serial).withstands(load))
@@ -65,7 +89,7 @@ pub fn Stock.passes(edit self, load: Load, parts: [Serial]) -> Bool {
 pub fn Stock.release(edit self, serial: Serial) -> Condition {
   proved require @condition(serial) is not none
   claim result == (old self).condition(serial) and @condition(serial) is none
-  claim @differs_only_at(old self, serial)
+  claim @differs_only_at(old self, serial) and @knows_as_much_as(old self)
 
   condition = @conditions.swap_remove(serial) else panic("a part only leaves once")
   @evidence.forget(serial)

@@ -1,8 +1,8 @@
 // One volunteer's workshop: where the parts are, what state they're in, and the work on the bench.
 import json { Json }
 import server/store
-import ./evidence { Clue, Condition, Load, Serial }
-import ./job { Job, Sign }
+import ./evidence { Clue, Condition, Load, Serial, would_pass }
+import ./job { Job, Sign, are_probed_with, are_signs_of }
 import ./layout { Layout, Tag }
 import ./model { Model, Name, Symptom }
 import ./queue { Booking, NotBooked, Queue }
@@ -102,15 +102,25 @@ pub fn Workshop.receive(edit self, model: Model, conditions: [Condition]) -> Tag
   tag
 }
 
+spec fn symptoms_of(stock: Stock, load: Load, signs: [Sign]) -> [Symptom] {
+  signs.filter(sign => not would_pass(stock.truth(), load, sign.parts)).map(sign => sign.symptom)
+}
+
 fn watch(edit stock: Stock, load: Load, signs: [Sign]) -> Seen {
   proved require every sign in signs {
     every serial in sign.parts { stock.condition(serial) is not none }
   }
 
   claim identical(stock.truth(), (old stock).truth())
+  claim result.symptoms == symptoms_of(old stock, load, signs)
+  claim stock.has_learned(old stock, load, signs.map(sign => sign.parts))
 
   var symptoms = List<Symptom>()
-  for sign in signs {
+  for done, sign in signs {
+    invariant identical(stock.truth(), (old stock).truth())
+    invariant symptoms == symptoms_of(old stock, load, signs[..done])
+    invariant stock.has_learned(old stock, load, signs[..done].map(each => each.parts))
+
     if not stock.passes(load, sign.parts) { symptoms.push(sign.symptom) }
   }
 
@@ -188,6 +198,27 @@ pub fn Workshop.finish_job(edit self, now: Moment, hour: Duration) -> Finished? 
     }
   }
 
+  // A test's entry has its true result, and the evidence gains that and no more.
+  claim if result is some(Finished { entry, .. }) and entry.job is :probe(probe) {
+    entry.reading is some(Reading { parts, passed })
+      and are_probed_with(parts, old @layout, probe.part)
+      and passed == would_pass((old @stock).truth(), probe.load, parts)
+      and @stock.has_learned(old @stock, probe.load, [parts])
+  }
+
+  claim if result is some(Finished { entry, .. }) and entry.job is :run(run) {
+    any signs: List<Sign> {
+      are_signs_of(signs, old @layout, run.machine)
+        and entry.symptoms == symptoms_of(old @stock, run.load, signs)
+        and @stock.has_learned(old @stock, run.load, signs.map(sign => sign.parts))
+    }
+  }
+
+  // No other job shows anything, or makes the evidence forget a part that's still here.
+  claim if result is some(Finished { entry, .. }) and entry.job is not :run(_) | :probe(_) {
+    entry.symptoms is none and entry.reading is none and @stock.knows_as_much_as(old @stock)
+  }
+
   Booking { number, job, hours, finishes_at } = try @queue.pop_finished(now)
   work = job.carry_out(edit @layout) catch _ { panic("a queued job can be done") }
   var done = Finished { entry: Entry { number, job, hours, finished_at: finishes_at } }
@@ -227,8 +258,11 @@ fn release_all(edit stock: Stock, parts: [(Serial, Name)]) -> List<ShippedPart> 
       == if parts.any(part => part.0 == serial) { none } else { (old stock).condition(serial) }
   }
 
+  claim stock.knows_as_much_as(old stock)
+
   var released = List<ShippedPart>()
   for done, (serial, name) in parts {
+    invariant stock.knows_as_much_as(old stock)
     invariant released.size == done and every at, part in released { part.serial == parts[at].0 }
     invariant every part in released { (old stock).condition(part.serial) == part.condition }
     invariant every other: Serial {
