@@ -75,6 +75,15 @@ pub spec fn Job.has_effect(self, before: Layout, effect: Effect) -> Bool {
   }
 }
 
+// A quick test takes 1 bench hour, and a soak takes 6.
+pub spec fn Job.may_take(self, hours: Int) -> Bool {
+  match self {
+    :run(Run { load, .. }) | :probe(Probe { load, .. }) => hours
+      == if load is :soak { 6 } else { 1 }
+    else => hours >= 0
+  }
+}
+
 pub spec fn Effect.takes_away(self, serial: Serial) -> Bool {
   match self {
     :binned(binned) => binned == serial
@@ -108,6 +117,8 @@ pub fn Job.carry_out(self, edit layout: Layout) -> Work {
   claim if succeeds and self is :ship(gone) | :tear_down(gone) {
     not layout.machines.has(gone.machine)
   }
+
+  claim if succeeds { @may_take(result.hours) }
 
   // A swap reaches both of its parts.
   claim if succeeds and self is :swap(Swap { part, other }) {
@@ -231,6 +242,7 @@ fn parts_behind(layout: Layout, fitted: Map<Size, Serial>, tag: Tag, at: Size) -
 
 // Two parts of one kind change places. One of them may be on the shelf.
 fn exchange(edit layout: Layout, serial: Serial, other_serial: Serial) -> Int {
+  claim if succeeds { result >= 0 }
   claim if succeeds {
     every any_serial: Serial {
       layout.parts.get(any_serial)
@@ -256,6 +268,7 @@ fn exchange(edit layout: Layout, serial: Serial, other_serial: Serial) -> Int {
 // Strips a machine to the shelf and scraps its frame. That takes half as long as removing each part
 // with care.
 fn tear_down(edit layout: Layout, tag: Tag) -> Int {
+  claim if succeeds { result >= 0 }
   claim if succeeds {
     every serial: Serial {
       layout.parts.get(serial)
@@ -267,6 +280,7 @@ fn tear_down(edit layout: Layout, tag: Tag) -> Int {
   var hours = 0
   order = layout.model(tag).removal_order()
   for done, at in order {
+    invariant hours >= 0
     invariant every serial: Serial { layout.parts.has(serial) == (old layout).parts.has(serial) }
     invariant every serial, was in (old layout).parts {
       layout.parts.get(serial)

@@ -9,7 +9,18 @@ pub const max_queued = 100
 pub data Booking is Json { number: Int, job: Job, hours: Int, finishes_at: Moment }
 
 // The first booking is the one in progress. Nothing moves until a job finishes.
-pub type Queue { pub readonly bookings: List<Booking> = [], last_number: Int = 0 }
+pub type Queue { pub readonly bookings: List<Booking> = [], pub readonly last_number: Int = 0 }
+  // No two jobs have one number, so each has its own row in the journal.
+  claim every booking in @bookings { booking.number <= @last_number }
+  claim every at in 1..@bookings.size { @bookings[at - 1].number < @bookings[at].number }
+
+  // A job stays as it was booked, and a number is never given again.
+  claim every method {
+    @last_number >= old @last_number and every booking in @bookings {
+      (old @bookings).has(booking) or booking.number > old @last_number
+    }
+  }
+
 pub Queue is store.Row
 
 pub fn Queue.new() -> Queue { Queue {} }
@@ -17,9 +28,26 @@ pub fn Queue.new() -> Queue { Queue {} }
 // `at` is the job's position among those that were to be added.
 pub type NotBooked = refused(at: Size, why: Refusal) | queue_full | too_many_clues
 
+spec fn Booking.follows(self, ahead: Booking?, now: Moment, hour: Duration) -> Bool {
+  @job.may_take(@hours) and @finishes_at == max(now, ahead?.finishes_at else now) + hour * @hours
+}
+
 // Adds all of the jobs or none. Each is tried on the layout as it will be when its turn comes, so
 // one that's accepted can't fail later. `hour` is how long a bench hour takes.
 pub fn Queue.book(edit self, layout: Layout, jobs: [Job], now: Moment, hour: Duration) {
+  require hour >= 0s
+  claim if fails { identical(self, old self) }
+  claim if succeeds {
+    (old @bookings).is_prefix_of(@bookings)
+      and @bookings.size == old @bookings.size + jobs.size
+      and every at, job in jobs { @bookings[old @bookings.size + at].job == job }
+  }
+
+  // Each job has all of its hours, from now or from when the one before it finishes.
+  claim every at in old @bookings.size..@bookings.size {
+    @bookings[at].follows(@bookings.get(at - 1), now, hour)
+  }
+
   if @bookings.size + jobs.size > max_queued { fail NotBooked.queue_full }
   var planned = copy layout
   for booking in @bookings {
@@ -28,6 +56,16 @@ pub fn Queue.book(edit self, layout: Layout, jobs: [Job], now: Moment, hour: Dur
 
   var added = List<Booking>(), free_at = max(now, @bookings.last()?.finishes_at else now)
   for at, job in jobs {
+    invariant added.size == at
+    invariant every i, booking in added {
+      booking.job == jobs[i] and booking.number == @last_number + i + 1
+    }
+
+    invariant free_at == max(now, (added.last() else @bookings.last())?.finishes_at else now)
+    invariant every i, booking in added {
+      booking.follows(added.get(i - 1) else @bookings.last(), now, hour)
+    }
+
     work = job.carry_out(edit planned) catch why { fail NotBooked.refused(at, why) }
     free_at += hour * work.hours
     added.push(Booking {
@@ -45,6 +83,10 @@ pub fn Queue.book(edit self, layout: Layout, jobs: [Job], now: Moment, hour: Dur
 // Cancels a job and all of those behind it, which may count on it. Returns false if there's no such
 // job in the queue.
 pub fn Queue.cancel_from(edit self, number: Int) -> Bool {
+  claim result == (old @bookings).any(booking => booking.number == number)
+  claim @bookings.is_prefix_of(old @bookings)
+  claim (old @bookings).get(@bookings.size)?.number == if result { some(number) } else { none }
+
   @bookings.truncate(@bookings.find_where(booking => booking.number == number) else return false)
   true
 }

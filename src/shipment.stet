@@ -17,6 +17,10 @@ pub type Shipment {
   due: Moment,
   is_settled: Bool = false,
 }
+  // Once a machine has left, all that can happen is that its fate becomes known.
+  claim every method {
+    self == old self or self == Shipment { ..old self, is_settled: true }
+  }
 
 pub Shipment is store.Row
 
@@ -29,6 +33,11 @@ table hours_in_use(condition: Condition) -> Int {
 
 const warranty_hours = 96
 
+spec fn hours_until_known(parts: [ShippedPart]) -> Int {
+  if parts.any(part => part.condition is :dead) { return 24 }
+  if parts.any(part => part.condition is :worn) { 72 } else { 96 }
+}
+
 pub fn Shipment.new(
   machine: Tag,
   model: Name,
@@ -37,9 +46,15 @@ pub fn Shipment.new(
   hour: Duration,
 ) -> Shipment {
   claim result.machine == machine and result.parts == parts and not result.is_settled
+  claim result.due == shipped_at + hour * hours_until_known(parts)
 
   var hours = warranty_hours
-  for part in parts { hours = min(hours, hours_in_use(part.condition)) }
+  for at, part in parts {
+    invariant hours == hours_until_known(parts[..at])
+
+    hours = min(hours, hours_in_use(part.condition))
+  }
+
   Shipment { machine, model, shipped_at, parts, due: shipped_at + hour * hours }
 }
 
@@ -75,7 +90,14 @@ pub fn Shipment.report(self) -> Report {
     == (@is_settled and any part in @parts { part.condition is not :sound })
 
   // Until then, nothing in the report depends on the parts.
-  claim if not @is_settled { result.settled_at is none and result.faults.is_empty() }
+  claim if not @is_settled {
+    result == Report { machine: @machine, model: @model, shipped_at: @shipped_at }
+  }
+
+  // Afterward it names each faulty part, and no other.
+  claim if @is_settled {
+    result.faults == @parts.filter(part => part.condition is not :sound)
+  }
 
   report = Report { machine: @machine, model: @model, shipped_at: @shipped_at }
   if not @is_settled { return report }
