@@ -1,4 +1,12 @@
-import ./samples { bin, faults, hood, kettle, remove, run, whistle }
+import random
+import ./evidence { Condition }
+import ./generated_games { draw_conditions, draw_design, draw_jobs }
+import ./job { Job }
+import ./model { Design, Model }
+import ./plain_game { Done, Place, Plain }
+import ./samples { bin, faults, hood, kettle, kettle_design, loom_design, remove, run, whistle }
+import ./views
+import ./workshop { Suspect, Tally }
 
 const usual = Pace { hour: 1h }
 
@@ -25,4 +33,239 @@ test "a background step finishes one job, and any that end at the same moment" {
   var state = state_with_four_jobs()
   finish_next_job(edit state, after(24h), usual)
   expect state.journal.all().keys() == [("ann", 1), ("ann", 2)]
+}
+
+data Planned { number: Int, job: Job, ends: Int }
+data Sent { ends: Int, faults: List<(Int, Condition)> }
+
+// The stored game and a plain one, side by side. Times are in hours.
+type Match {
+  state: State = State {},
+  plain: Plain = Plain(),
+  now: Int = 0,
+  queue: List<Planned> = [],
+  last_number: Int = 0,
+  journal: List<(Planned, Done)> = [],
+  sent: Map<Int, Sent> = Map(),
+}
+
+fn hour_of(time: Moment) -> Int { (time - Moment.epoch()).seconds() / 3_600 }
+
+fn Match.change(edit self, edit_state: fn(edit State, Tx) -> Bool) -> Bool {
+  var state = copy @state
+  is_accepted = edit_state(edit state, after(1h * @now))
+  if is_accepted { @state = state }
+  is_accepted
+}
+
+// Makes a request as a route does, and returns whether it was accepted.
+fn Match.request(edit self, change: fn(edit Workshop, Moment) -> Bool) -> Bool {
+  @change(
+    (state, tx) => change_workshop(edit state, tx, usual, workshop => change(edit workshop, tx.now))
+  )
+}
+
+fn Match.donate(edit self, design: Design, conditions: [Condition]) {
+  expect @plain.donate(design, conditions) == @request((workshop, _) => {
+    _ = workshop.receive(
+      Model(design) catch _ { panic("the design is valid") },
+      conditions,
+    ) catch _ {
+      return false
+    }
+
+    true
+  })
+}
+
+// The plain game as it will be once the queue is empty.
+fn Match.planned(self) -> Plain {
+  var planned = copy @plain
+  for each in @queue { expect planned.work(each.job) is not none }
+  planned
+}
+
+fn Match.book(edit self, jobs: [Job]) {
+  var planned = @planned(), added = List<Planned>(), ends = @queue.last()?.ends else @now
+  for job in jobs {
+    ends += planned.work(job)?.hours else break
+    added.push(Planned { number: @last_number + added.size + 1, job, ends })
+  }
+
+  is_allowed = added.size == jobs.size and @queue.size + jobs.size <= 100
+  expect is_allowed == @request((workshop, now) => {
+    workshop.book(jobs, now, usual.hour) catch _ { return false }
+    true
+  })
+
+  if is_allowed {
+    @last_number += added.size
+    @queue.append(added)
+  }
+}
+
+fn Match.cancel(edit self, number: Int) {
+  is_queued = @queue.any(each => each.number == number)
+  expect is_queued == @request((workshop, _) => workshop.cancel_from(number))
+  if is_queued { @queue.retain(each => each.number < number) }
+}
+
+// Lets time pass in the plain game. The stored one catches up at its next change.
+fn Match.wait(edit self, hours: Int) {
+  @now += hours
+  while @queue.first() is some(first) and first.ends <= @now {
+    next = @queue.remove(0)
+    done = @plain.work(next.job) else panic("the plain game accepted it")
+    if done.shipped is some(parts) and next.job is :ship(ship) {
+      all = parts.map(serial => (serial, @plain.pieces[serial].condition))
+      found = all.filter(part => part.1 is not :sound).sorted_by(part => part.0)
+      lasts = if found.any(part => part.1 is :dead) { 24 } else if found.size > 0 { 72 } else { 96 }
+      @sent[ship.machine] = Sent { ends: next.ends + lasts, faults: found }
+    }
+
+    @journal.push((next, done))
+  }
+}
+
+fn Match.workshop(self) -> Workshop { access.workshop(@state, access.writer_for(after(0h))) }
+
+// Does what the two background tasks would. Either of them may go first.
+fn Match.catch_up(edit self, settles_first: Bool) {
+  if settles_first { @settle_all() }
+  while @workshop().queue.next_finish() is some(due) and hour_of(due) <= @now {
+    _ = @change((state, tx) => {
+      finish_next_job(edit state, tx, usual)
+      true
+    })
+  }
+
+  @settle_all()
+}
+
+fn Match.settle_all(edit self) {
+  for (_, machine), stored in Map.of_pairs(@state.shipments.all().to_list()) {
+    due = access.writer_for(after(0h)).open(stored).settles_at() else continue
+    if hour_of(due) > @now { continue }
+    _ = @change((state, tx) => {
+      settle(edit state, tx, usual, machine)
+      true
+    })
+  }
+}
+
+fn Plain.expect_suspects(self, place: Place, shown: [Suspect]) {
+  open = @at(place).map(serial => (serial, @could_be(serial))).filter(part => part.1 != [:sound])
+  expect open == shown.sorted_by(suspect => suspect.serial).map(suspect => {
+    (
+      suspect.serial,
+      if suspect.is_certain { suspect.could_be } else { suspect.could_be + [:sound] },
+    )
+  })
+}
+
+fn Match.expect_same_workshop(self) {
+  shown = views.whole(@workshop())
+  expect shown.machines.map(machine => machine.machine) == @plain.rack.keys()
+  for machine in shown.machines {
+    place = Place.inside(machine.machine)
+    expect machine.parts.map(part => part.serial).sorted() == @plain.at(place)
+    expect machine.parts.all(part => part.under.sorted() == @plain.in_the_way(part.serial, place))
+    expect machine.last_run.symptoms == @plain.last_symptoms[machine.machine]
+    @plain.expect_suspects(place, machine.suspects)
+  }
+
+  expect shown.shelf.parts.map(part => part.serial) == @plain.at(:shelf)
+  @plain.expect_suspects(:shelf, shown.shelf.suspects)
+  expect @queue == shown.queue.map(each => Planned {
+    number: each.number,
+    job: each.job,
+    ends: hour_of(each.finishes_at),
+  })
+
+  known = @sent.values().filter(each => each.ends <= @now)
+  expect shown.tally == Tally {
+    bench_hours: @journal.sum(row => row.1.hours),
+    torn_down: @journal.count(row => row.0.job is :tear_down(_)),
+    shipped: @sent.size,
+    came_back: known.count(each => each.faults != []),
+    held_up: known.count(each => each.faults == []),
+  }
+}
+
+fn Match.expect_same_history(self) {
+  viewer = access.writer_for(after(0h))
+  entries = @state.journal.all().values().map(stored => viewer.open(stored))
+  expect entries.size == @journal.size and @state.shipments.size() == @sent.size
+  for at, (planned, done) in @journal {
+    entry = entries[at]
+    expect planned
+      == Planned { number: entry.number, job: entry.job, ends: hour_of(entry.finished_at) }
+    expect (entry.hours, entry.symptoms) == (done.hours, done.symptoms)
+    expect entry.reading.map(reading => (reading.parts, reading.passed)) == done.reading
+  }
+
+  for machine, sent in @sent {
+    report = viewer.open(@state.shipments.get(("ann", machine)) else panic("it was sent")).report()
+    faults = report.faults.map(part => (part.serial, part.condition)).sorted_by(part => part.0)
+    if sent.ends > @now {
+      expect report.status is :in_use and faults == []
+    } else {
+      expect report.status == if sent.faults == [] { :held_up } else { :came_back }
+      expect faults == sent.faults and report.settled_at.map(hour_of) == sent.ends
+    }
+  }
+}
+
+// Donations, bookings and cancellations come in any order, while the background tasks are often
+// late. A game has two models, so that parts of one are offered to the other.
+fn play(seed: u64) -> Match {
+  var rng = random.new(seed), game = Match {}
+  first = match rng.below(6) {
+    0 => kettle_design()
+    1 => loom_design()
+    else => draw_design(edit rng, "first")
+  }
+
+  catalog = [first, first, draw_design(edit rng, "second")]
+  for _ in 0..60 {
+    match rng.below(12) {
+      0 | 1 => {
+        design = catalog[rng.below(3)]
+        game.donate(design, draw_conditions(edit rng, design))
+      }
+      2 => game.cancel(game.last_number - rng.below(6))
+      3..=5 => game.wait(rng.below(if rng.below(4) == 0 { 100 } else { 8 }))
+      else => game.book(draw_jobs(edit rng, game.planned()))
+    }
+
+    game.wait(0)  // Binning takes no time.
+    if rng.below(3) == 0 {
+      game.catch_up(settles_first: rng.below(2) == 0)
+      game.expect_same_workshop()
+      game.expect_same_history()
+    }
+  }
+
+  game.wait(10_000)
+  game.catch_up(settles_first: false)
+  game.expect_same_workshop()
+  game.expect_same_history()
+  game
+}
+
+test "a whole game with generated models matches the plain version" (seed: u64) { _ = play(seed) }
+
+test "generated games get as far as every kind of job, result and fate" {
+  games = List.filled_by(20, seed => play(u64(seed)))
+  rows = games.flat_map(game => game.journal)
+  expect rows.count(row => row.1.symptoms?.is_empty() == true) >= 5
+  expect rows.count(row => row.1.symptoms?.is_empty() == false) >= 5
+  expect rows.count(row => row.1.reading is some((parts, true)) and parts.size > 1) >= 5
+  expect rows.count(row => row.1.reading is some((parts, false)) and parts.size > 1) >= 5
+  expect rows.count(row => row.0.job is :fit(_)) >= 5
+    and rows.count(row => row.0.job is :swap(_)) >= 5
+  expect rows.count(row => row.0.job is :bin(_)) >= 5
+    and rows.count(row => row.0.job is :tear_down(_)) >= 5
+  tallies = games.map(game => game.workshop().tally)
+  expect tallies.sum(tally => tally.came_back) >= 5 and tallies.sum(tally => tally.held_up) >= 5
 }

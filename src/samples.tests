@@ -9,11 +9,15 @@ const kettle_bytes: [u8] = embed "../models/fog-kettle.json"
 
 const loom_bytes: [u8] = embed "../models/echo-loom.json"
 
-pub fn loom() -> Model { Model(json.decode<Design>(loom_bytes)) }
+pub fn loom_design() -> Design { json.decode<Design>(loom_bytes) }
+
+pub fn loom() -> Model { Model(loom_design()) }
 
 pub fn kettle_json() -> Text { kettle_bytes.utf8_lossy() }
 
-pub fn kettle() -> Model { Model(json.decode<Design>(kettle_bytes)) }
+pub fn kettle_design() -> Design { json.decode<Design>(kettle_bytes) }
+
+pub fn kettle() -> Model { Model(kettle_design()) }
 
 pub fn kettles(count: Int) -> Layout {
   var layout = Layout()
