@@ -32,7 +32,9 @@ pub fn supervisor_of(_lead: http.Staff<Text>, volunteer: Str) -> Viewer {
 pub fn Viewer.volunteer(self) -> Str { @reader.owner }
 
 // Returns a row that was found under the viewer's key.
-pub fn Viewer.open<T: Copy + Owned>(self, stored: Private<T>) -> T {
+pub fn Viewer.open<T>(self, stored: Private<T>) -> read T {
+  from stored
+
   stored.read(@reader) else panic("a row belongs to the volunteer in its key")
 }
 

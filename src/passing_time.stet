@@ -57,9 +57,26 @@ fn finish_next_job(edit state: State, tx: Tx, current: Pace) {
   state.workshops.put(tx.user_id, Private(tx.user_id, workshop))
 }
 
+// Whether each journal entry and shipment that was there earlier still is, as it was.
+spec fn has_history_of(state: State, earlier: State) -> Bool {
+  (every key: (Text, Int) {
+    earlier.journal.row(key) is none or identical(state.journal.row(key), earlier.journal.row(key))
+  })
+    and every key: (Text, Tag) {
+      earlier.shipments.row(key) is none
+        or identical(state.shipments.row(key), earlier.shipments.row(key))
+    }
+}
+
 fn finish_jobs(edit state: State, tx: Tx, edit workshop: Workshop, until: Moment, current: Pace) {
+  claim workshop.goes_on_from(old workshop)
+  claim has_history_of(state, old state)
+
   id = tx.user_id
   while workshop.finish_job(until, current.hour) is some(done) {
+    invariant workshop.goes_on_from(old workshop)
+    invariant has_history_of(state, old state)
+
     state.journal.insert((id, done.entry.number), Private(id, done.entry))
     if done.shipment is some(shipment) {
       state.shipments.insert((id, shipment.machine), Private(id, shipment))
@@ -70,7 +87,7 @@ fn finish_jobs(edit state: State, tx: Tx, edit workshop: Workshop, until: Moment
 fn settle(edit state: State, tx: Tx, current: Pace, machine: Tag) {
   key = (tx.user_id, machine)
   var shipment =
-    access.writer_for(tx).open(state.shipments.get(key) else panic("a due row is there"))
+    copy access.writer_for(tx).open(state.shipments.get(key) else panic("a due row is there"))
   change_workshop(edit state, tx, current, workshop => workshop.settle(edit shipment))
   state.shipments.put(key, Private(tx.user_id, shipment))
 }

@@ -26,7 +26,7 @@ fn journal(caller: SignedIn<Text>, request: Request, wanted: Wanted) -> Page<Ent
   database.read(request, state => {
     viewer = access.viewer_for(caller)
     rows = state.journal.all().under(viewer.volunteer()).reversed()
-    page = rows.page(wanted.from, wanted.limit, (_, stored) => viewer.open(stored))
+    page = rows.page(wanted.from, wanted.limit, (_, stored) => copy viewer.open(stored))
     Page { items: page.items, next: page.next }
   })
 }

@@ -71,6 +71,10 @@ pub fn Shipment.settles_at(self) -> Moment? {
 
 pub fn Shipment.settle(edit self) { @is_settled = true }
 
+pub fn Shipment.goes_on_from(self, earlier: Shipment) -> Bool {
+  self == earlier or self == Shipment { ..earlier, is_settled: true }
+}
+
 pub type Status = in_use | came_back | held_up
 
 pub data Report {

@@ -2,6 +2,7 @@
 import server/private_rows { Private }
 import server/saved_state { Tx }
 import server/store
+import ./access
 import ./layout { Tag }
 import ./model { Model }
 import ./shipment { Shipment }
@@ -59,7 +60,9 @@ pub State is saved_state.Stored {
     State { models, workshops, journal, shipments } = after
 
     // Parts fit any machine whose model has the same name, so a name can't change its meaning.
-    tx.guard_rule("a model never changes", models.all_old_rows(before.models, _ => false))
+    kept_models =
+      tx.keeps_rule("a model never changes", models.all_old_rows(before.models, _ => false))
+    proved require kept_models
 
     by_lead = tx.role >= lead_role or models.size() == before.models.size()
     tx.guard_rule("only a lead technician describes a model", by_lead)
@@ -69,6 +72,42 @@ pub State is saved_state.Stored {
       and journal.all_changes(before.journal, ((id, _), _, row) => is_own(tx.user_id, id, row))
       and shipments.all_changes(before.shipments, ((id, _), _, row) => is_own(tx.user_id, id, row))
     tx.guard_rule("a volunteer changes only their own rows", own_rows)
+    if not own_rows { return }  // The other rules couldn't read those rows.
+    viewer = access.writer_for(tx)
+
+    goes_on = workshops.all_changes(before.workshops, (_, was, now) => {
+      if was is some(earlier) and now is some(later) {
+        viewer.open(later).goes_on_from(viewer.open(earlier))
+      } else {
+        true
+      }
+    })
+
+    kept_workshops =
+      tx.keeps_rule("a part keeps its condition, and never returns once it has left", goes_on)
+    proved require kept_workshops
+
+    is_fixed = journal.all_changes(before.journal, (_, was, now) => was is none or now is none)
+    kept_journal = tx.keeps_rule("a finished job never changes", is_fixed)
+    proved require kept_journal
+
+    only_settled = shipments.all_changes(before.shipments, (_, was, now) => {
+      if was is some(earlier) and now is some(later) {
+        viewer.open(later).goes_on_from(viewer.open(earlier))
+      } else {
+        true
+      }
+    })
+
+    kept_shipments =
+      tx.keeps_rule("a shipment changes only as its fate becomes known", only_settled)
+    proved require kept_shipments
+
+    keeps_rows = workshops.all_changes(before.workshops, (_, _, now) => now is not none)
+      and journal.all_changes(before.journal, (_, _, now) => now is not none)
+      and shipments.all_changes(before.shipments, (_, _, now) => now is not none)
+    has_left = tx.members.get(tx.user_id) is none
+    tx.guard_rule("a volunteer's rows are deleted only after their account", keeps_rows or has_left)
   }
 }
 

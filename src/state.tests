@@ -1,6 +1,9 @@
 // These tests break each rule in `State.rules` on purpose. The routes never do, so nothing else
 // would notice if a rule were weakened.
-import ./samples { kettle, loom, send }
+import server/members
+import ./job { Job }
+import ./passing_time { Pace, change_workshop }
+import ./samples { dew_pump, faults, hood, kettle, loom, remove, run, send, whistle }
 
 // Returns whether the rules let this user make this edit, in a State where Ann has begun.
 fn is_allowed(user_id: Str, make_edit: fn(edit State), role: Int = 0) -> Bool {
@@ -71,4 +74,121 @@ test "all of a removed volunteer's rows are deleted, and nobody else's are" {
   expect state.workshops.all().keys() == ["bo"]
   expect state.journal.count_under("ann") == 0 and state.journal.size() == 1_001
   expect state.shipments.count_under("ann") == 0 and state.shipments.size() == 1_001
+}
+
+fn at_hour(hours: Int) -> Tx { saved_state.fake_tx("ann", Moment.epoch() + 1h * hours) }
+
+// Changes Ann's workshop as a route does.
+fn visit(edit state: State, hours: Int, change: fn(edit Workshop)) {
+  change_workshop(edit state, at_hour(hours), Pace { hour: 1h }, change)
+}
+
+fn book(edit workshop: Workshop, jobs: [Job], hours: Int) {
+  workshop.book(jobs, Moment.epoch() + 1h * hours, 1h) catch _ { panic("the jobs can be done") }
+}
+
+fn take_kettle(edit workshop: Workshop, dead: Int) {
+  _ = workshop.receive(kettle(), faults([dead])) catch _ { panic("the rack has room") }
+}
+
+// Ann has shipped kettle 2 at hour 1, and it's due back at 25. Her other jobs end at 2, 8 and 9.
+fn game_so_far(dead: Int = whistle) -> State {
+  var state = State {}
+  state.models.put("fog-kettle", kettle())
+  visit(edit state, 0, workshop => {
+    for _ in 0..3 { take_kettle(edit workshop, dead) }
+    book(edit workshop, [send(2), remove(hood), run(1, :soak), send(3)], 0)
+  })
+
+  visit(edit state, 1, _ => {})
+  state
+}
+
+// Returns the first rule that this edit to that game breaks.
+fn broken_by(hours: Int, make_edit: fn(edit State)) -> Text? {
+  before = game_so_far()
+  var after = copy before, tx = at_hour(hours)
+  make_edit(edit after)
+  saved_state.run_rules(before, after, edit tx)
+  (tx.broken_rule?.text()).map(line => copy Str(line))
+}
+
+fn row<T: Copy + Owned>(stored: Private<T>?) -> T {
+  copy access.writer_for(at_hour(0)).open(stored else panic("the game has that row"))
+}
+
+fn put_workshop(edit state: State, workshop: Workshop) {
+  state.workshops.put("ann", Private("ann", workshop))
+}
+
+test "a workshop can't be replaced by a new one, or by one whose parts have other conditions" {
+  rule = "a part keeps its condition, and never returns once it has left"
+  expect broken_by(
+    1,
+    state => visit(edit state, 1, workshop => take_kettle(edit workshop, hood + 2)),
+  ) is none
+  expect broken_by(1, state => put_workshop(edit state, Workshop())) == rule
+  expect broken_by(
+    1,
+    state => put_workshop(edit state, row(game_so_far(dew_pump).workshops.get("ann"))),
+  ) == rule
+}
+
+test "a workshop can't be put back to before a machine was shipped" {
+  var earlier = Workshop()
+  for _ in 0..3 { take_kettle(edit earlier, whistle) }
+  book(edit earlier, [send(2), remove(hood), run(1, :soak), send(3)], 0)
+  expect broken_by(1, state => put_workshop(edit state, earlier))
+    == "a part keeps its condition, and never returns once it has left"
+}
+
+test "a finished job can't be edited" {
+  expect broken_by(1, state => {
+    entry = row(state.journal.get(("ann", 1)))
+    state.journal.put(("ann", 1), Private("ann", Entry { ..entry, hours: 0 }))
+  }) == "a finished job never changes"
+}
+
+fn settle(edit state: State, hours: Int) {
+  var shipment = row(state.shipments.get(("ann", 2)))
+  visit(edit state, hours, workshop => workshop.settle(edit shipment))
+  state.shipments.put(("ann", 2), Private("ann", shipment))
+}
+
+test "a shipment can be settled, but can't be given other parts or go back into use" {
+  expect broken_by(25, state => settle(edit state, 25)) is none
+  expect broken_by(25, state => {
+    other = row(game_so_far(dew_pump).shipments.get(("ann", 2)))
+    state.shipments.put(("ann", 2), Private("ann", other))
+  }) == "a shipment changes only as its fate becomes known"
+
+  in_use = row(game_so_far().shipments.get(("ann", 2)))
+  var settled = copy in_use
+  settled.settle()
+  expect not in_use.goes_on_from(settled)
+}
+
+test "a volunteer's rows can't be deleted while they have an account" {
+  var joining = at_hour(0)
+  id = members.add_account(edit joining, "ann", members.no_password(), database).to_member().id
+  var before = State {}
+  before.workshops.put(id, Private(id, Workshop()))
+  add_history(edit before, id, 1)
+
+  var after = copy before, tx = saved_state.fake_tx(id, Moment.epoch())
+  match each(0..3) {
+    0 => after.workshops.remove(id)
+    1 => after.journal.remove((id, 1))
+    else => after.shipments.remove((id, 1))
+  }
+
+  has_account = each(true, false)
+  if has_account { tx.members = joining.members }
+  saved_state.run_rules(before, after, edit tx)
+  expect tx.broken_rule?.text()
+    == if has_account {
+      some("a volunteer's rows are deleted only after their account")
+    } else {
+      none
+    }
 }

@@ -35,6 +35,13 @@ pub spec fn Stock.has_all_of(self, earlier: Stock) -> Bool {
   }
 }
 
+// Whether each part whose serial is `last` or lower was in stock earlier, in the same condition.
+pub fn Stock.comes_from(self, earlier: Stock, last: Serial) -> Bool {
+  every serial, condition in @conditions {
+    serial > last or earlier.conditions.get(serial) == condition
+  }
+}
+
 spec fn Stock.differs_only_at(self, earlier: Stock, serial: Serial) -> Bool {
   every other: Serial {
     other == serial or @condition(other) == earlier.condition(other)

@@ -39,10 +39,20 @@ pub type Workshop {
 
   // Whatever is done in a workshop, each part that stays in it keeps its condition.
   claim every method { @stock.keeps_conditions_of(old @stock) }
+  claim every method { @goes_on_from(old self) }
 
 pub Workshop is store.Row
 
 pub fn Workshop.new() -> Workshop { Workshop {} }
+
+// Whether this can be a later state of `earlier`. No number is used again, no part that has left is
+// back, and none has a different condition.
+pub fn Workshop.goes_on_from(self, earlier: Workshop) -> Bool {
+  @layout.last_serial >= earlier.layout.last_serial
+    and @layout.last_tag >= earlier.layout.last_tag
+    and @queue.last_number >= earlier.queue.last_number
+    and @stock.comes_from(earlier.stock, earlier.layout.last_serial)
+}
 
 // Takes in a machine whose parts are in these conditions, in the order of its slots.
 pub fn Workshop.receive(edit self, model: Model, conditions: [Condition]) -> Tag {
@@ -282,6 +292,8 @@ fn release_all(edit stock: Stock, parts: [(Serial, Name)]) -> List<ShippedPart> 
 
 // Makes a shipped machine's fate known, and counts it.
 pub fn Workshop.settle(edit self, edit shipment: Shipment) {
+  claim shipment.goes_on_from(old shipment)
+
   shipment.settle()
   if shipment.report().status is :came_back { @tally.came_back += 1 } else { @tally.held_up += 1 }
 }
