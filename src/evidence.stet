@@ -161,6 +161,14 @@ pub fn Evidence.possible(self, serial: Serial) -> List<Condition> {
   Condition.all.filter(condition => @could_be(serial, condition))
 }
 
+// Whether this has all that `other` does, and otherwise speaks only of serials after `last`.
+pub fn Evidence.agrees_up_to(self, other: Evidence, last: Serial) -> Bool {
+  (every serial, worst in other.at_worst { @at_worst.get(serial) == worst })
+    and (every serial, _ in @at_worst { serial > last or other.at_worst.has(serial) })
+    and @clues.has_all(other.clues)
+    and @clues.all(clue => other.clues.has(clue) or clue.parts.all(serial => serial > last))
+}
+
 // Returns the clues that still point somewhere. A failure that's explained by a part that's known
 // to be faulty says nothing against the other parts in that test.
 pub fn Evidence.telling_clues(self) -> List<Clue> {

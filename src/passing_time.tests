@@ -51,11 +51,14 @@ type Match {
 
 fn hour_of(time: Moment) -> Int { (time - Moment.epoch()).seconds() / 3_600 }
 
+// Saves a change unless it's refused. No rule on the saved data may object to it.
 fn Match.change(edit self, edit_state: fn(edit State, Tx) -> Bool) -> Bool {
-  var state = copy @state
-  is_accepted = edit_state(edit state, after(1h * @now))
-  if is_accepted { @state = state }
-  is_accepted
+  var state = copy @state, tx = after(1h * @now)
+  if not edit_state(edit state, tx) { return false }
+  saved_state.run_rules(@state, state, edit tx)
+  expect tx.broken_rule?.text() is none
+  @state = state
+  true
 }
 
 // Makes a request as a route does, and returns whether it was accepted.
@@ -227,6 +230,7 @@ fn play(seed: u64) -> Match {
   }
 
   catalog = [first, first, draw_design(edit rng, "second")]
+  for design in catalog { game.state.models.put(design.name, Model(design)) }
   for _ in 0..60 {
     match rng.below(12) {
       0 | 1 => {

@@ -75,6 +75,11 @@ pub fn Shipment.goes_on_from(self, earlier: Shipment) -> Bool {
   self == earlier or self == Shipment { ..earlier, is_settled: true }
 }
 
+// Whether this is the same as `other`, apart from when its fate will be known.
+pub fn Shipment.is_same_at_any_pace(self, other: Shipment) -> Bool {
+  self == Shipment { ..other, due: @due }
+}
+
 pub type Status = in_use | came_back | held_up
 
 pub data Report {

@@ -3,6 +3,7 @@ import server/private_rows { Private }
 import server/saved_state { Tx }
 import server/store
 import ./access
+import ./audit { Replay }
 import ./layout { Tag }
 import ./model { Model }
 import ./shipment { Shipment }
@@ -108,7 +109,38 @@ pub State is saved_state.Stored {
       and shipments.all_changes(before.shipments, (_, _, now) => now is not none)
     has_left = tx.members.get(tx.user_id) is none
     tx.guard_rule("a volunteer's rows are deleted only after their account", keeps_rows or has_left)
+    if keeps_rows { guard_work(before, after, viewer, edit tx) }
   }
+}
+
+// These rules are checked at each change, and aren't proved.
+fn guard_work(before: State, after: State, viewer: access.Viewer, edit tx: Tx) {
+  is_untouched = after.workshops.all_changes(before.workshops, (_, _, _) => false)
+    and after.journal.all_changes(before.journal, (_, _, _) => false)
+    and after.shipments.all_changes(before.shipments, (_, _, _) => false)
+  if is_untouched { return }
+
+  replay = Replay.of(before, after, viewer, tx.now)
+    else return tx.guard_rule("a job finishes once its time is up, with its true result", false)
+
+  saved = access.workshop(after, viewer)
+  tx.guard_rule("a job is done in its turn", replay.explains_history(before, after))
+  tx.guard_rule("a part moves or leaves only by a finished job", replay.explains_layout(saved))
+  tx.guard_rule("only a finished test adds to the evidence", replay.explains_evidence(saved))
+  tx.guard_rule(
+    "a job stays queued until it's done or canceled",
+    replay.explains_queue(saved, tx.now),
+  )
+  tx.guard_rule("the tally adds up", replay.explains_tally(before, after, viewer, saved))
+
+  in_time = after.shipments.all_old_rows(before.shipments, stored => {
+    viewer.open(stored).settles_at() is some(due) and due <= tx.now
+  })
+
+  tx.guard_rule("a machine's fate isn't known before its time", in_time)
+
+  from_catalog = saved.layout.machines.all((_, model) => after.models.get(model.name) == model)
+  tx.guard_rule("a machine is of a model in the catalog", from_catalog)
 }
 
 fn is_own<T>(user_id: Str, id_in_key: Str, saved: Private<T>?) -> Bool {

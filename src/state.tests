@@ -2,8 +2,12 @@
 // would notice if a rule were weakened.
 import server/members
 import ./job { Job }
+import ./model { Design, PartDesign }
 import ./passing_time { Pace, change_workshop }
-import ./samples { dew_pump, faults, hood, kettle, loom, remove, run, send, whistle }
+import ./samples {
+  dew_pump, faults, hood, kettle, kettle_design, loom, probe, remove, run, scrap, send, trade,
+  whistle,
+}
 
 // Returns whether the rules let this user make this edit, in a State where Ann has begun.
 fn is_allowed(user_id: Str, make_edit: fn(edit State), role: Int = 0) -> Bool {
@@ -51,16 +55,16 @@ fn add_history(edit state: State, volunteer: Str, number: Int) {
 }
 
 test "a volunteer adds only to their own journal and shipments" {
-  expect is_allowed("ann", state => add_history(edit state, "ann", 1))
-  expect not is_allowed("bo", state => {
-    add_history(edit state, "ann", 1)
-    state.journal.remove(("ann", 1))
-  })
+  expect broken_by(9, state => visit(edit state, 9, _ => {})) is none
+  expect broken_by(1, state => {
+    add_history(edit state, "bo", 1)
+    state.journal.remove(("bo", 1))
+  }) == "a volunteer changes only their own rows"
 
-  expect not is_allowed("bo", state => {
-    add_history(edit state, "ann", 1)
-    state.shipments.remove(("ann", 1))
-  })
+  expect broken_by(1, state => {
+    add_history(edit state, "bo", 1)
+    state.shipments.remove(("bo", 1))
+  }) == "a volunteer changes only their own rows"
 }
 
 test "all of a removed volunteer's rows are deleted, and nobody else's are" {
@@ -191,4 +195,108 @@ test "a volunteer's rows can't be deleted while they have an account" {
     } else {
       none
     }
+}
+
+const true_result = "a job finishes once its time is up, with its true result"
+
+test "a job can't finish early" {
+  expect broken_by(8, state => visit(edit state, 8, _ => {})) is none
+  expect broken_by(7, state => visit(edit state, 8, _ => {})) == true_result
+}
+
+test "a job can't be given a false result" {
+  expect broken_by(8, state => {
+    visit(edit state, 8, _ => {})
+    entry = row(state.journal.get(("ann", 3)))
+    state.journal.put(("ann", 3), Private("ann", Entry { ..entry, symptoms: [] }))
+  }) == true_result
+}
+
+test "a machine can't be shipped without a record, with other parts, or already settled" {
+  expect broken_by(9, state => {
+    visit(edit state, 9, _ => {})
+    var shipment = row(state.shipments.get(("ann", 3)))
+    shipment.settle()
+    match each(0..3) {
+      0 => state.shipments.remove(("ann", 3))
+      1 => state.shipments.put(
+        ("ann", 3),
+        Private("ann", Shipment(3, "fog-kettle", [], Moment.epoch() + 9h, 1h)),
+      )
+      else => state.shipments.put(("ann", 3), Private("ann", shipment))
+    }
+  }) == true_result
+}
+
+test "an entry or a shipment can't be made up, or come ahead of its turn" {
+  number = each(3, 9)
+  expect broken_by(9, state => {
+    add_history(edit state, "ann", number)
+    if each(true, false) {
+      state.journal.remove(("ann", number))
+    } else {
+      state.shipments.remove(("ann", number))
+    }
+  }) == "a job is done in its turn"
+}
+
+// Returns the rule that's broken if Ann cancels her queue, and these jobs are done off the record.
+fn broken_by_unrecorded(jobs: [Job]) -> Text? {
+  broken_by(1, state => visit(edit state, 1, workshop => {
+    _ = workshop.cancel_from(2)
+    book(edit workshop, jobs, 1)
+    while workshop.finish_job(Moment.epoch() + 99h, 1h) is not none {}
+  }))
+}
+
+test "no part moves or leaves, and nothing is learned, without a job in the journal" {
+  expect broken_by_unrecorded([]) is none
+  for job in [remove(hood), trade(3, 21), scrap(1), send(1)] {
+    expect broken_by_unrecorded([job]) == "a part moves or leaves only by a finished job"
+  }
+
+  for job in [run(1, :soak), probe(3, :soak)] {
+    expect broken_by_unrecorded([job]) == "only a finished test adds to the evidence"
+  }
+
+  // This shows nothing new, but its hour is on the tally.
+  expect broken_by_unrecorded([run(1)]) == "the tally adds up"
+}
+
+test "a job can't be dropped once its time is up" {
+  var workshop = row(game_so_far().workshops.get("ann"))
+  _ = workshop.cancel_from(3)
+  expect broken_by(7, state => put_workshop(edit state, workshop)) is none
+  expect broken_by(8, state => put_workshop(edit state, workshop))
+    == "a job stays queued until it's done or canceled"
+}
+
+test "a queued job can't be exchanged for another" {
+  var other = State {}
+  visit(edit other, 0, workshop => {
+    for _ in 0..3 { take_kettle(edit workshop, whistle) }
+    book(edit workshop, [send(2), run(1), run(1, :soak), send(3)], 0)
+  })
+
+  visit(edit other, 1, _ => {})
+  expect broken_by(1, state => put_workshop(edit state, row(other.workshops.get("ann"))))
+    == "a job stays queued until it's done or canceled"
+}
+
+test "a machine's fate can't be known early, or counted without being known" {
+  expect broken_by(24, state => settle(edit state, 24))
+    == "a machine's fate isn't known before its time"
+  expect broken_by(25, state => {
+    var shipment = row(state.shipments.get(("ann", 2)))
+    visit(edit state, 25, workshop => workshop.settle(edit shipment))
+  }) == "the tally adds up"
+}
+
+test "a machine can't have fewer covers than the catalog gives it" {
+  design = kettle_design()
+  bare =
+    Model(Design { ..design, parts: design.parts.map(part => PartDesign { ..part, under: [] }) })
+  expect broken_by(1, state => visit(edit state, 1, workshop => {
+    _ = workshop.receive(bare, faults([whistle])) catch _ { panic("the rack has room") }
+  })) == "a machine is of a model in the catalog"
 }

@@ -1,0 +1,94 @@
+// Checks that a change to a volunteer's rows is one that the game allows, whichever route made it.
+// It does the newly finished jobs again on the workshop as it was, and compares the outcome.
+import ./access { Viewer }
+import ./layout { Tag }
+import ./state { State }
+import ./workshop { Workshop }
+
+// The workshop as it should be after a change's jobs, with their numbers and what they shipped.
+pub type Replay { workshop: Workshop, numbers: Set<Int> = Set(), shipped: Set<Tag> = Set() }
+
+// Finishes each job at the front of the queue that `after` has in its journal. Returns none if its
+// time isn't up, or if its entry or its shipment isn't what the job really gives.
+pub fn Replay.of(before: State, after: State, viewer: Viewer, now: Moment) -> Replay? {
+  id = viewer.volunteer()
+  var replay = Replay { workshop: access.workshop(before, viewer) }
+  while replay.workshop.queue.bookings.first()?.number is some(number) {
+    saved = after.journal.get((id, number)) else break
+    done = try replay.workshop.finish_job(now, any_pace)
+    if done.entry != viewer.open(saved) { return none }
+    replay.numbers.add(number)
+    shipment = done.shipment else continue
+    if not viewer.open(try after.shipments.get((id, shipment.machine)))
+        .is_same_at_any_pace(shipment) {
+      return none
+    }
+
+    replay.shipped.add(shipment.machine)
+  }
+
+  replay
+}
+
+// A rule can't read the settings, so it doesn't check when a new shipment is due.
+const any_pace = 1h
+
+// Whether those jobs account for every new entry and shipment.
+pub fn Replay.explains_history(self, before: State, after: State) -> Bool {
+  after.journal.all_changes(
+    before.journal,
+    ((_, number), was, _) => was is not none or @numbers.has(number),
+  )
+    and after.shipments.all_changes(
+      before.shipments,
+      ((_, tag), was, _) => was is not none or @shipped.has(tag),
+    )
+}
+
+// Whether every part that was there is where those jobs left it, and any other is in a new machine.
+pub fn Replay.explains_layout(self, saved: Workshop) -> Bool {
+  expected = @workshop.layout
+  (every serial, part in expected.parts { saved.layout.parts.get(serial) == part })
+    and (every tag, model in expected.machines { saved.layout.machines.get(tag) == model })
+    and every serial, part in saved.layout.parts {
+      expected.parts.has(serial) or part.machine is some(tag) and tag > expected.last_tag
+    }
+}
+
+// Whether all that's known of those parts is what was known before, and what those jobs showed.
+pub fn Replay.explains_evidence(self, saved: Workshop) -> Bool {
+  saved.stock.evidence.agrees_up_to(@workshop.stock.evidence, @workshop.layout.last_serial)
+    and every tag, seen in @workshop.last_runs { saved.last_runs.get(tag) == seen }
+}
+
+// Whether the other jobs are still queued, apart from a cancellation of some that weren't due.
+pub fn Replay.explains_queue(self, saved: Workshop, now: Moment) -> Bool {
+  expected = @workshop.queue
+  kept = saved.queue.bookings.filter(booking => booking.number <= expected.last_number)
+  kept == expected.bookings.first_items(kept.size)
+    and expected.bookings[kept.size..].all(booking => booking.finishes_at > now)
+}
+
+// Whether the tally has gained just those jobs, and the fates that became known in this change.
+pub fn Replay.explains_tally(
+  self,
+  before: State,
+  after: State,
+  viewer: Viewer,
+  saved: Workshop,
+) -> Bool {
+  var expected = @workshop.tally
+  _ = after.shipments.all_changes(before.shipments, (_, was, now) => {
+    if was is not none and now is some(stored) {
+      if viewer.open(stored).report().status is :came_back {
+        expected.came_back += 1
+      } else {
+        expected.held_up += 1
+      }
+    }
+
+    true
+  })
+
+  saved.tally == expected
+}
