@@ -7,3 +7,12 @@ limits src/main.stet
   // `including` lets an operator link a subfolder to another disk, which they name in MORE_DATA.
   may edit ($DATA or data) including $MORE_DATA
   nobody may use saved_state.Tx.skip_proof
+
+  // These reach a hidden condition, or a machine's fate, so a route can't try them on a copy.
+  only src/workshop may use src/stock.stet, src/shipment.Shipment.settle
+  only src/passing_time, src/audit may use src/workshop.Workshop.finish_job
+  only src/passing_time may use src/workshop.Workshop.settle
+  only src/state may use src/shipment.Shipment.settles_at, src/audit.stet
+  only src/audit may use src/shipment.Shipment.is_same_at_any_pace
+  only src/state, src/workshop may use src/shipment.Shipment.goes_on_from
+  only src/state, src/passing_time may use src/workshop.Workshop.goes_on_from

@@ -1,4 +1,5 @@
-// The routes by which a volunteer plays.
+// The routes by which a volunteer plays. secrecy.stet's proofs cover the functions whose names end
+// in `_reply`, so put any new logic in those, and not in a handler.
 import error
 import json { Json }
 import server/http { Created, Reply, Request, Response, SignedIn }
@@ -13,6 +14,7 @@ import ./queue { Booking }
 import ./refusals
 import ./state { database }
 import ./views { MachineView, WorkshopView }
+import ./workshop { Workshop }
 
 pub fn add_routes(edit router: http.Router<Text>) {
   router.read("GET /workshop", show_workshop)
@@ -27,11 +29,15 @@ fn show_workshop(caller: SignedIn<Text>, request: Request) -> WorkshopView {
 }
 
 fn show_machine(caller: SignedIn<Text>, request: Request, tag: Tag) -> MachineView {
-  database.read(request, state => {
-    workshop = access.workshop(state, access.viewer_for(caller))
-    if not workshop.layout.machines.has(tag) { fail error.not_found() }
-    views.machine(workshop, tag)
-  })
+  database.read(
+    request,
+    state => machine_reply(access.workshop(state, access.viewer_for(caller)), tag),
+  )
+}
+
+pub fn machine_reply(workshop: Workshop, tag: Tag) -> MachineView {
+  if not workshop.layout.machines.has(tag) { fail error.not_found() }
+  views.machine(workshop, tag)
 }
 
 data Donation is Json { model: Name }
@@ -55,19 +61,28 @@ data Booked is Json { jobs: List<Booking> }
 fn book(caller: SignedIn<Text>, request: Request, new: NewJobs) -> Response {
   pace = passing_time.pace()
   database.write(request, caller, (state, tx) => {
-    change_workshop(edit state, tx, pace, workshop => {
-      workshop.book(new.jobs, tx.now, pace.hour) catch why { fail refusals.booking_error(why) }
-      Created(Booked { jobs: workshop.queue.bookings.last_items(new.jobs.size) }).respond()
-    })
+    change_workshop(
+      edit state,
+      tx,
+      pace,
+      workshop => book_reply(edit workshop, new.jobs, tx.now, pace.hour),
+    )
   })
+}
+
+pub fn book_reply(edit workshop: Workshop, jobs: [Job], now: Moment, hour: Duration) -> Response {
+  workshop.book(jobs, now, hour) catch why { fail refusals.booking_error(why) }
+  Created(Booked { jobs: workshop.queue.bookings.last_items(jobs.size) }).respond()
 }
 
 fn cancel(caller: SignedIn<Text>, request: Request, number: Int) -> Response {
   pace = passing_time.pace()
   database.write(request, caller, (state, tx) => {
-    change_workshop(edit state, tx, pace, workshop => {
-      if not workshop.cancel_from(number) { fail error.not_found() }
-      http.empty(204)
-    })
+    change_workshop(edit state, tx, pace, workshop => cancel_reply(edit workshop, number))
   })
+}
+
+pub fn cancel_reply(edit workshop: Workshop, number: Int) -> Response {
+  if not workshop.cancel_from(number) { fail error.not_found() }
+  http.empty(204)
 }

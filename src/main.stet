@@ -16,6 +16,7 @@ import ./bench
 import ./catalog
 import ./passing_time
 import ./reports
+import ./secrecy
 import ./state { database, lead_role }
 
 // A volunteer's rows are read only for that volunteer, or for a lead technician.

@@ -51,9 +51,18 @@ spec fn Stock.differs_only_at(self, earlier: Stock, serial: Serial) -> Bool {
 pub fn Stock.add(edit self, serial: Serial, condition: Condition) {
   proved require @condition(serial) is none
   claim @condition(serial) == condition and @differs_only_at(old self, serial)
+  claim identical(@evidence, old @evidence)
 
   if @conditions.has(serial) { panic("a serial is only used once") }
   @conditions[serial] = condition
+}
+
+// Whether each of these parts would do under this load as it really does, if it were as in `other`.
+pub spec fn Stock.is_like(self, other: Conditions, load: Load, parts: [Serial]) -> Bool {
+  every serial in parts {
+    condition_in(other, serial).withstands(load)
+      == condition_in(@conditions, serial).withstands(load)
+  }
 }
 
 // Whether the evidence has gained just the true results of testing each of these sets of parts.

@@ -1,7 +1,7 @@
 // One volunteer's workshop: where the parts are, what state they're in, and the work on the bench.
 import json { Json }
 import server/store
-import ./evidence { Clue, Condition, Load, Serial, would_pass }
+import ./evidence { Clue, Condition, Conditions, Load, Serial, condition_in, would_pass }
 import ./job { Job, Sign, are_probed_with, are_signs_of }
 import ./layout { Layout, Tag }
 import ./model { Model, Name, Symptom }
@@ -54,12 +54,32 @@ pub fn Workshop.goes_on_from(self, earlier: Workshop) -> Bool {
     and @stock.comes_from(earlier.stock, earlier.layout.last_serial)
 }
 
+// Whether `other` has the same dead parts in a machine as there really are, and the same covers.
+spec fn Workshop.arrives_like(self, tag: Tag, other: Conditions) -> Bool {
+  every serial, part in @layout.parts {
+    if part.machine == tag {
+      (guess, real) = (condition_in(other, serial), condition_in(@stock.truth(), serial))
+      is_cover = @layout.machines.get(tag)?.slots.get(part.slot)?.is_cover == true
+      (guess is :dead) == (real is :dead) and (guess == real or not is_cover)
+    }
+  }
+}
+
 // Takes in a machine whose parts are in these conditions, in the order of its slots.
 pub fn Workshop.receive(edit self, model: Model, conditions: [Condition]) -> Tag {
   require conditions.size == model.slots.size
   claim if succeeds {
     @layout.machines.get(result) == model and every serial, part in @layout.parts {
       if part.machine == result { @stock.condition(serial) == conditions.get(part.slot) }
+    }
+  }
+
+  // All that's given away is that covers are sound, and some of which new parts are dead.
+  claim if succeeds {
+    every other: Conditions {
+      if (old @stock).evidence.allows(other) and @arrives_like(result, other) {
+        @stock.evidence.allows(other)
+      }
     }
   }
 
@@ -70,6 +90,7 @@ pub fn Workshop.receive(edit self, model: Model, conditions: [Condition]) -> Tag
   fitted = @layout.fitted(tag)
   for at, serial in fitted {
     invariant @stock.has_all_of(old @stock)
+    invariant identical(@stock.evidence, old @stock.evidence)
     invariant every other, part in @layout.parts {
       if part.machine == tag {
         @stock.condition(other)
@@ -99,17 +120,41 @@ pub fn Workshop.receive(edit self, model: Model, conditions: [Condition]) -> Tag
   prove every serial, _ in @layout.parts { @stock.condition(serial) is not none }
   spec stocked = @stock
 
-  // This much is known without any bench time: covers are sound, something in a donated machine
-  // is dead, and the donor has said how it behaves.
   serials = fitted.values()
   prove every serial in serials { @layout.parts.get(serial)?.machine == tag }
   covers = serials.filter(serial => model.slots[@layout.parts[serial].slot].is_cover)
-  _ = @stock.passes(:soak, covers)
-  _ = @stock.passes(:quick, serials)
-  prove identical(@stock.truth(), stocked.truth())
   signs = job.signs(@layout, tag) catch _ { panic("a machine arrives whole") }
-  @last_runs[tag] = watch(edit @stock, :quick, signs)
+  prove every sign in signs {
+    every serial in sign.parts { @layout.parts.get(serial)?.machine == tag }
+  }
+
+  @last_runs[tag] = look_over(edit @stock, serials, covers, signs)
+  prove identical(@stock.truth(), stocked.truth())
   tag
+}
+
+// This much is known without any bench time: covers are sound, something in a donated machine is
+// dead, and the donor has said how it behaves.
+fn look_over(edit stock: Stock, parts: [Serial], covers: [Serial], signs: [Sign]) -> Seen {
+  proved require every serial in parts { stock.condition(serial) is not none }
+  proved require every serial in covers { stock.condition(serial) is not none }
+  proved require every sign in signs {
+    every serial in sign.parts { stock.condition(serial) is not none }
+  }
+
+  claim identical(stock.truth(), (old stock).truth())
+  claim every other: Conditions {
+    if (old stock).evidence.allows(other)
+        and (old stock).is_like(other, :soak, covers)
+        and (old stock).is_like(other, :quick, parts)
+        and (every sign in signs { (old stock).is_like(other, :quick, sign.parts) }) {
+      stock.evidence.allows(other)
+    }
+  }
+
+  _ = stock.passes(:soak, covers)
+  _ = stock.passes(:quick, parts)
+  watch(edit stock, :quick, signs)
 }
 
 spec fn symptoms_of(stock: Stock, load: Load, signs: [Sign]) -> [Symptom] {
@@ -223,6 +268,9 @@ pub fn Workshop.finish_job(edit self, now: Moment, hour: Duration) -> Finished? 
         and @stock.has_learned(old @stock, run.load, signs.map(sign => sign.parts))
     }
   }
+
+  // The tally says nothing of a machine's fate when it's shipped.
+  claim (@tally.came_back, @tally.held_up) == (old @tally.came_back, old @tally.held_up)
 
   // No other job shows anything, or makes the evidence forget a part that's still here.
   claim if result is some(Finished { entry, .. }) and entry.job is not :run(_) | :probe(_) {

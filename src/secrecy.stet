@@ -1,0 +1,75 @@
+// Proves that a volunteer's requests give away no hidden condition. Nothing calls this code.
+//
+// Each proof makes one request of two workshops that differ only in their parts' conditions. What a
+// finished job or a donation adds to the evidence is claimed in workshop.stet.
+import error
+import ./bench
+import ./job { Job }
+import ./layout { Tag }
+import ./views
+import ./workshop { Workshop }
+
+spec fn look_alike(one: Workshop, other: Workshop) -> Bool {
+  identical(one.layout, other.layout)
+    and identical(one.stock.evidence, other.stock.evidence)
+    and identical(one.last_runs, other.last_runs)
+    and identical(one.queue, other.queue)
+    and identical(one.tally, other.tally)
+}
+
+type Outcome<T> = replied(T) | refused(error.Error)
+
+fn outcome<T>(request: fn() -> T fails error.Error) -> Outcome<T> {
+  :replied(request() catch refusal { return :refused(refusal) })
+}
+
+// GET /workshop
+pub fn workshop_shows_no_condition(one: Workshop, other: Workshop) -> ProofOnly<Bool>
+    fails nothing {
+  claim result
+
+  (first, second) = (views.whole(one), views.whole(other))
+  proof_only(if look_alike(one, other) { identical(first, second) })
+}
+
+// GET /machines/:tag
+pub fn machine_shows_no_condition(one: Workshop, other: Workshop, tag: Tag) -> ProofOnly<Bool>
+    fails nothing {
+  claim result
+
+  first = outcome(() => bench.machine_reply(one, tag))
+  second = outcome(() => bench.machine_reply(other, tag))
+  proof_only(if look_alike(one, other) { identical(first, second) })
+}
+
+// POST /jobs, which leaves nothing for a later request to find either.
+pub fn booking_shows_no_condition(
+  edit one: Workshop,
+  edit other: Workshop,
+  jobs: [Job],
+  now: Moment,
+  hour: Duration,
+) -> ProofOnly<Bool> fails nothing {
+  claim result
+
+  first = outcome(() => bench.book_reply(edit one, jobs, now, hour))
+  second = outcome(() => bench.book_reply(edit other, jobs, now, hour))
+  proof_only(
+    if look_alike(old one, old other) { identical(first, second) and look_alike(one, other) }
+  )
+}
+
+// DELETE /jobs/:number, likewise.
+pub fn canceling_shows_no_condition(
+  edit one: Workshop,
+  edit other: Workshop,
+  number: Int,
+) -> ProofOnly<Bool> fails nothing {
+  claim result
+
+  first = outcome(() => bench.cancel_reply(edit one, number))
+  second = outcome(() => bench.cancel_reply(edit other, number))
+  proof_only(
+    if look_alike(old one, old other) { identical(first, second) and look_alike(one, other) }
+  )
+}
