@@ -314,6 +314,41 @@ test "each route keeps volunteers apart" with scenarios {
   access_test.run(with_quick_kettles, set_up_customer, [:shared("GET /models/:name")])
 }
 
+// The test above notes that a case of POST /jobs never works. It makes each case by changing one
+// number at a time in a request of the set-up's, and those seldom name a part that's there, let
+// alone the two that agree for a fit or a swap. So this one tries all eight.
+test "each kind of job works, and only in its volunteer's own workshop" with scenarios {
+  job = each(
+    run(1),
+    probe(dew_pump),
+    remove(dew_pump),
+    fit(hood, 1),
+    trade(mood_lamp, mood_lamp + next_kettle),
+    scrap(1),
+    bin(hood),
+    send(2),
+  )
+  with_kettles(() => {
+    (ann, bo, cy) = (sign_up("ann"), sign_up("bo"), sign_up("cy"))
+    for volunteer in [ann, bo] {
+      expect take_kettle(volunteer).status() == 201 and take_kettle(volunteer).status() == 201
+      expect book(volunteer, [remove(hood)]).status() == 201
+    }
+
+    wait(2h, jumps: 4)
+    paths: List<Text> = ["/workshop", "/journal", "/shipments"]
+    before = paths.map(path => ann.get(path).body)
+
+    // Bo has parts with the same numbers as Ann's, and Cy has none.
+    expect book(cy, [job]).text_at("error") is "no_such_machine" | "no_such_part"
+    expect book(bo, [job]).status() == 201
+    wait(8h, jumps: 4)
+    expect bo.get("/journal").json_at("items.0.job") == json.encode(job)
+    expect paths.map(path => ann.get(path).body) == before
+    expect book(ann, [job]).status() == 201
+  })
+}
+
 test "no sequence of requests breaks a rule or causes a panic" (seed: request_search.Seed)
     with scenarios {
   set_time_limit(5m)
