@@ -5,10 +5,24 @@ import ./model { Model }
 // Returns a condition for each slot. One working part is always dead. About one machine in three
 // also has a worn part, and one in seven has a second dead one, whatever the model's size.
 pub fn draw_conditions(model: Model) -> List<Condition> {
+  claim result.size == model.slots.size
+  claim every at, slot in model.slots {
+    if slot.is_cover { result[at] is :sound }
+  }
+
+  claim if model.slots.any(slot => not slot.is_cover) { result.has(:dead) }
+
   working = model.slots.count(slot => not slot.is_cover)
   chosen = Random.below(working)
   var conditions = List<Condition>(), passed = 0
-  for slot in model.slots {
+  for at, slot in model.slots {
+    invariant conditions.size == at and passed == model.slots[..at].count(each => not each.is_cover)
+    invariant every i in 0..at {
+      if model.slots[i].is_cover { conditions[i] is :sound }
+    }
+
+    invariant passed <= chosen or conditions.has(:dead)
+
     if slot.is_cover {
       conditions.push(:sound)
     } else {

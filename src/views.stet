@@ -21,6 +21,9 @@ pub data MachineView is Json {
 
 // `tag` has to be on the rack.
 pub fn machine(workshop: Workshop, tag: Tag) -> MachineView {
+  claim result.machine == tag and result.suspects == workshop.suspects(tag)
+  claim workshop.has_real_faults_in(result.suspects, tag)
+
   model = workshop.layout.machines[tag]
   fitted = workshop.layout.fitted(tag)
   order = model.removal_order()
@@ -58,6 +61,14 @@ pub data WorkshopView is Json {
 }
 
 pub fn whole(workshop: Workshop) -> WorkshopView {
+  claim result.shelf.suspects == workshop.suspects(none)
+  claim workshop.has_real_faults_in(result.shelf.suspects, none)
+  claim every tag, _ in workshop.layout.machines {
+    result.machines.any(view => view.machine == tag)
+  }
+
+  claim every view in result.machines { workshop.has_real_faults_in(view.suspects, view.machine) }
+
   loose = workshop.layout.parts.filter_map((serial, part) => {
     if part.machine is none {
       LoosePart { serial, model: part.model, name: part.name }

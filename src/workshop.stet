@@ -356,14 +356,28 @@ pub data Suspect is Json {
   clues: Int,
 }
 
-// Returns the suspects in a machine, or on the shelf if `place` is none. The likeliest come first.
-pub fn Workshop.suspects(self, place: Tag?) -> List<Suspect> {
-  // Every part there is sound, or else is listed with its real fault.
-  claim every serial, part in @layout.parts {
+// Whether every part in that place is sound, or else is among `suspects` with its real fault.
+pub spec fn Workshop.has_real_faults_in(self, suspects: [Suspect], place: Tag?) -> Bool {
+  every serial, part in @layout.parts {
     if part.machine == place {
       @stock.condition(serial) is some(real)
         and (real is :sound
-          or any suspect in result { suspect.serial == serial and suspect.could_be.has(real) })
+          or any suspect in suspects { suspect.serial == serial and suspect.could_be.has(real) })
+    }
+  }
+}
+
+// Returns the suspects in a machine, or on the shelf if `place` is none. The likeliest come first.
+pub fn Workshop.suspects(self, place: Tag?) -> List<Suspect> {
+  // Every real fault is listed.
+  claim @has_real_faults_in(result, place)
+
+  // So is every other fault that the evidence leaves open.
+  claim every serial, part in @layout.parts {
+    every fault: Condition {
+      if part.machine == place and fault is not :sound and @stock.evidence.could_be(serial, fault) {
+        any suspect in result { suspect.serial == serial and suspect.could_be.has(fault) }
+      }
     }
   }
 
