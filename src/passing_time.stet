@@ -7,7 +7,7 @@ import server/saved_state { Tx }
 import ./access
 import ./layout { Tag }
 import ./state { State, database }
-import ./workshop { Workshop }
+import ./workshop { Workshop, goes_on_by_steps }
 
 // How long a bench hour takes. A class can shorten it, to play in one sitting.
 pub data Pace { hour: Duration }
@@ -101,8 +101,13 @@ pub fn change_workshop<R, E>(
   change: fn(edit Workshop) -> R fails E,
 ) -> R {
   var workshop = access.workshop(state, access.writer_for(tx))
+  spec saved = workshop
   finish_jobs(edit state, tx, edit workshop, tx.now, current)
+  spec caught_up = workshop
   answer = change(edit workshop)
+
+  // So a route has only to show that its own change goes on from the workshop that it was given.
+  proof goes_on_by_steps(saved, caught_up, workshop)
   state.workshops.put(tx.user_id, Private(tx.user_id, workshop))
   answer
 }

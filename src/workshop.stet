@@ -54,6 +54,10 @@ pub fn Workshop.goes_on_from(self, earlier: Workshop) -> Bool {
     and @stock.comes_from(earlier.stock, earlier.layout.last_serial)
 }
 
+pub proof fn goes_on_by_steps(first: Workshop, second: Workshop, third: Workshop) {
+  claim if second.goes_on_from(first) and third.goes_on_from(second) { third.goes_on_from(first) }
+}
+
 // Whether `other` has the same dead parts in a machine as there really are, and the same covers.
 spec fn Workshop.arrives_like(self, tag: Tag, other: Conditions) -> Bool {
   every serial, part in @layout.parts {
