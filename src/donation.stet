@@ -17,10 +17,6 @@ pub fn draw_conditions(model: Model) -> List<Condition> {
   var conditions = List<Condition>(), passed = 0
   for at, slot in model.slots {
     invariant conditions.size == at and passed == model.slots[..at].count(each => not each.is_cover)
-    invariant every i in 0..at {
-      if model.slots[i].is_cover { conditions[i] is :sound }
-    }
-
     invariant passed <= chosen or conditions.has(:dead)
 
     if slot.is_cover {

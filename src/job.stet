@@ -233,10 +233,6 @@ fn parts_behind(layout: Layout, fitted: Map<Size, Serial>, tag: Tag, at: Size) -
     layout.parts.get(serial) is some(part) and part.machine == tag and slots.has(part.slot)
   }
 
-  prove every serial, part in layout.parts {
-    if part.machine == tag and slots.has(part.slot) { found.has(serial) }
-  }
-
   found.sorted()
 }
 

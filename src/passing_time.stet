@@ -74,8 +74,8 @@ fn finish_jobs(edit state: State, tx: Tx, edit workshop: Workshop, until: Moment
 
   id = tx.user_id
   while workshop.finish_job(until, current.hour) is some(done) {
-    invariant workshop.goes_on_from(old workshop)
-    invariant has_history_of(state, old state)
+    // Each job goes on from the last, and `insert` never replaces a row.
+    invariant workshop.goes_on_from(old workshop) and has_history_of(state, old state)
 
     state.journal.insert((id, done.entry.number), Private(id, done.entry))
     if done.shipment is some(shipment) {

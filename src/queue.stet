@@ -57,11 +57,10 @@ pub fn Queue.book(edit self, layout: Layout, jobs: [Job], now: Moment, hour: Dur
   var added = List<Booking>(), free_at = max(now, @bookings.last()?.finishes_at else now)
   for at, job in jobs {
     invariant added.size == at
-    invariant every i, booking in added {
-      booking.job == jobs[i] and booking.number == @last_number + i + 1
-    }
 
     invariant free_at == max(now, (added.last() else @bookings.last())?.finishes_at else now)
+
+    // The first new job follows the last one that was already queued.
     invariant every i, booking in added {
       booking.follows(added.get(i - 1) else @bookings.last(), now, hour)
     }

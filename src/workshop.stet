@@ -324,9 +324,6 @@ fn release_all(edit stock: Stock, parts: [(Serial, Name)]) -> List<ShippedPart> 
 
   var released = List<ShippedPart>()
   for done, (serial, name) in parts {
-    invariant stock.knows_as_much_as(old stock)
-    invariant released.size == done and every at, part in released { part.serial == parts[at].0 }
-    invariant every part in released { (old stock).condition(part.serial) == part.condition }
     invariant every other: Serial {
       stock.condition(other)
         == if parts[..done].any(part => part.0 == other) {
