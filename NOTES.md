@@ -4,6 +4,7 @@
 - **Can a machine have more than one fault?** The spec says "the real fault", but a swap can put a second bad part in any machine. So it can, and its suspects include every real fault.
 - **Do volunteers share machines?** Here each has a workshop of their own. Only the models are shared.
 - **Does a machine that came back return to the bench?** Here it doesn't. The report names what was wrong with it, so there would be nothing left to diagnose.
+- **May two parts of a model have the same symptom?** Here they may. A run's clues then say which of them showed it, which is more than its list of symptoms does.
 
 ## Rules that must always hold
 1. The list of suspects always includes the real fault, and lists nothing that the tests have ruled out.
@@ -13,6 +14,8 @@
 5. I learn about a part only from a test that has had its bench hours, or once its machine's fate is known.
 6. A job that was accepted is done once, in its turn, whether or not I'm there.
 7. A shipped machine comes back if it had a faulty part, and never otherwise.
+8. No part is lost. It stays in my workshop until I bin it or ship it.
+9. A finished job never changes, and nor does a shipment, except that its fate becomes known.
 
 ## Other rules
 - Anyone who can reach the server may join as a volunteer. To add another lead technician, start it with a new `LEAD_NAME`.
@@ -25,6 +28,7 @@
 - A probe in a machine is refused if something that the part needs has been removed.
 - A failure that a known fault explains isn't shown as a clue against other parts.
 - When a part is binned or shipped, the clues that name it are dropped. What a shipment's report reveals isn't added to the evidence.
+- The times at which machines come back are fixed, so one that's still in use after 24 bench hours had no dead part.
 - Changing `BENCH_HOUR` doesn't move the times of jobs that are queued, or of machines that are out.
 - The journal and a volunteer's shipments list the highest number first.
 - Quotas, each refused with 409: 1,000 models, and for each volunteer 500 parts and 100 queued jobs. With 1,000 clues, no test can be queued until some suspect parts have left.

@@ -64,19 +64,32 @@ The journal, shipments and volunteers come in pages: pass a page's `next` as `?f
 A model has a `name` and up to 40 `parts`. A part has a `name`, and may have `needs` and `under` (other parts' names), a `symptom` that shows when it isn't working, `hours` to remove or fit (1 by default), and `is_cover` if it does no work and never fails.
 
 ## What's proved, and what's tested
+The numbers are those of the rules in NOTES.md.
+
 Proved:
-- A machine's suspects, and the shelf's, include every real fault there. Each fault that's listed is consistent with the evidence that the workshop keeps, and a sound part is never called certainly faulty.
-- A test passes exactly when every part that it's given withstands the load. Recording a result rules out just the conditions that would have given the other result.
-- Nothing that's done in a workshop changes a part's condition, and a part is shipped in the condition that it had.
-- Within a workshop, a part has one place, and no slot holds two parts. A part that has left never turns up again.
-- A part is removed, fitted or probed only when nothing in its slot's list of covers is in that machine. Swaps and teardowns move parts the same way.
-- A job is never finished before the time that it was given.
-- A shipment shows no faults while it's in use, and is then reported as back exactly if one of its parts was faulty.
+- **Suspects (1).** Every part in a workshop has a hidden condition, and nothing else has one. The suspects shown for a machine or the shelf include every real fault there, and are just the faults that the workshop's evidence leaves open. A sound part is never called certainly faulty.
+- **Tests (1, 5).** A probe tests its part and the fitted parts that it needs, or its part alone on the shelf. A run does that for each part that has a symptom. The journal gets the true result, and the evidence rules out just the conditions that would have given another. No other job rules anything out, or changes what a remaining part could be.
+- **Conditions (2).** No route or background task changes the condition of a part in a saved workshop, or brings back one that has left. A part is shipped in the condition that it had.
+- **Places (3, 8).** Within a workshop a part has one place, and no slot holds two. A job moves just the parts that it's meant to, and a part leaves only by being binned or shipped. A shipment has a part from every slot of its machine, and none of those is still in the workshop.
+- **Covers (4).** A model lists just the covers and needs that the lead described, direct or not, and a machine keeps its model. A part is removed, fitted, swapped or probed only when none of its covers is in that machine, and a teardown removes parts the same way.
+- **Secrets (5).** The replies to `GET /workshop`, `GET /machines/:tag`, `POST /jobs` and `DELETE /jobs/:number`, refusals included, are the same for two workshops that differ only in hidden conditions. That starts from the workshop that the handler passes in, once its overdue jobs are finished, and leaves out timing. A donation's evidence says nothing of other parts, and doesn't tell a worn working part from a sound one. The report of a machine in use has only its tag, model and date.
+- **The queue (6).** A batch is queued whole or not at all. Each job is given its hours after the one ahead of it, 1 for a quick test and 6 for a soak. Only the first job finishes, never before its time, and no number is used twice.
+- **Donations and fates (7).** A donation's covers are sound and one of its working parts is dead. A shipment is due after 24, 72 or 96 bench hours, by its worst part. Once settled, it's reported as back exactly if a part was faulty, and its faults are named.
+- **History (9).** No route or task edits a finished job, changes a shipment except to settle it, or changes or removes a model.
+
+The proofs about every route take the store library's word for what it does, and don't cover deleting a volunteer's rows.
+
+Checked on every change, and not proved for every route:
+- Newly finished jobs are done again on the saved workshop, and have to give the same journal entries, shipments, layout, evidence and tally. So without a job whose time is up, no part that was there moves or leaves, and nothing is learned of it. A new shipment's due time isn't compared.
+- A queued job stays as it was until it's done, or is canceled before its time is up. A machine's fate isn't settled before it's due, and is counted once.
+- A machine is of a model in the catalog, and only a lead technician adds a model.
+- A volunteer changes only their own rows, which are deleted only after their account.
+
+The compiler also keeps the functions that reach a condition or a fate out of the routes' modules (package.stet).
 
 Only tested:
-- Working out a slot's full lists of covers and needs from the lead's description, which parts a test involves, and which a shipment takes. These, and which jobs are allowed, are compared with a plain version of the game.
-- How long jobs take, when machines come back, the order of suspects, the tallies and the JSON.
-- That an accepted job can always be done, and is done once despite races, crashes and disk faults.
-- That volunteers can't see each other's workshops.
-
-Checked on every change: a volunteer changes only their own rows, only a lead technician adds a model, and a model never changes.
+- That a valid model or job is accepted, that a test is refused when a part that it needs is missing, and the hours of jobs that aren't tests. Whole games with generated models are compared with a plain version, in their suspects, times, journal, reports and tally.
+- That an accepted job can always be done, and is done once despite races, crashes and disk faults, and that the background tasks settle each machine.
+- That no other route, and no donation's reply, gives away a hidden condition or the fate of a machine in use. The real server is run in two worlds that differ only in those, for two chosen games.
+- That `POST /models` saves the model that was sent, the order of suspects, and the JSON.
+- That volunteers can't see each other's workshops. The access test notes that a case of `POST /jobs` never works, since the part and machine numbers that it makes up are refused. Another test tries all eight kinds of job across volunteers.
