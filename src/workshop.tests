@@ -98,6 +98,33 @@ test "a probe in a machine is failed by a part that it needs, and one on the she
   expect workshop.suspects(1)[0].serial == spark_cell and workshop.suspects(1)[0].is_certain
 }
 
+// A dead horn and a dead reed make this the same kind of silent, and only the reed needs the pump.
+fn organ() -> Model {
+  parts: List<PartDesign> = [
+    PartDesign { name: "horn", symptom: "Silent." },
+    PartDesign { name: "pump" },
+    PartDesign { name: "reed", needs: ["pump"], symptom: "Silent." },
+  ]
+
+  Model(Design { name: "organ", parts })
+}
+
+test "a symptom that several parts can cause doesn't say which of them did" {
+  conditions = each(
+    [Condition.dead, :sound, :sound],
+    [Condition.sound, :dead, :sound],
+    [Condition.sound, :worn, :dead],
+    [Condition.dead, :sound, :dead],
+  )
+  var workshop = Workshop()
+  _ = workshop.receive(organ(), conditions)
+  expect workshop.suspects(1).map(suspect => suspect.could_be) == List.filled(3, [:dead, :worn])
+  expect workshop.last_runs[1].symptoms == ["Silent."]
+
+  expect workshop.work([run(1, :soak)])[0].entry.symptoms == some(["Silent."])
+  expect workshop.suspects(1).map(suspect => suspect.could_be) == List.filled(3, [:dead, :worn])
+}
+
 test "a workshop with 1,000 clues takes no test until some are gone" {
   var workshop = workshop_with(List.filled(2, faults([spark_cell])))
   for n in 0..1_000 {
