@@ -2,7 +2,7 @@
 // on a copy without giving anything away.
 import server/store
 import ./evidence { Serial }
-import ./model { Design, Model, Name, Slot }
+import ./model { Design, Model, Name, Slot, Symptom }
 
 // The rack is small, so that some machines have to be given up for parts.
 pub const rack_size = 4
@@ -113,6 +113,16 @@ pub fn Layout.fitted(self, tag: Tag) -> Map<Size, Serial> {
   }
 
   found
+}
+
+// Whether a part is in this machine, and either has this symptom or is needed by one that does.
+pub spec fn Layout.can_cause(self, serial: Serial, tag: Tag, symptom: Symptom) -> Bool {
+  @machines.get(tag) is some(model)
+    and @parts.get(serial) is some(part)
+    and part.machine == tag
+    and any at, slot in model.slots {
+      slot.symptom == symptom and (part.slot == at or slot.needs.has(part.slot))
+    }
 }
 
 // Whether all that belongs over a slot has been removed.

@@ -86,11 +86,17 @@ fn Plain.switch_on(edit self, tag: Int, load: Load) -> List<Text>? {
     if not part.is_cover and @in_slot(tag, slot) is none { return none }
   }
 
-  var symptoms = List<Text>()
+  // A volunteer sees whether each symptom shows, and not which part showed it.
+  var causes = Map<Text, List<Int>>()
   for slot, part in design.parts {
-    if part.symptom is some(symptom) and not @passes(load, try @behind(tag, slot)) {
-      symptoms.push(symptom)
+    if part.symptom is some(symptom) {
+      causes.get_or_insert(symptom, []).append(try @behind(tag, slot))
     }
+  }
+
+  var symptoms = List<Text>()
+  for symptom, parts in causes {
+    if not @passes(load, parts) { symptoms.push(symptom) }
   }
 
   @last_symptoms[tag] = symptoms

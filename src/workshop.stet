@@ -58,15 +58,36 @@ pub proof fn goes_on_by_steps(first: Workshop, second: Workshop, third: Workshop
   claim if second.goes_on_from(first) and third.goes_on_from(second) { third.goes_on_from(first) }
 }
 
-// Whether `other` has the same dead parts in a machine as there really are, and the same covers.
-spec fn Workshop.arrives_like(self, tag: Tag, other: Conditions) -> Bool {
-  every serial, part in @layout.parts {
-    if part.machine == tag {
-      (guess, real) = (condition_in(other, serial), condition_in(@stock.truth(), serial))
-      is_cover = @layout.machines.get(tag)?.slots.get(part.slot)?.is_cover == true
-      (guess is :dead) == (real is :dead) and (guess == real or not is_cover)
-    }
+// Whether a machine would show this symptom, if its parts were in these conditions.
+spec fn would_show(
+  layout: Layout,
+  tag: Tag,
+  conditions: Conditions,
+  load: Load,
+  symptom: Symptom,
+) -> Bool {
+  any serial, _ in layout.parts {
+    layout.can_cause(serial, tag, symptom) and not condition_in(conditions, serial).withstands(load)
   }
+}
+
+// Whether it would show these symptoms and no others.
+spec fn would_look(layout: Layout, tag: Tag, conditions: Conditions, seen: Seen) -> Bool {
+  every symptom: Symptom {
+    seen.symptoms.has(symptom) == would_show(layout, tag, conditions, seen.load, symptom)
+  }
+}
+
+// Whether a donation could be in these conditions: its covers are sound, and something is dead.
+spec fn could_be_donated(layout: Layout, tag: Tag, conditions: Conditions) -> Bool {
+  (any serial, part in layout.parts {
+    part.machine == tag and condition_in(conditions, serial) is :dead
+  })
+    and every serial, part in layout.parts {
+      if part.machine == tag and layout.machines.get(tag)?.slots.get(part.slot)?.is_cover == true {
+        condition_in(conditions, serial) is :sound
+      }
+    }
 }
 
 // Takes in a machine whose parts are in these conditions, in the order of its slots.
@@ -78,12 +99,20 @@ pub fn Workshop.receive(edit self, model: Model, conditions: [Condition]) -> Tag
     }
   }
 
-  // All that's given away is that covers are sound, and some of which new parts are dead.
+  // It comes with the true symptoms of a quick run. Any other donation that would show the same
+  // ones is still possible.
   claim if succeeds {
+    @last_runs.get(result) is some(seen)
+      and seen.load is :quick
+      and would_look(@layout, result, @stock.truth(), seen)
+  }
+
+  claim if succeeds and could_be_donated(@layout, result, @stock.truth()) {
     every other: Conditions {
-      if (old @stock).evidence.allows(other) and @arrives_like(result, other) {
-        @stock.evidence.allows(other)
-      }
+      @stock.evidence.allows(other)
+        == ((old @stock).evidence.allows(other)
+          and could_be_donated(@layout, result, other)
+          and would_look(@layout, result, other, @last_runs[result]))
     }
   }
 
@@ -271,6 +300,18 @@ pub fn Workshop.finish_job(edit self, now: Moment, hour: Duration) -> Finished? 
         and entry.symptoms == symptoms_of(old @stock, run.load, signs)
         and @stock.has_learned(old @stock, run.load, signs.map(sign => sign.parts))
     }
+  }
+
+  // A run shows its true symptoms, and rules out just the conditions that would look different.
+  claim if result is some(Finished { entry, .. }) and entry.job is :run(run) {
+    @last_runs.get(run.machine) is some(seen)
+      and (seen.load, entry.symptoms) == (run.load, some(seen.symptoms))
+      and would_look(old @layout, run.machine, (old @stock).truth(), seen)
+      and every other: Conditions {
+        @stock.evidence.allows(other)
+          == ((old @stock).evidence.allows(other)
+            and would_look(old @layout, run.machine, other, seen))
+      }
   }
 
   // The tally says nothing of a machine's fate when it's shipped.
