@@ -4,7 +4,6 @@
 - **Can a machine have more than one fault?** The spec says "the real fault", but a swap can put a second bad part in any machine. So it can, and its suspects include every real fault.
 - **Do volunteers share machines?** Here each has a workshop of their own. Only the models are shared.
 - **Does a machine that came back return to the bench?** Here it doesn't. The report names what was wrong with it, so there would be nothing left to diagnose.
-- **May two parts of a model have the same symptom?** Here they may. A run's clues then say which of them showed it, which is more than its list of symptoms does.
 
 ## Rules that must always hold
 1. The list of suspects always includes the real fault, and lists nothing that the tests have ruled out.
@@ -21,6 +20,7 @@
 - Anyone who can reach the server may join as a volunteer. To add another lead technician, start it with a new `LEAD_NAME`.
 - Names of models and parts are 1 to 40 lower-case letters, digits or hyphens. A symptom has up to 200 characters, and a part takes 1 to 100 hours.
 - A model needs at least one symptom, and no part may need itself or be under itself. A working part may cover another.
+- Parts may share a symptom, if its text is exactly the same. It's then listed once, and doesn't say which of them caused it.
 - A model can't be edited or removed, so a correction needs a new name. The catalog shows indirect needs and covers as well as direct ones.
 - A donation takes no bench time, and comes with the symptoms of a quick run. About one in three has a worn part, and one in seven has a second dead one.
 - A cover is in the way of everything beneath it, even if the covers between were left off.

@@ -68,11 +68,11 @@ The numbers are those of the rules in NOTES.md.
 
 Proved:
 - **Suspects (1).** Every part in a workshop has a hidden condition, and nothing else has one. The suspects shown for a machine or the shelf include every real fault there. A list of suspects has just the faults that the workshop's evidence leaves open. A sound part is never called certainly faulty.
-- **Tests (1, 5).** A probe tests its part and the fitted parts that it needs, or its part alone on the shelf. A run does that for each part that has a symptom. The journal gets the true result, and the evidence rules out just the conditions that would have given another. No other job rules anything out, or changes what a remaining part could be.
+- **Tests (1, 5).** A probe tests its part and the fitted parts that it needs, or its part alone on the shelf. A run lists a symptom, once, if any part that has it would fail such a probe. The journal gets the true result, and the evidence rules out just the conditions that would have given another. No other job rules anything out, or changes what a remaining part could be.
 - **Conditions (2).** No route or background task changes the condition of a part in a saved workshop, or brings back one that has left. A part is shipped in the condition that it had.
 - **Places (3, 8).** Within a workshop a part has one place, and no slot holds two. A job moves just the parts that it's meant to, and loses none but those that it bins or ships. A shipment has a part from every slot of its machine, and none of those is still in the workshop.
 - **Covers (4).** A model lists just the covers and needs that the lead described, direct or not, and a machine keeps its model. A part is removed, fitted, swapped or probed only when none of its covers is in that machine, and a teardown removes parts the same way.
-- **Secrets (5).** The replies to `GET /workshop`, `GET /machines/:tag`, `POST /jobs` and `DELETE /jobs/:number`, refusals included, are the same for two workshops that differ only in hidden conditions. That starts from the workshop that the handler passes in, once its overdue jobs are finished, and leaves out timing. A donation's evidence says nothing of other parts, and doesn't tell a worn working part from a sound one. The report of a machine in use has only its tag, model and date.
+- **Secrets (5).** The replies to `GET /workshop`, `GET /machines/:tag`, `POST /jobs` and `DELETE /jobs/:number`, refusals included, are the same for two workshops that differ only in hidden conditions. That starts from the workshop that the handler passes in, once its overdue jobs are finished, and leaves out timing. A donation's evidence is just that its covers are sound, that something in it is dead, and that a quick run has the symptoms that are listed. The report of a machine in use has only its tag, model and date.
 - **The queue (6).** A batch is queued whole or not at all. Each job is given its hours after the one ahead of it, 1 for a quick test and 6 for a soak. Only the first job finishes, never before its time, and no number is used twice.
 - **Donations and fates (7).** A donation's covers are sound and one of its working parts is dead. A shipment is due after 24, 72 or 96 bench hours, by its worst part. Once settled, it's reported as back exactly if a part was faulty, and its faults are named.
 - **History (9).** No route or task edits a finished job, changes a shipment except to settle it, or changes or removes a model.

@@ -162,22 +162,15 @@ spec fn are_behind(parts: [Serial], layout: Layout, tag: Tag, at: Int) -> Bool {
     }
 }
 
-// The positions, up to `end`, of the slots that have a symptom.
-spec fn with_symptoms(model: Model, end: Int) -> [Int] {
-  range_list(0, end).filter(at => model.slots.get(at)?.symptom is not none)
-}
-
-// Whether each of these slots has its sign, with its symptom and the parts behind it.
-spec fn are_signs_at(found: [Sign], layout: Layout, tag: Tag, slots: [Int]) -> Bool {
-  found.size == slots.size and every i, sign in found {
-    layout.machines.get(tag)?.slots.get(slots[i])?.symptom == sign.symptom
-      and are_behind(sign.parts, layout, tag, slots[i])
-  }
-}
-
+// Whether there's one sign for each of a machine's symptoms, with the parts that can cause it.
 pub spec fn are_signs_of(found: [Sign], layout: Layout, tag: Tag) -> Bool {
   layout.machines.get(tag) is some(model)
-    and are_signs_at(found, layout, tag, with_symptoms(model, model.slots.size))
+    and found.map(sign => sign.symptom) == model.symptoms()
+    and every sign in found {
+      every serial: Serial {
+        sign.parts.has(serial) == layout.can_cause(serial, tag, sign.symptom)
+      }
+    }
 }
 
 // Returns what can be seen by switching a machine on. Its covers may be off.
@@ -186,17 +179,13 @@ pub fn signs(layout: Layout, tag: Tag) -> List<Sign> {
 
   model = layout.model(tag)
   fitted = layout.fitted(tag)
-  var found = List<Sign>()
   for at, slot in model.slots {
-    invariant are_signs_at(found, layout, tag, with_symptoms(model, at))
-
     if not slot.is_cover and not fitted.has(at) { fail Refusal.missing_parts(tag) }
-    if slot.symptom is some(symptom) {
-      found.push(Sign { symptom, parts: parts_behind(layout, fitted, tag, at) })
-    }
   }
 
-  found
+  model.symptoms().map(symptom => {
+    Sign { symptom, parts: parts_in(layout, fitted, tag, model.causes(symptom)) }
+  })
 }
 
 // A part on the shelf is tested alone. One in a machine is tested along with all that it needs.
@@ -219,15 +208,20 @@ fn probed_parts(layout: Layout, serial: Serial) -> List<Serial> {
   part = layout.part(serial)
   tag = part.machine else return [serial]
   _ = layout.reach(serial)
-  parts_behind(layout, layout.fitted(tag), tag, part.slot)
+  slots = layout.model(tag).slots[part.slot].needs + [part.slot]
+  parts_in(layout, layout.fitted(tag), tag, slots)
 }
 
 // `fitted` is passed in so that a run doesn't work it out again for each symptom.
-fn parts_behind(layout: Layout, fitted: Map<Size, Serial>, tag: Tag, at: Size) -> List<Serial> {
+fn parts_in(layout: Layout, fitted: Map<Size, Serial>, tag: Tag, slots: [Size]) -> List<Serial> {
   proved require layout.has_fitted(tag, fitted)
-  claim if succeeds { are_behind(result, layout, tag, at) }
+  claim if succeeds {
+    every serial: Serial {
+      result.has(serial)
+        == (layout.parts.get(serial) is some(part) and part.machine == tag and slots.has(part.slot))
+    }
+  }
 
-  slots = layout.model(tag).slots[at].needs + [at]
   found = slots.map(each => fitted.get(each) else fail Refusal.missing_parts(tag))
   prove every serial in found {
     layout.parts.get(serial) is some(part) and part.machine == tag and slots.has(part.slot)

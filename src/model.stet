@@ -199,6 +199,43 @@ fn follow(links: [List<Size>], start: Size) -> List<Size> {
   found
 }
 
+// Returns each symptom once, however many parts have it.
+pub fn Model.symptoms(self) -> List<Symptom> {
+  claim every symptom: Symptom {
+    result.has(symptom) == @slots.any(slot => slot.symptom == symptom)
+  }
+
+  claim every j in 0..result.size {
+    every i in 0..j { result[i] != result[j] }
+  }
+
+  var found = List<Symptom>()
+  for slot in @slots {
+    if slot.symptom is some(symptom) { found.push_unique(symptom) }
+  }
+
+  found
+}
+
+// Returns the slots that have this symptom, and those that they need.
+pub fn Model.causes(self, symptom: Symptom) -> List<Size> {
+  claim every cause: Size {
+    result.has(cause) == any at, slot in @slots {
+      slot.symptom == symptom and (cause == at or slot.needs.has(cause))
+    }
+  }
+
+  var found = Set<Size>()
+  for at, slot in @slots {
+    if slot.symptom == symptom {
+      found.add(at)
+      found.extend(slot.needs)
+    }
+  }
+
+  found.keys()
+}
+
 // Returns every slot, in an order that takes each cover off before whatever is under it. A part is
 // under all that its covers are under, so it has more covers than any of them.
 pub fn Model.removal_order(self) -> List<Size> {

@@ -57,11 +57,11 @@ pub fn Stock.add(edit self, serial: Serial, condition: Condition) {
   @conditions[serial] = condition
 }
 
-// Whether each of these parts would do under this load as it really does, if it were as in `other`.
-pub spec fn Stock.is_like(self, other: Conditions, load: Load, parts: [Serial]) -> Bool {
-  every serial in parts {
-    condition_in(other, serial).withstands(load)
-      == condition_in(@conditions, serial).withstands(load)
+// Whether a test of each of these sets of parts would give its true result, were they as in
+// `other`.
+pub spec fn Stock.agrees_with(self, other: Conditions, load: Load, tests: [[Serial]]) -> Bool {
+  every parts in tests {
+    would_pass(other, load, parts) == would_pass(@conditions, load, parts)
   }
 }
 
@@ -69,9 +69,7 @@ pub spec fn Stock.is_like(self, other: Conditions, load: Load, parts: [Serial]) 
 pub spec fn Stock.has_learned(self, earlier: Stock, load: Load, tests: [[Serial]]) -> Bool {
   every other: Conditions {
     @evidence.allows(other)
-      == (earlier.evidence.allows(other) and every parts in tests {
-        would_pass(other, load, parts) == would_pass(earlier.conditions, load, parts)
-      })
+      == (earlier.evidence.allows(other) and earlier.agrees_with(other, load, tests))
   }
 }
 

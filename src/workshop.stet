@@ -73,6 +73,8 @@ spec fn would_show(
 
 // Whether it would show these symptoms and no others.
 spec fn would_look(layout: Layout, tag: Tag, conditions: Conditions, seen: Seen) -> Bool {
+  opaque
+
   every symptom: Symptom {
     seen.symptoms.has(symptom) == would_show(layout, tag, conditions, seen.load, symptom)
   }
@@ -80,6 +82,8 @@ spec fn would_look(layout: Layout, tag: Tag, conditions: Conditions, seen: Seen)
 
 // Whether a donation could be in these conditions: its covers are sound, and something is dead.
 spec fn could_be_donated(layout: Layout, tag: Tag, conditions: Conditions) -> Bool {
+  opaque
+
   (any serial, part in layout.parts {
     part.machine == tag and condition_in(conditions, serial) is :dead
   })
@@ -151,11 +155,18 @@ pub fn Workshop.receive(edit self, model: Model, conditions: [Condition]) -> Tag
   }
 
   prove every serial, _ in @layout.parts { @stock.condition(serial) is not none }
+  prove @stock.comes_from(old @stock, old @layout.last_serial)
   spec stocked = @stock
 
   serials = fitted.values()
   prove every serial in serials { @layout.parts.get(serial)?.machine == tag }
   covers = serials.filter(serial => model.slots[@layout.parts[serial].slot].is_cover)
+  prove every serial, part in @layout.parts { serials.has(serial) == (part.machine == tag) }
+  prove every other: Conditions {
+    could_be_donated(@layout, tag, other)
+      == (would_pass(other, :soak, covers) and not would_pass(other, :quick, serials))
+  }
+
   signs = job.signs(@layout, tag) catch _ { panic("a machine arrives whole") }
   prove every sign in signs {
     every serial in sign.parts { @layout.parts.get(serial)?.machine == tag }
@@ -163,6 +174,7 @@ pub fn Workshop.receive(edit self, model: Model, conditions: [Condition]) -> Tag
 
   @last_runs[tag] = look_over(edit @stock, serials, covers, signs)
   prove identical(@stock.truth(), stocked.truth())
+  proof symptoms_tell_all(@layout, tag, stocked, signs, @last_runs[tag])
   tag
 }
 
@@ -176,13 +188,13 @@ fn look_over(edit stock: Stock, parts: [Serial], covers: [Serial], signs: [Sign]
   }
 
   claim identical(stock.truth(), (old stock).truth())
+  claim result.load is :quick and result.symptoms == symptoms_of(old stock, :quick, signs)
   claim every other: Conditions {
-    if (old stock).evidence.allows(other)
-        and (old stock).is_like(other, :soak, covers)
-        and (old stock).is_like(other, :quick, parts)
-        and (every sign in signs { (old stock).is_like(other, :quick, sign.parts) }) {
-      stock.evidence.allows(other)
-    }
+    stock.evidence.allows(other)
+      == ((old stock).evidence.allows(other)
+        and (old stock).agrees_with(other, :soak, [covers])
+        and (old stock).agrees_with(other, :quick, [parts])
+        and (old stock).agrees_with(other, :quick, signs.map(sign => sign.parts)))
   }
 
   _ = stock.passes(:soak, covers)
@@ -194,13 +206,43 @@ spec fn symptoms_of(stock: Stock, load: Load, signs: [Sign]) -> [Symptom] {
   signs.filter(sign => not would_pass(stock.truth(), load, sign.parts)).map(sign => sign.symptom)
 }
 
+// A run's list of symptoms tells as much as the results of all of its signs do.
+proof fn symptoms_tell_all(layout: Layout, tag: Tag, stock: Stock, signs: [Sign], seen: Seen) {
+  require are_signs_of(signs, layout, tag), seen.symptoms == symptoms_of(stock, seen.load, signs)
+
+  claim would_look(layout, tag, stock.truth(), seen)
+  claim every other: Conditions {
+    would_look(layout, tag, other, seen)
+      == stock.agrees_with(other, seen.load, signs.map(sign => sign.parts))
+  }
+
+  prove every other: Conditions {
+    every sign in signs {
+      would_show(layout, tag, other, seen.load, sign.symptom)
+        == not would_pass(other, seen.load, sign.parts)
+    }
+  }
+
+  prove every sign in signs {
+    seen.symptoms.has(sign.symptom) == not would_pass(stock.truth(), seen.load, sign.parts)
+  }
+
+  prove every other: Conditions {
+    every symptom: Symptom {
+      if seen.symptoms.has(symptom) or would_show(layout, tag, other, seen.load, symptom) {
+        any sign in signs { sign.symptom == symptom }
+      }
+    }
+  }
+}
+
 fn watch(edit stock: Stock, load: Load, signs: [Sign]) -> Seen {
   proved require every sign in signs {
     every serial in sign.parts { stock.condition(serial) is not none }
   }
 
   claim identical(stock.truth(), (old stock).truth())
-  claim result.symptoms == symptoms_of(old stock, load, signs)
+  claim result.load == load and result.symptoms == symptoms_of(old stock, load, signs)
   claim stock.has_learned(old stock, load, signs.map(sign => sign.parts))
 
   var symptoms = List<Symptom>()
@@ -329,6 +371,7 @@ pub fn Workshop.finish_job(edit self, now: Moment, hour: Duration) -> Finished? 
     :moved => {}
     :ran(tag, load, signs) => {
       seen = watch(edit @stock, load, signs)
+      proof symptoms_tell_all(old @layout, tag, old @stock, signs, seen)
       done.entry.symptoms = seen.symptoms
       @last_runs[tag] = seen
     }
