@@ -120,7 +120,11 @@ pub fn Job.carry_out(self, edit layout: Layout) -> Work {
 
   claim if succeeds { @may_take(result.hours) }
 
-  // A swap reaches both of its parts.
+  // A probe reaches its part, and a swap reaches both of its.
+  claim if succeeds and self is :probe(Probe { part, .. }) {
+    (old layout).parts.get(part) is some(was) and (old layout).is_exposed(was)
+  }
+
   claim if succeeds and self is :swap(Swap { part, other }) {
     every serial, was in (old layout).parts {
       if serial == part or serial == other { (old layout).is_exposed(was) }

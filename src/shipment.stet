@@ -38,6 +38,11 @@ spec fn hours_until_known(parts: [ShippedPart]) -> Int {
   if parts.any(part => part.condition is :worn) { 72 } else { 96 }
 }
 
+// Whether it left at this time, and its fate is due as long after that as its worst part lasts.
+pub spec fn Shipment.is_timed_from(self, left_at: Moment, hour: Duration) -> Bool {
+  not @is_settled and @shipped_at == left_at and @due == left_at + hour * hours_until_known(@parts)
+}
+
 pub fn Shipment.new(
   machine: Tag,
   model: Name,
@@ -46,7 +51,7 @@ pub fn Shipment.new(
   hour: Duration,
 ) -> Shipment {
   claim result.machine == machine and result.parts == parts and not result.is_settled
-  claim result.due == shipped_at + hour * hours_until_known(parts)
+  claim result.is_timed_from(shipped_at, hour)
 
   var hours = warranty_hours
   for at, part in parts {

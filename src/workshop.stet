@@ -300,6 +300,11 @@ pub fn Workshop.finish_job(edit self, now: Moment, hour: Duration) -> Finished? 
     every part in shipment.contents() { (old @stock).condition(part.serial) == part.condition }
   }
 
+  // A machine's time in use starts when its job was to finish, however late that's noticed.
+  claim if result is some(done) and done.shipment is some(shipment) {
+    shipment.is_timed_from(done.entry.finished_at, hour)
+  }
+
   // A shipment has just the parts that were in its machine, and none of them is still here.
   claim if result?.shipment is some(shipment) {
     every serial, part in old @layout.parts {
