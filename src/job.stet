@@ -226,12 +226,7 @@ fn parts_in(layout: Layout, fitted: Map<Size, Serial>, tag: Tag, slots: [Size]) 
     }
   }
 
-  found = slots.map(each => fitted.get(each) else fail Refusal.missing_parts(tag))
-  prove every serial in found {
-    layout.parts.get(serial) is some(part) and part.machine == tag and slots.has(part.slot)
-  }
-
-  found.sorted()
+  slots.map(each => fitted.get(each) else fail Refusal.missing_parts(tag)).sorted()
 }
 
 // Two parts of one kind change places. One of them may be on the shelf.

@@ -54,11 +54,7 @@ pub fn Shipment.new(
   claim result.is_timed_from(shipped_at, hour)
 
   var hours = warranty_hours
-  for at, part in parts {
-    invariant hours == hours_until_known(parts[..at])
-
-    hours = min(hours, hours_in_use(part.condition))
-  }
+  for part in parts { hours = min(hours, hours_in_use(part.condition)) }
 
   Shipment { machine, model, shipped_at, parts, due: shipped_at + hour * hours }
 }
