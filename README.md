@@ -42,7 +42,7 @@ Each part is secretly `sound`, `worn` or `dead`. A donated machine has at least 
 
 `load` is `quick` unless you say `soak`. To probe, remove, fit or swap, take the covers off first: a part's `under` lists them in order. Your rack holds 4 machines, and your bench does one job at a time.
 
-A machine's `suspects` are its parts that may still be faulty, likeliest first. Each has the faults that it `could_be`, whether it `is_certain` to be faulty, and how many `clues` point to it. A clue is a failed test, with the parts that could be to blame. What's known of a part follows it to the shelf or another machine.
+A machine's `suspects` are its parts that may still be faulty. Each has the faults that it `could_be`, whether it `is_certain` to be faulty, and how many `clues` point to it. Certain ones come first, and then those with the most clues, which aren't always the likeliest. A clue is a failed test, with the parts that could be to blame. What's known of a part follows it to the shelf or another machine.
 
 A shipped machine is `in_use` at first. It `came_back` after 24 bench hours if a part was dead, or after 72 if one was worn, and the report names its faults. Otherwise it has `held_up` after 96.
 
@@ -91,5 +91,6 @@ Only tested:
 - That a valid model or job is accepted, that a test is refused when a part that it needs is missing, and the hours of jobs that aren't tests. Whole games with generated models are compared with a plain version, in their suspects, times, journal, reports and tally.
 - That an accepted job can always be done, and is done once despite races, crashes and disk faults, and that the background tasks settle each machine.
 - That no other route, and no donation's reply, gives away a hidden condition or the fate of a machine in use. The real server is run in two worlds that differ only in those, for two chosen games.
+- That the routes pass the real time, the pace and a donation's drawn faults to the proved code.
 - That `POST /models` saves the model that was sent, the order of suspects, and the JSON.
 - That volunteers can't see each other's workshops. The access test notes that a case of `POST /jobs` never works, since the part and machine numbers that it makes up are refused. Another test tries all eight kinds of job across volunteers.

@@ -3,7 +3,7 @@ import ./evidence { Condition }
 import ./model { Model }
 
 // Returns a condition for each slot. One working part is always dead. About one machine in three
-// also has a worn part, and one in seven has a second dead one, whatever the model's size.
+// also has a worn part, and one in seven has a second dead one, or fewer if the model is tiny.
 pub fn draw_conditions(model: Model) -> List<Condition> {
   claim result.size == model.slots.size
   claim every at, slot in model.slots {

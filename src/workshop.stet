@@ -457,7 +457,8 @@ pub spec fn Workshop.has_real_faults_in(self, suspects: [Suspect], place: Tag?) 
   }
 }
 
-// Returns the suspects in a machine, or on the shelf if `place` is none. The likeliest come first.
+// Returns the suspects in a machine, or on the shelf if `place` is none. Certain ones come first,
+// and then those that the most clues point to.
 pub fn Workshop.suspects(self, place: Tag?) -> List<Suspect> {
   // Every real fault is listed.
   claim @has_real_faults_in(result, place)
