@@ -1,4 +1,5 @@
 import ./queue { max_queued }
+import ./views
 import ./model { Design, PartDesign }
 import ./samples {
   bin, dew_pump, ember_coil, faults, fit, hood, kettle, loom, mood_lamp, next_kettle, probe, remove,
@@ -123,6 +124,49 @@ test "a symptom that several parts can cause doesn't say which of them did" {
 
   expect workshop.work([run(1, :soak)])[0].entry.symptoms == some(["Silent."])
   expect workshop.suspects(1).map(suspect => suspect.could_be) == List.filled(3, [:dead, :worn])
+}
+
+// Two machines of 40 parts, each of which needs the one before and has its own symptom. Only their
+// first parts, 1 and 41, are dead.
+fn two_chains() -> Workshop {
+  parts = List.filled_by(40, at => PartDesign {
+    name: "p{at}",
+    needs: if at == 0 { [] } else { ["p{at - 1}"] },
+    symptom: "Fault {at}.",
+  })
+
+  conditions = List.filled_by(40, at => if at == 0 { Condition.dead } else { :sound })
+  var workshop = Workshop()
+  for _ in 0..2 {
+    _ = workshop.receive(Model(Design { name: "chain", parts }), conditions)
+  }
+
+  workshop
+}
+
+fn are_all_open(suspects: [Suspect]) -> Bool {
+  suspects.size == 39
+    and suspects.all(each => each.could_be == [:dead, :worn] and not each.is_certain)
+}
+
+test "failures that a dead part explains don't stop the tests, and leave with that part" {
+  var workshop = two_chains()
+  for at in 1..40 {
+    expect workshop.work([trade(1 + at, 41 + at), run(1), run(2)]).size == 3
+  }
+
+  for (tag, first) in [(1, 1), (2, 41)] {
+    shown = views.machine(workshop, tag)
+    expect shown.clues == [Clue { load: :quick, parts: [first] }]
+    expect shown.suspects[0]
+      == Suspect { serial: first, name: "p0", could_be: [:dead], is_certain: true, clues: 1 }
+    expect are_all_open(shown.suspects[1..])
+  }
+
+  second = views.machine(workshop, 2)
+  _ = workshop.work([remove(1), bin(1)])
+  expect views.machine(workshop, 1).clues == [] and are_all_open(workshop.suspects(1))
+  expect views.machine(workshop, 2) == second
 }
 
 test "a workshop with 1,000 clues takes no test until some are gone" {
