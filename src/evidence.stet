@@ -30,6 +30,9 @@ pub fn Condition.withstands(self, load: Load) -> Bool {
 // At least one of these parts fails under this load.
 pub data Clue { load: Load, parts: List<Serial> }
 
+// The most clues that are kept without being shown.
+pub const max_unseen = 100
+
 // `at_worst` has the parts that have passed a test. Any other might be dead.
 pub type Evidence {
   at_worst: Map<Serial, Condition> = Map(),
@@ -68,6 +71,15 @@ pub spec fn Evidence.allows(self, conditions: Conditions) -> Bool {
 
 pub spec fn Evidence.implicates(self, serial: Serial) -> Bool {
   any clue in @clues { clue.parts.has(serial) }
+}
+
+// Whether another clue names one of this one's parts alone, under a load that's no harder.
+pub spec fn Evidence.explains(self, clue: Clue) -> Bool {
+  any serial in clue.parts {
+    any known in @clues {
+      known != clue and known.parts == [serial] and (known.load is :quick or clue.load is :soak)
+    }
+  }
 }
 
 pub fn Evidence.record(edit self, load: Load, parts: [Serial], passed: Bool) {

@@ -157,6 +157,8 @@ fn Match.settle_all(edit self) {
 }
 
 fn Plain.expect_suspects(self, place: Place, shown: [Suspect]) {
+  clues = @clues()
+  expect shown.all(suspect => suspect.clues == clues.count(clue => clue.1.has(suspect.serial)))
   open = @at(place).map(serial => (serial, @could_be(serial))).filter(part => part.1 != [:sound])
   expect open == shown.sorted_by(suspect => suspect.serial).map(suspect => {
     (
@@ -175,6 +177,8 @@ fn Match.expect_same_workshop(self) {
     expect machine.parts.all(part => part.under.sorted() == @plain.in_the_way(part.serial, place))
     expect machine.last_run.symptoms == @plain.last_symptoms[machine.machine]
     @plain.expect_suspects(place, machine.suspects)
+    expect machine.clues.map(clue => (clue.load, clue.parts.sorted()))
+      == @plain.clues().filter(clue => @plain.at(place).any(serial => clue.1.has(serial)))
   }
 
   expect shown.shelf.parts.map(part => part.serial) == @plain.at(:shelf)

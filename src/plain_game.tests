@@ -206,6 +206,24 @@ pub fn Plain.could_be(self, serial: Int) -> List<Condition> {
   })
 }
 
+// Returns the clues to show, oldest first. Each is a failed test with the parts that haven't passed
+// such a test, if those are all still here. One that names a part that's known to fail it is only
+// shown if it names no other.
+pub fn Plain.clues(self) -> List<(Load, List<Int>)> {
+  var found = List<(Load, List<Int>)>()
+  for trial in @trials {
+    blamed = trial.parts.filter(serial => not @has_passed(serial, trial.load))
+    if not trial.passed and blamed.all(serial => @pieces[serial].place is not :gone) {
+      found.push_unique((trial.load, Set.of(blamed).keys().sorted()))
+    }
+  }
+
+  found.filter(((load, parts)) => {
+    parts.size == 1
+      or parts.all(serial => @could_be(serial).any(condition => withstands(condition, load)))
+  })
+}
+
 fn Plain.has_passed(self, serial: Int, load: Load) -> Bool {
   @trials.any(
     trial => trial.passed and trial.parts.has(serial) and (trial.load is :soak or load is :quick)

@@ -1,7 +1,9 @@
 // One volunteer's workshop: where the parts are, what state they're in, and the work on the bench.
 import json { Json }
 import server/store
-import ./evidence { Clue, Condition, Conditions, Load, Serial, condition_in, would_pass }
+import ./evidence {
+  Clue, Condition, Conditions, Load, Serial, condition_in, max_unseen, would_pass,
+}
 import ./job { Job, Sign, are_probed_with, are_signs_of }
 import ./layout { Layout, Tag }
 import ./model { Model, Name, Symptom }
@@ -258,6 +260,12 @@ fn watch(edit stock: Stock, load: Load, signs: [Sign]) -> Seen {
 }
 
 pub fn Workshop.book(edit self, jobs: [Job], now: Moment, hour: Duration) {
+  // Only tests are refused over clues, and a failure that a known fault explains isn't counted.
+  spec known = (old @stock).evidence
+  claim (fails NotBooked.too_many_clues)
+    == (known.clues.keys().count(clue => not known.explains(clue)) >= max_clues
+      and jobs.any(job => job is :run(_) | :probe(_)))
+
   if @stock.evidence.clues.size >= max_clues and jobs.any(job => job is :run(_) | :probe(_)) {
     fail NotBooked.too_many_clues
   }
@@ -359,6 +367,11 @@ pub fn Workshop.finish_job(edit self, now: Moment, hour: Duration) -> Finished? 
           == ((old @stock).evidence.allows(other)
             and would_look(old @layout, run.machine, other, seen))
       }
+  }
+
+  // However long the game, few clues are kept that aren't shown.
+  claim if result is not none {
+    @stock.evidence.clues.size <= @stock.evidence.telling_clues().size + max_unseen
   }
 
   // The tally says nothing of a machine's fate when it's shipped.

@@ -1,3 +1,4 @@
+import random
 import ./queue { max_queued }
 import ./views
 import ./model { Design, PartDesign }
@@ -126,13 +127,13 @@ test "a symptom that several parts can cause doesn't say which of them did" {
   expect workshop.suspects(1).map(suspect => suspect.could_be) == List.filled(3, [:dead, :worn])
 }
 
-// Two machines of 40 parts, each of which needs the one before and has its own symptom. Only their
-// first parts, 1 and 41, are dead.
-fn two_chains() -> Workshop {
+// Two machines of 40 parts, each of which needs the one before. The last `with_symptoms` of those
+// have a symptom of their own. Only the machines' first parts, 1 and 41, are dead.
+fn two_chains(with_symptoms: Int = 40) -> Workshop {
   parts = List.filled_by(40, at => PartDesign {
     name: "p{at}",
     needs: if at == 0 { [] } else { ["p{at - 1}"] },
-    symptom: "Fault {at}.",
+    symptom: if at >= 40 - with_symptoms { "Fault {at}." } else { none },
   })
 
   conditions = List.filled_by(40, at => if at == 0 { Condition.dead } else { :sound })
@@ -167,6 +168,20 @@ test "failures that a dead part explains don't stop the tests, and leave with th
   _ = workshop.work([remove(1), bin(1)])
   expect views.machine(workshop, 1).clues == [] and are_all_open(workshop.suspects(1))
   expect views.machine(workshop, 2) == second
+}
+
+// With few symptoms, nearly every run fails with a new set of parts, and none is within another.
+test "explained failures of any kind neither stop the tests nor pile up" {
+  var workshop = two_chains(with_symptoms: each(1, 5, 39)), rng = random.new(1)
+  load = each(Load.all)
+  _ = workshop.work([probe(1), probe(41)])
+  for _ in 0..600 {
+    at = 1 + rng.below(39)
+    _ = workshop.work([trade(1 + at, 41 + at), run(1, load), run(2, load)])
+    expect workshop.stock.evidence.clues.size <= 2 + max_unseen
+  }
+
+  expect workshop.stock.evidence.telling_clues().map(clue => clue.parts) == [[1], [41]]
 }
 
 test "a workshop with 1,000 clues takes no test until some are gone" {
