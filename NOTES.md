@@ -1,7 +1,7 @@
 # Notes
 
 ## Open questions about the spec
-- **Should clues that aren't shown count toward the 1,000?** Here they do. On a model with 40 symptoms in a chain, some 16 swaps with runs between them stop all tests, while each machine shows one clue. Binning the dead part lets them go on.
+- **May an explained failure be forgotten, if it could still come to be shown?** A failed soak of a dead part and some others is hidden, but once those others pass a soak it's shown as a second clue against the dead one. To show every such clue, they'd all have to be kept, and they mustn't pile up. So the latest 100 that could still matter are kept. Past that, a part that's already certain may get one clue fewer, or its clue may be lower in the list. What each part could be is never affected.
 
 ## Rules that must always hold
 1. The list of suspects always includes the real fault, and lists nothing that the tests have ruled out.
@@ -14,6 +14,7 @@
 8. No part is lost. It stays in my workshop until I bin it or ship it.
 9. A finished job never changes, and nor does a shipment, except that its fate becomes known.
 10. No job is accepted past my 5,000, and none that was accepted is dropped to make room.
+11. A failure that a known fault explains never stops me from testing.
 
 ## Other rules
 - A machine may have several faults, and its suspects include every real one.
@@ -31,11 +32,11 @@
 - A cover is in the way of everything beneath it, even if the covers between were left off.
 - A job has no effect until it finishes. So a machine holds its place on the rack until then, and a canceled job costs no bench hours.
 - A probe in a machine is refused if something that the part needs has been removed.
-- A failure that a known fault explains isn't shown as a clue against other parts.
+- A failure that a known fault explains isn't shown as a clue against other parts, and isn't counted. A failed soak of a dead part alone is shown, but isn't counted either.
 - When a part is binned or shipped, the clues that name it are dropped.
 - The times at which machines come back are fixed, so one that's still in use after 24 bench hours had no dead part.
 - Changing `BENCH_HOUR` doesn't move the times of jobs that are queued, or of machines that are out. A machine that was to leave while the server was down is timed at the new pace.
 - The journal and a volunteer's shipments list the highest number first.
-- Quotas, each refused with 409: 1,000 models, and for each volunteer 500 parts and 100 queued jobs. With 1,000 clues, no test can be queued until some suspect parts have left.
+- Quotas, each refused with 409: 1,000 models, and for each volunteer 500 parts and 100 queued jobs. With 1,000 clues that no known fault explains, no test can be queued until some suspect parts have left.
 - A volunteer's 5,000 jobs are those finished and those queued, and not those canceled. A batch that would pass the limit is refused whole, with 409 `journal_full`, unless another refusal applies. One who was past 5,000 before there was a limit keeps them all, and those queued are still done.
 - Deleting an account deletes its workshop, journal and shipments.

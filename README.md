@@ -69,6 +69,7 @@ The numbers are those of the rules in NOTES.md.
 Proved:
 - **Suspects (1).** Every part in a workshop has a hidden condition, and nothing else has one. The suspects shown for a machine or the shelf include every real fault there. A list of suspects has just the faults that the workshop's evidence leaves open. A sound part is never called certainly faulty.
 - **Tests (1, 5).** A probe tests its part and the fitted parts that it needs, or its part alone on the shelf. A run lists a symptom, once, if any part that has it would fail such a probe. The journal gets the true result, and the evidence rules out just the conditions that would have given another. No other job rules anything out, or changes what a remaining part could be.
+- **The limit on clues (11).** A batch is refused over clues exactly if it has a test, and the workshop has 1,000 that no known fault explains. Each finished job leaves at most 100 clues that aren't shown. Dropping the rest changes neither what a part could be nor which clues are shown at that moment.
 - **Conditions (2).** No route or background task changes the condition of a part in a saved workshop, or brings back one that has left. A part is shipped in the condition that it had.
 - **Places (3, 8).** Within a workshop a part has one place, and no slot holds two. A job moves just the parts that it's meant to, and loses none but those that it bins or ships. A shipment has a part from every slot of its machine, and none of those is still in the workshop.
 - **Covers (4).** A model lists just the covers and needs that the lead described, direct or not, and a machine keeps its model. A part is removed, fitted, swapped or probed only when none of its covers is in that machine, and a teardown removes parts the same way.
@@ -88,7 +89,8 @@ Checked on every change, and not proved for every route:
 The compiler also keeps the functions that reach a condition or a fate out of the routes' modules (package.stet).
 
 Only tested:
-- That a valid model or job is accepted, that a test is refused when a part that it needs is missing, and the hours of jobs that aren't tests. Whole games with generated models are compared with a plain version, in their suspects, times, journal, reports and tally.
+- That a valid model or job is accepted, that a test is refused when a part that it needs is missing, and the hours of jobs that aren't tests. Whole games with generated models are compared with a plain version, in their suspects, clues, times, journal, reports and tally.
+- That dropping an explained failure doesn't change the clues that are shown later, or their order, so long as no more than 100 have to be kept (NOTES.md).
 - That an accepted job can always be done, and is done once despite races, crashes and disk faults, and that the background tasks settle each machine.
 - That no other route, and no donation's reply, gives away a hidden condition or the fate of a machine in use. The real server is run in two worlds that differ only in those, for two chosen games.
 - That the routes pass the real time, the pace and a donation's drawn faults to the proved code.

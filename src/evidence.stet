@@ -184,11 +184,101 @@ pub fn Evidence.agrees_up_to(self, other: Evidence, last: Serial) -> Bool {
 // Returns the clues that still point somewhere. A failure that's explained by a part that's known
 // to be faulty says nothing against the other parts in that test.
 pub fn Evidence.telling_clues(self) -> List<Clue> {
-  @clues.keys().filter(clue => {
-    clue.parts.size == 1 or not clue.parts.any(serial => @is_known_to_fail(serial, clue.load))
-  })
+  claim every clue: Clue { result.has(clue) == (@clues.has(clue) and @is_telling(clue)) }
+
+  @clues.keys().filter(clue => @is_telling(clue))
+}
+
+fn Evidence.is_telling(self, clue: Clue) -> Bool { clue.parts.size == 1 or not @is_explained(clue) }
+
+pub fn Evidence.count_unexplained(self) -> Int {
+  claim result == @clues.keys().count(clue => not @explains(clue))
+
+  @clues.keys().count(clue => not @is_explained(clue))
+}
+
+fn Evidence.is_explained(self, clue: Clue) -> Bool {
+  claim result == @explains(clue)
+
+  if clue.parts is [serial] {
+    return clue.load is :soak and @is_known_to_fail(serial, :quick)
+  }
+
+  clue.parts.any(serial => @is_known_to_fail(serial, clue.load))
 }
 
 fn Evidence.is_known_to_fail(self, serial: Serial, load: Load) -> Bool {
   @clues.has(Clue { load, parts: [serial] }) or @clues.has(Clue { load: :quick, parts: [serial] })
+}
+
+// Drops the explained failures, but for a few that may yet be shown.
+pub fn Evidence.drop_spent_clues(edit self) {
+  claim every conditions: Conditions { @allows(conditions) == (old self).allows(conditions) }
+  claim every serial: Serial {
+    every condition: Condition {
+      @could_be(serial, condition) == (old self).could_be(serial, condition)
+    }
+  }
+
+  claim (old @clues).has_all(@clues)
+  claim every clue: Clue {
+    @telling_clues().has(clue) == (old self).telling_clues().has(clue)
+  }
+
+  claim @clues.size <= @telling_clues().size + max_unseen
+
+  unseen = @may_yet_tell()
+  spent = @clues.filter(clue => not @is_telling(clue) and not unseen.has(clue))
+  spec earlier = self
+  @clues.retain(clue => not spent.has(clue))
+
+  // Each clue that names one part is still here, and those are what explain the others.
+  prove every clue in earlier.clues {
+    if clue.parts.size == 1 { @clues.has(clue) }
+  }
+
+  prove every clue in earlier.clues { @explains(clue) == earlier.explains(clue) }
+  prove every clue in earlier.clues { @clues.has(clue) or @explains(clue) }
+  prove every conditions: Conditions {
+    every clue in earlier.clues {
+      if @allows(conditions) and @explains(clue) {
+        not would_pass(conditions, clue.load, clue.parts)
+      }
+    }
+  }
+
+  prove every clue in earlier.clues { @is_telling(clue) == earlier.is_telling(clue) }
+  prove every clue: Clue {
+    (@clues.has(clue) and @is_telling(clue))
+      == (earlier.clues.has(clue) and earlier.is_telling(clue))
+  }
+
+  prove every clue in @clues { @telling_clues().has(clue) or unseen.has(clue) }
+  proof pigeonhole(@clues.items(), item => item.key, @telling_clues() + unseen)
+}
+
+// An explained failure is shown once its other parts are cleared, since it then names the faulty
+// one alone. That adds nothing if an earlier clue would get there first. Returns the latest of the
+// rest.
+fn Evidence.may_yet_tell(self) -> List<Clue> {
+  claim result.size <= max_unseen
+
+  var shown = Set<Clue>(), unseen = List<Clue>()
+  for clue in @clues {
+    if @is_telling(clue) {
+      shown.add(clue)
+    } else if not clue.parts.any(serial => shown.has(Clue { load: clue.load, parts: [serial] }))
+        and not unseen.any(earlier => earlier.is_within(clue)) {
+      unseen.push(clue)
+      if unseen.size > max_unseen { _ = unseen.remove(0) }
+    }
+  }
+
+  unseen
+}
+
+fn Clue.is_within(self, other: Clue) -> Bool {
+  @load == other.load
+    and @parts.size < other.parts.size
+    and @parts.all(serial => other.parts.has(serial))
 }

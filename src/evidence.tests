@@ -36,6 +36,32 @@ test "a part that has left isn't taken as cleared" {
   expect evidence.possible(2) == [:dead, :worn, :sound] and evidence.clues.is_empty()
 }
 
+test "a soak that a dead part explains is kept, and shown once its other parts are cleared" {
+  var evidence = Evidence()
+  evidence.record(:quick, [1], passed: false)
+  evidence.record(:quick, [1, 2], passed: false)
+  evidence.record(:soak, [1, 2], passed: false)
+  evidence.record(:soak, [1, 2, 3], passed: false)
+  evidence.drop_spent_clues()
+  expect evidence.clues.size == 2 and evidence.telling_clues().size == 1
+  evidence.record(:soak, [2], passed: true)
+  expect evidence.telling_clues()
+    == [Clue { load: :quick, parts: [1] }, Clue { load: :soak, parts: [1] }]
+  expect evidence.count_unexplained() == 1
+}
+
+test "only the latest explained failures are kept" {
+  var evidence = Evidence()
+  for other in 1..=150 { evidence.record(:soak, [0, other], passed: false) }
+  evidence.drop_spent_clues()
+  expect evidence.clues.size == 150 and evidence.count_unexplained() == 150
+  evidence.record(:quick, [0], passed: false)
+  expect evidence.count_unexplained() == 1
+  evidence.drop_spent_clues()
+  expect evidence.clues.keys()
+    == List.filled_by(100, n => Clue { load: :soak, parts: [0, 51 + n] }) + evidence.telling_clues()
+}
+
 type Few = Int where 0 <= it < 4
 data Trial { is_soak: Bool, parts: List<Few> }
 
@@ -61,5 +87,32 @@ test "matches trying every condition of every part" (real: [Condition; 4], trial
       expect evidence.possible(serial)
         == Condition.all.filter(condition => consistent.any(each => each[serial] == condition))
     }
+  }
+}
+
+type Step = tried(Trial) | forget(Few)
+
+test "dropping spent clues never changes what's shown later" (
+  real: [Condition; 4],
+  steps: [Step; 24],
+) {
+  var whole = Evidence(), pruned = Evidence()
+  for step in steps {
+    match step {
+      :tried(trial) => {
+        load: Load = if trial.is_soak { :soak } else { :quick }
+        parts = Set.of(trial.parts.map(at => Int(at))).keys().sorted()
+        whole.record(load, parts, trial.passes(real))
+        pruned.record(load, parts, trial.passes(real))
+      }
+      :forget(serial) => {
+        whole.forget(serial)
+        pruned.forget(serial)
+      }
+    }
+
+    pruned.drop_spent_clues()
+    expect pruned.telling_clues() == whole.telling_clues()
+    expect pruned.count_unexplained() == whole.count_unexplained()
   }
 }

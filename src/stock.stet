@@ -110,6 +110,8 @@ pub fn Stock.release(edit self, serial: Serial) -> Condition {
   condition
 }
 
+pub fn Stock.drop_spent_clues(edit self) { @evidence.drop_spent_clues() }
+
 // Returns the faults that a part could have, going only by the evidence.
 pub fn Stock.possible_faults(self, serial: Serial) -> List<Condition> {
   claim if @condition(serial) is some(real) and real is not :sound { result.has(real) }

@@ -11,7 +11,7 @@ import ./queue { Booking, NotBooked, Queue }
 import ./shipment { Shipment, ShippedPart }
 import ./stock { Stock }
 
-// Beyond this, a workshop takes no more tests until some of the parts in its clues have left.
+// With this many clues that no known fault explains, a workshop takes no more tests.
 pub const max_clues = 1_000
 
 // What was seen when a machine was switched on.
@@ -266,9 +266,8 @@ pub fn Workshop.book(edit self, jobs: [Job], now: Moment, hour: Duration) {
     == (known.clues.keys().count(clue => not known.explains(clue)) >= max_clues
       and jobs.any(job => job is :run(_) | :probe(_)))
 
-  if @stock.evidence.clues.size >= max_clues and jobs.any(job => job is :run(_) | :probe(_)) {
-    fail NotBooked.too_many_clues
-  }
+  has_test = jobs.any(job => job is :run(_) | :probe(_))
+  if has_test and @stock.evidence.count_unexplained() >= max_clues { fail NotBooked.too_many_clues }
 
   @queue.book(@layout, jobs, now, hour)
 }
@@ -402,6 +401,7 @@ pub fn Workshop.finish_job(edit self, now: Moment, hour: Duration) -> Finished? 
     }
   }
 
+  @stock.drop_spent_clues()
   @tally.bench_hours += hours
   if job is :tear_down(_) { @tally.torn_down += 1 }
   if job is :ship(_) { @tally.shipped += 1 }

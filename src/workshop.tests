@@ -197,6 +197,40 @@ test "a workshop with 1,000 clues takes no test until some are gone" {
   expect workshop.work([run(2)]).size == 1
 }
 
+// Two chains with 1,000 clues, or one fewer. All but the two from their donations name part 1.
+fn chains_with_clues(count: Int) -> Workshop {
+  var workshop = two_chains(with_symptoms: 1)
+  for n in 0..count - 2 {
+    _ = workshop.stock.passes(:quick, [1, 2 + n % 39, 42 + n / 39])
+  }
+
+  expect workshop.stock.evidence.clues.size == count
+  workshop
+}
+
+test "the 1,000th unexplained clue stops tests, and no other job" {
+  expect chains_with_clues(999).work([run(1)]).size == 1
+  var workshop = chains_with_clues(1_000)
+  expect workshop.book([each(run(1), probe(1))], noon, 1h) fails :too_many_clues
+  expect workshop.work([scrap(2)]).size == 1
+}
+
+test "a soak of a part that's known to be dead is shown, but isn't the 1,000th clue" {
+  var workshop = chains_with_clues(999)
+  _ = workshop.work([probe(41), probe(41, :soak)])
+  expect workshop.stock.evidence.telling_clues().size == 1_000
+  expect workshop.work([run(1)]).size == 1
+}
+
+test "a workshop that was saved with too many explained failures can test again" {
+  var workshop = chains_with_clues(1_000)
+  _ = workshop.stock.passes(:quick, [1])
+  shown = workshop.stock.evidence.telling_clues()
+  expect workshop.work([run(1)]).size == 1
+  expect workshop.stock.evidence.telling_clues() == shown
+  expect workshop.stock.evidence.clues.size <= shown.size + max_unseen
+}
+
 // A plain version of the game, which calls nothing of the program's. It has three machines of this
 // model, whose lid is over a tray that's over a cell. The bell covers the cell and also needs it.
 fn toy() -> Model {
