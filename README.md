@@ -7,6 +7,8 @@ A repair bench game, served over HTTP. Volunteers take in broken imaginary machi
 
 `LEAD_NAME` and `LEAD_PASSWORD` create a lead technician's account. `BENCH_HOUR` is how long a bench hour takes, from `1ms` to `24h`, and is a real hour by default. It listens on `HOST`:`PORT` (127.0.0.1:8080), and keeps its data in `DATA` (data/).
 
+A volunteer may have 5,000 jobs in all, finished or queued, and a batch that would pass that is refused with 409 `journal_full`. Anyone who can reach the server may join, so this limit guards against accidents, and not against someone who opens many accounts.
+
 ## A first game
     token() { curl -s 127.0.0.1:8080/$1 --json "$2" | sed 's/.*"token":"\([^"]*\)".*/\1/'; }
     lead=$(token login '{"name":"lead","password":"a long password"}')
@@ -75,6 +77,7 @@ Proved:
 - **Covers (4).** A model lists just the covers and needs that the lead described, direct or not, and a machine keeps its model. A part is removed, fitted, swapped or probed only when none of its covers is in that machine, and a teardown removes parts the same way.
 - **Secrets (5).** The replies to `GET /workshop`, `GET /machines/:tag`, `POST /jobs` and `DELETE /jobs/:number`, refusals included, are the same for two workshops that differ only in hidden conditions. That starts from the workshop that the handler passes in, once its overdue jobs are finished, and leaves out timing. A donation's evidence is just that its covers are sound, that something in it is dead, and that a quick run has the symptoms that are listed. The report of a machine in use has only its tag, model and date.
 - **The queue (6).** A batch is queued whole or not at all. Each job is given its hours after the one ahead of it, 1 for a quick test and 6 for a soak. Only the first job finishes, never before its time, and no number is used twice.
+- **The limit on jobs (10).** Given how many jobs a volunteer has, a batch is never queued past the 5,000, and is refused as `journal_full` only if it would pass them. Counting those jobs is only tested.
 - **Donations and fates (7).** A donation's covers are sound and one of its working parts is dead. A shipment is due after 24, 72 or 96 bench hours, by its worst part. Once settled, it's reported as back exactly if a part was faulty, and its faults are named.
 - **History (9).** No route or task edits a finished job, changes a shipment except to settle it, or changes or removes a model.
 
@@ -83,6 +86,7 @@ The proofs about every route take the store library's word for what it does, and
 Checked on every change, and not proved for every route:
 - Newly finished jobs are done again on the saved workshop, and have to give the same journal entries, shipments, layout, evidence and tally. So without a job whose time is up, no part that was there moves or leaves, and nothing is learned of it. A new shipment's due time isn't compared.
 - A queued job stays as it was until it's done, or is canceled before its time is up. A machine's fate isn't settled before it's due, and is counted once.
+- A change that queues a job leaves its volunteer with at most 5,000.
 - A machine is of a model in the catalog, and only a lead technician adds a model.
 - A volunteer changes only their own rows, which are deleted only after their account.
 
@@ -91,6 +95,7 @@ The compiler also keeps the functions that reach a condition or a fate out of th
 Only tested:
 - That a valid model or job is accepted, that a test is refused when a part that it needs is missing, and the hours of jobs that aren't tests. Whole games with generated models are compared with a plain version, in their suspects, clues, times, journal, reports and tally.
 - That dropping an explained failure doesn't change the clues that are shown later, or their order, so long as no more than 100 have to be kept (NOTES.md).
+- That any other refusal is given in place of `journal_full`.
 - That an accepted job can always be done, and is done once despite races, crashes and disk faults, and that the background tasks settle each machine.
 - That no other route, and no donation's reply, gives away a hidden condition or the fate of a machine in use. The real server is run in two worlds that differ only in those, for two chosen games.
 - That the routes pass the real time, the pace and a donation's drawn faults to the proved code.

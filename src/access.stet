@@ -42,3 +42,9 @@ pub fn Viewer.open<T>(self, stored: Private<T>) -> read T {
 pub fn workshop(state: State, viewer: Viewer) -> Workshop {
   viewer.open(state.workshops.get(viewer.volunteer()) else return Workshop())
 }
+
+// Counts a volunteer's jobs, finished or queued, so finishing one leaves this as it was.
+pub fn count_jobs(state: State, viewer: Viewer) -> Int {
+  saved = viewer.open(state.workshops.get(viewer.volunteer()) else return 0)
+  state.journal.count_under(viewer.volunteer()) + saved.queue.bookings.size
+}

@@ -69,6 +69,10 @@ pub fn Replay.explains_queue(self, saved: Workshop, now: Moment) -> Bool {
     and expected.bookings[kept.size..].all(booking => booking.finishes_at > now)
 }
 
+pub fn Replay.has_new_jobs(self, saved: Workshop) -> Bool {
+  saved.queue.last_number > @workshop.queue.last_number
+}
+
 // Whether the tally has gained just those jobs, and the fates that became known in this change.
 pub fn Replay.explains_tally(
   self,

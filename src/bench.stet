@@ -61,17 +61,24 @@ data Booked is Json { jobs: List<Booking> }
 fn book(caller: SignedIn<Text>, request: Request, new: NewJobs) -> Response {
   pace = passing_time.pace()
   database.write(request, caller, (state, tx) => {
+    so_far = access.count_jobs(state, access.writer_for(tx))
     change_workshop(
       edit state,
       tx,
       pace,
-      workshop => book_reply(edit workshop, new.jobs, tx.now, pace.hour),
+      workshop => book_reply(edit workshop, new.jobs, tx.now, pace.hour, so_far),
     )
   })
 }
 
-pub fn book_reply(edit workshop: Workshop, jobs: [Job], now: Moment, hour: Duration) -> Response {
-  workshop.book(jobs, now, hour) catch why { fail refusals.booking_error(why) }
+pub fn book_reply(
+  edit workshop: Workshop,
+  jobs: [Job],
+  now: Moment,
+  hour: Duration,
+  so_far: Int,
+) -> Response {
+  workshop.book(jobs, now, hour, so_far) catch why { fail refusals.booking_error(why) }
   Created(Booked { jobs: workshop.queue.bookings.last_items(jobs.size) }).respond()
 }
 

@@ -276,6 +276,64 @@ test "whatever fails between visits, a machine ships once and comes back once" w
   })
 }
 
+// Ann has two kettles and 4,999 finished jobs, and has canceled one more.
+fn with_room_for_one_job(scenario: fn(TestClient)) {
+  with_quick_kettles(() => {
+    ann = sign_up("ann")
+    expect take_kettle(ann).status() == 201 and take_kettle(ann).status() == 201
+    for _ in 0..50 {
+      wait(101m, jumps: 1)
+      expect book(ann, List.filled(100, run(1))).status() == 201
+    }
+
+    expect ann.delete("/jobs/5000").status() == 204
+    wait(101m, jumps: 1)
+    expect ann.get("/workshop").int_at("tally.bench_hours") == 4_999
+    scenario(ann)
+  })
+}
+
+fn journal_size(client: TestClient) -> Int {
+  var size = 0, from = ""
+  loop {
+    page = json.parse(client.get("/journal?limit=200&from={from}").body)
+    size += page.at("items").items().count()
+    from = page.at("next").opt_text() else return size
+  }
+}
+
+test "a volunteer has 5,000 jobs, finished or queued, and all else goes on at the limit"
+    with scenarios {
+  set_time_limit(5m)
+  with_room_for_one_job(ann => {
+    refused = book(ann, [run(1), run(1)])
+    expect refused.status() == 409 and refused.text_at("error") == "journal_full"
+    expect refused.text_at("message").contains("5000")
+    expect ann.get("/workshop").int_at("queue.size") == 0
+
+    // Of three at the same time, one is accepted.
+    expect tasks.map_index(3, _ => book(ann, [run(1)]).status()).sorted() == [201, 409, 409]
+    expect book(ann, [run(1)]).text_at("error") == "journal_full"
+    expect ann.delete("/jobs/5001").status() == 204 and book(ann, [run(1)]).status() == 201
+
+    expect ann.delete("/jobs/5002").status() == 204 and book(ann, [send(2)]).status() == 201
+    wait(24m + 30s)
+    expect ann.get("/shipments").text_at("items.0.status") == "in_use"
+    wait(1m)
+    expect ann.get("/shipments").text_at("items.0.status") == "came_back"
+
+    kill()
+    start([])
+    expect journal_size(ann) == 5_000
+    expect book(ann, [run(1)]).text_at("error") == "journal_full"
+    expect book(ann, [send(2)]).text_at("error") == "no_such_machine"
+    expect take_kettle(ann).status() == 201
+
+    bo = sign_up("bo")
+    expect take_kettle(bo).status() == 201 and book(bo, [run(1)]).status() == 201
+  })
+}
+
 // At this pace the set-up's sessions are still fresh when it ends, as `DELETE /me` needs.
 fn with_quick_kettles(scenario: fn()) {
   scenarios.run(main, settings: lead_settings + ["BENCH_HOUR=1m"], () => {

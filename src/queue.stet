@@ -6,6 +6,9 @@ import ./layout { Layout, Refusal }
 
 pub const max_queued = 100
 
+// How many jobs a volunteer may have in all, finished or queued.
+pub const max_jobs = 5_000
+
 pub data Booking is Json { number: Int, job: Job, hours: Int, finishes_at: Moment }
 
 // The first booking is the one in progress. Nothing moves until a job finishes.
@@ -26,15 +29,23 @@ pub Queue is store.Row
 pub fn Queue.new() -> Queue { Queue {} }
 
 // `at` is the job's position among those that were to be added.
-pub type NotBooked = refused(at: Size, why: Refusal) | queue_full | too_many_clues
+pub type NotBooked = refused(at: Size, why: Refusal) | queue_full | too_many_clues | journal_full
 
 spec fn Booking.follows(self, ahead: Booking?, now: Moment, hour: Duration) -> Bool {
   @job.may_take(@hours) and @finishes_at == max(now, ahead?.finishes_at else now) + hour * @hours
 }
 
 // Adds all of the jobs or none. Each is tried on the layout as it will be when its turn comes, so
-// one that's accepted can't fail later. `hour` is how long a bench hour takes.
-pub fn Queue.book(edit self, layout: Layout, jobs: [Job], now: Moment, hour: Duration) {
+// one that's accepted can't fail later. `hour` is how long a bench hour takes, and `so_far` is how
+// many jobs the volunteer has, finished or queued.
+pub fn Queue.book(
+  edit self,
+  layout: Layout,
+  jobs: [Job],
+  now: Moment,
+  hour: Duration,
+  so_far: Int = 0,
+) {
   require hour >= 0s
   claim if fails { identical(self, old self) }
   claim if succeeds {
@@ -42,6 +53,9 @@ pub fn Queue.book(edit self, layout: Layout, jobs: [Job], now: Moment, hour: Dur
       and @bookings.size == old @bookings.size + jobs.size
       and every at, job in jobs { @bookings[old @bookings.size + at].job == job }
   }
+
+  claim if succeeds { so_far + jobs.size <= max_jobs }
+  claim if fails NotBooked.journal_full { so_far + jobs.size > max_jobs }
 
   // Each job has all of its hours, from now or from when the one before it finishes.
   claim every at in old @bookings.size..@bookings.size {
@@ -75,6 +89,8 @@ pub fn Queue.book(edit self, layout: Layout, jobs: [Job], now: Moment, hour: Dur
     })
   }
 
+  // This comes last, since any other refusal is given in its place.
+  if so_far + jobs.size > max_jobs { fail NotBooked.journal_full }
   @last_number += added.size
   @bookings.append(added)
 }

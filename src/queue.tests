@@ -44,3 +44,11 @@ test "a queue holds 100 jobs" {
   queue.book(kettles(1), List.filled(100, run(1)), noon, 1h)
   expect queue.book(kettles(1), [run(1)], noon, 1h) fails :queue_full
 }
+
+test "a batch that would pass a volunteer's 5,000 jobs is refused whole" {
+  var queue = Queue()
+  expect queue.book(kettles(1), [run(1), run(1)], noon, 1h, so_far: 4_999) fails :journal_full
+  expect queue.book(kettles(1), [run(1)], noon, 1h, so_far: each(5_000, 6_000)) fails :journal_full
+  expect queue.bookings == [] and queue.last_number == 0
+  queue.book(kettles(1), [run(1), run(1)], noon, 1h, so_far: 4_998)
+}

@@ -1,7 +1,7 @@
 // The replies for whatever a workshop won't do.
 import error
 import ./layout { Refusal, max_parts_in_workshop, rack_size }
-import ./queue { NotBooked, max_queued }
+import ./queue { NotBooked, max_jobs, max_queued }
 
 pub fn to_error(refusal: Refusal) -> error.Error {
   match refusal {
@@ -33,5 +33,9 @@ pub fn booking_error(failure: NotBooked) -> error.Error {
     :too_many_clues => {
       error.conflict("bin or ship some suspect parts before more tests", code: "too_many_clues")
     }
+    :journal_full => error.conflict(
+      "a volunteer may have {max_jobs} jobs in all, finished or queued",
+      code: "journal_full",
+    )
   }
 }

@@ -49,11 +49,12 @@ pub fn booking_shows_no_condition(
   jobs: [Job],
   now: Moment,
   hour: Duration,
+  so_far: Int,
 ) -> ProofOnly<Bool> fails nothing {
   claim result
 
-  first = outcome(() => bench.book_reply(edit one, jobs, now, hour))
-  second = outcome(() => bench.book_reply(edit other, jobs, now, hour))
+  first = outcome(() => bench.book_reply(edit one, jobs, now, hour, so_far))
+  second = outcome(() => bench.book_reply(edit other, jobs, now, hour, so_far))
   proof_only(
     if look_alike(old one, old other) { identical(first, second) and look_alike(one, other) }
   )

@@ -6,6 +6,7 @@ import ./access
 import ./audit { Replay }
 import ./layout { Tag }
 import ./model { Model }
+import ./queue { max_jobs }
 import ./shipment { Shipment }
 import ./workshop { Entry, Workshop }
 
@@ -132,6 +133,10 @@ fn guard_work(before: State, after: State, viewer: access.Viewer, edit tx: Tx) {
     replay.explains_queue(saved, tx.now),
   )
   tx.guard_rule("the tally adds up", replay.explains_tally(before, after, viewer, saved))
+
+  // A volunteer who was past the limit before there was one can still finish or cancel their jobs.
+  is_within_limit = not replay.has_new_jobs(saved) or access.count_jobs(after, viewer) <= max_jobs
+  tx.guard_rule("no job is accepted past a volunteer's limit", is_within_limit)
 
   in_time = after.shipments.all_old_rows(before.shipments, stored => {
     viewer.open(stored).settles_at() is some(due) and due <= tx.now

@@ -110,7 +110,10 @@ fn game_so_far(dead: Int = whistle) -> State {
 
 // Returns the first rule that this edit to that game breaks.
 fn broken_by(hours: Int, make_edit: fn(edit State)) -> Text? {
-  before = game_so_far()
+  broken_from(game_so_far(), hours, make_edit)
+}
+
+fn broken_from(before: State, hours: Int, make_edit: fn(edit State)) -> Text? {
   var after = copy before, tx = at_hour(hours)
   make_edit(edit after)
   saved_state.run_rules(before, after, edit tx)
@@ -299,4 +302,32 @@ test "a machine can't have fewer covers than the catalog gives it" {
   expect broken_by(1, state => visit(edit state, 1, workshop => {
     _ = workshop.receive(bare, faults([whistle])) catch _ { panic("the rack has room") }
   })) == "a machine is of a model in the catalog"
+}
+
+// Ann's game with this many jobs in all, of which three are queued.
+fn game_with_jobs(count: Int) -> State {
+  var state = game_so_far()
+  for number in 0..count - 4 { add_history(edit state, "ann", -number) }
+  state
+}
+
+test "no job can be accepted past a volunteer's 5,000, even as others finish" {
+  (count, hours) = (each(4_999, 5_000), each(1, 8))
+  before = game_with_jobs(count)
+  expect broken_from(before, hours, state => {
+    visit(edit state, hours, workshop => book(edit workshop, [run(1)], hours))
+  }) == if count < 5_000 { none } else { some("no job is accepted past a volunteer's limit") }
+}
+
+test "a volunteer who was already past the limit keeps their jobs, and can finish or cancel them" {
+  before = game_with_jobs(5_050)
+  expect broken_from(
+    before,
+    1,
+    state => visit(edit state, 1, workshop => _ = workshop.cancel_from(4)),
+  ) is none
+  expect broken_from(before, 9, state => {
+    visit(edit state, 9, _ => {})
+    expect state.journal.count_under("ann") == 5_050
+  }) is none
 }

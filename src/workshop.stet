@@ -259,7 +259,7 @@ fn watch(edit stock: Stock, load: Load, signs: [Sign]) -> Seen {
   Seen { load, symptoms }
 }
 
-pub fn Workshop.book(edit self, jobs: [Job], now: Moment, hour: Duration) {
+pub fn Workshop.book(edit self, jobs: [Job], now: Moment, hour: Duration, so_far: Int = 0) {
   // Only tests are refused over clues, and a failure that a known fault explains isn't counted.
   spec known = (old @stock).evidence
   claim (fails NotBooked.too_many_clues)
@@ -269,7 +269,7 @@ pub fn Workshop.book(edit self, jobs: [Job], now: Moment, hour: Duration) {
   has_test = jobs.any(job => job is :run(_) | :probe(_))
   if has_test and @stock.evidence.count_unexplained() >= max_clues { fail NotBooked.too_many_clues }
 
-  @queue.book(@layout, jobs, now, hour)
+  @queue.book(@layout, jobs, now, hour, so_far)
 }
 
 pub fn Workshop.cancel_from(edit self, number: Int) -> Bool { @queue.cancel_from(number) }

@@ -215,6 +215,17 @@ test "the 1,000th unexplained clue stops tests, and no other job" {
   expect workshop.work([scrap(2)]).size == 1
 }
 
+test "any other refusal is given in place of a full journal" {
+  var workshop = chains_with_clues(1_000)
+  expect workshop.book([run(1)], noon, 1h, so_far: 5_000) fails :too_many_clues
+  expect workshop.book(List.filled(101, trade(2, 42)), noon, 1h, so_far: 5_000) fails :queue_full
+  expect workshop.book([scrap(1), scrap(1)], noon, 1h, so_far: 5_000) fails :refused(
+    1,
+    :no_such_machine(1),
+  )
+  expect workshop.book([scrap(1)], noon, 1h, so_far: 5_000) fails :journal_full
+}
+
 test "a soak of a part that's known to be dead is shown, but isn't the 1,000th clue" {
   var workshop = chains_with_clues(999)
   _ = workshop.work([probe(41), probe(41, :soak)])
