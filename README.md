@@ -63,7 +63,7 @@ A shipped machine is `in_use` at first. It `came_back` after 24 bench hours if a
 
 The journal, shipments and volunteers come in pages: pass a page's `next` as `?from=`, and `?limit=` up to 200. A write that repeats an `idempotency-key` header is done once.
 
-A model has a `name` and up to 40 `parts`. A part has a `name`, and may have `needs` and `under` (other parts' names), a `symptom` that shows when it isn't working, `hours` to remove or fit (1 by default), and `is_cover` if it does no work and never fails.
+A model has a `name` and up to 40 `parts`. A part has a `name`, and may have `needs` and `under` (other parts' names), a `symptom` that shows when it isn't working, `hours` to remove or fit (1 by default), and `is_cover` if it does no work and never fails. At least two parts have to be working ones, so that a machine can be mended.
 
 ## What's proved, and what's tested
 The numbers are those of the rules in NOTES.md.
@@ -95,7 +95,7 @@ The compiler also keeps the functions that reach a condition or a fate out of th
 Only tested:
 - That a valid model or job is accepted, that a test is refused when a part that it needs is missing, and the hours of jobs that aren't tests. Whole games with generated models are compared with a plain version, in their suspects, clues, times, journal, reports and tally.
 - That dropping an explained failure doesn't change the clues that are shown later, or their order, so long as no more than 100 have to be kept (NOTES.md).
-- That any other refusal is given in place of `journal_full`.
+- That a new model needs two working parts, and that any other refusal is given in place of `too_few_parts` or `journal_full`.
 - That an accepted job can always be done, and is done once despite races, crashes and disk faults, and that the background tasks settle each machine.
 - That no other route, and no donation's reply, gives away a hidden condition or the fate of a machine in use. The real server is run in two worlds that differ only in those, for two chosen games.
 - That the routes pass the real time, the pace and a donation's drawn faults to the proved code.

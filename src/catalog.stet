@@ -4,7 +4,7 @@ import json { Json }
 import server/http { Created, Reply, Request, Response, SignedIn, Staff }
 import server/verbs { Verbs }
 import ./model { BadDesign, Design, Model }
-import ./state { database }
+import ./state { database, max_models }
 
 pub fn add_routes(edit router: http.Router<Text>) {
   router.write("POST /models", describe)
@@ -16,6 +16,12 @@ fn describe(lead: Staff<Text>, request: Request, design: Design) -> Response {
   model = Model(design) catch e { fail design_error(e) }
   database.write(request, lead, (state, _) => {
     if state.models.has(model.name) { fail error.conflict("a model has that name", code: "taken") }
+
+    // Any other refusal is given in place of this one. A full catalog's comes from `State.rules`.
+    if not model.is_mendable() and state.models.size() < max_models {
+      fail error.bad_request("a model needs at least two working parts", code: "too_few_parts")
+    }
+
     state.models.insert(model.name, model)
     Created(model.design()).respond()
   })

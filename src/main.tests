@@ -5,7 +5,9 @@ import server/access_test { Customer }
 import server/request_search
 import server/scenarios { Reply, TestClient, anonymous, as_user, kill, start, wait }
 import server/two_worlds
+import server/verbs { Verbs }
 import ./job { Job }
+import ./model { Design, Model }
 import ./views
 import ./evidence { Condition }
 import ./samples {
@@ -45,6 +47,90 @@ test "a bad design is refused with the part that's at fault" with scenarios {
     reply = log_in("lead").post("/models", design)
     expect reply.status() == 400
     expect reply.text_at("error") == "under_itself" and reply.text_at("field") == "parts[1]"
+  })
+}
+
+const lid = `{"name":"lid","is_cover":true}`
+const core = `{"name":"core","under":["lid"],"symptom":"Silent."}`
+
+fn design_of(name: Str, parts: [Str]) -> Text {
+  `{"name":"` + name + `","parts":[` + parts.join(",") + "]}"
+}
+
+test "a new model needs two working parts" with scenarios {
+  with_server(() => {
+    lead = log_in("lead")
+    reply = lead.post("/models", design_of("box", [lid, core]))
+    expect reply.status() == 400 and reply.text_at("error") == "too_few_parts"
+    expect lead.get("/models").json_at("models") == "[]"
+    expect lead.post("/models", design_of("box", [lid, core, `{"name":"coil"}`])).status() == 201
+  })
+}
+
+test "any other refusal is given in place of too few parts" with scenarios {
+  set_time_limit(2m)
+  with_kettles(() => {
+    lead = log_in("lead")
+    expect lead.post("/models", design_of("box", [lid])).text_at("error") == "no_symptom"
+    expect lead.post("/models", design_of("box", [core])).text_at("error") == "unknown_name"
+    expect lead.post("/models", design_of("fog-kettle", [lid, core])).text_at("error") == "taken"
+
+    for number in 1..1_000 {
+      if number == 999 {
+        expect lead.post("/models", design_of("box", [lid, core])).status() == 400
+      }
+
+      expect lead.post("/models", doorbell.replace("doorbell", "{number}")).status() == 201
+    }
+
+    reply = lead.post("/models", design_of("box", [lid, core]))
+    expect reply.status() == 409 and reply.contains("The catalog is full.")
+  })
+}
+
+// Stands in for a release that took a model with one working part.
+fn older_main() {
+  with saved_state.Store = database.open() {
+    members.add_admin_from_env("LEAD_NAME", "LEAD_PASSWORD", database, role: lead_role)
+    http.serve(
+      "127.0.0.1",
+      8090,
+      http.Config { staff_role: lead_role },
+      sign_in,
+      http.coded_errors,
+      router => {
+        accounts.add_routes(edit router)
+        router.write("POST /models", save_any_model)
+      },
+      store: database.upkeep(),
+    )
+  }
+}
+
+fn either_build() -> u8 {
+  if Env.get("BUILD") != "old" { return main() }
+  older_main() catch e { panic("the older server failed: {e}") }
+  0
+}
+
+fn save_any_model(lead: http.Staff<Text>, request: http.Request, design: Design) -> http.Response {
+  model = Model(design) catch _ { panic("the design is valid") }
+  database.write(request, lead, (state, _) => {
+    state.models.insert(model.name, model)
+    http.empty(204)
+  })
+}
+
+test "a model that was saved with one working part is still listed, and can be donated"
+    with scenarios {
+  scenarios.run(either_build, settings: lead_settings + ["BUILD=old"], () => {
+    lead = log_in("lead")
+    expect lead.post("/models", design_of("box", [lid, core])).status() == 204
+    kill()
+    start(["BUILD=new"])
+    expect lead.get("/models").json_at("models") == `["box"]`
+    expect lead.post("/machines", `{"model":"box"}`).json_at("suspects")
+      == `[{"serial":2,"name":"core","could_be":["dead"],"is_certain":true,"clues":1}]`
   })
 }
 

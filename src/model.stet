@@ -199,6 +199,9 @@ fn follow(links: [List<Size>], start: Size) -> List<Size> {
   found
 }
 
+// A donation always has a dead part, so a model with one working part never yields a good one.
+pub fn Model.is_mendable(self) -> Bool { @slots.count(slot => not slot.is_cover) >= 2 }
+
 // Returns each symptom once, however many parts have it.
 pub fn Model.symptoms(self) -> List<Symptom> {
   claim every symptom: Symptom {

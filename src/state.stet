@@ -13,6 +13,8 @@ import ./workshop { Entry, Workshop }
 // The role of a lead technician. Volunteers have role 0.
 pub const lead_role = 1
 
+pub const max_models = 1_000
+
 pub data WorkshopIndexes { next_finish: store.Due }
 
 pub WorkshopIndexes is store.Indexes<Text, Private<Workshop>> {
@@ -68,7 +70,11 @@ pub State is saved_state.Stored {
 
     by_lead = tx.role >= lead_role or models.size() == before.models.size()
     tx.guard_rule("only a lead technician describes a model", by_lead)
-    tx.guard_rule("at most 1,000 models", models.size() <= 1_000, message: "The catalog is full.")
+    tx.guard_rule(
+      "at most 1,000 models",
+      models.size() <= max_models,
+      message: "The catalog is full.",
+    )
 
     own_rows = workshops.all_changes(before.workshops, (id, _, row) => is_own(tx.user_id, id, row))
       and journal.all_changes(before.journal, ((id, _), _, row) => is_own(tx.user_id, id, row))
