@@ -1,7 +1,7 @@
 # Notes
 
 ## Open questions about the spec
-- **May an explained failure be forgotten, if it could still come to be shown?** A failed soak of a dead part and some others is hidden, but once those others pass a soak it's shown as a second clue against the dead one. To show every such clue, they'd all have to be kept, and they mustn't pile up. So the latest 100 that could still matter are kept. Past that, a part that's already certain may get one clue fewer, or its clue may be lower in the list. What each part could be is never affected.
+None.
 
 ## Rules that must always hold
 1. The list of suspects always includes the real fault, and lists nothing that the tests have ruled out.
@@ -11,14 +11,17 @@
 5. I learn about a part only from a test that has had its bench hours, or once its machine's fate is known.
 6. A job that was accepted is done once, in its turn, whether or not I'm there.
 7. A shipped machine comes back if it had a faulty part, and never otherwise.
-8. No part is lost. It stays in my workshop until I bin it or ship it.
+8. No part is lost. It stays in my workshop until I bin it, ship it, or finish the attempt that it came in.
 9. A finished job never changes, and nor does a shipment, except that its fate becomes known.
 10. No job is accepted past my 5,000, and none that was accepted is dropped to make room.
 11. A failure that a known fault explains never stops me from testing.
+12. An attempt never uses more than its hours, or any part from outside its lot.
+13. Everyone gets the faults that the lead set, and a volunteer learns of them only as they would of any donation's.
+14. What I set aside comes back just as it was, with all that I knew about it.
 
 ## Other rules
 - A machine may have several faults, and its suspects include every real one.
-- Each volunteer has a workshop of their own. Only the models are shared.
+- Each volunteer has a workshop of their own. Only the models and exercises are shared.
 - A machine that came back doesn't return to the bench.
 - Suspects are ordered by their clues, and not by their odds. A wide clue counts as much as a narrow one.
 - A shipment's report isn't evidence. If a failed test named two parts, and one was shipped and held up, the other is still a suspect but isn't called certain.
@@ -33,10 +36,15 @@
 - A job has no effect until it finishes. So a machine holds its place on the rack until then, and a canceled job costs no bench hours.
 - A probe in a machine is refused if something that the part needs has been removed.
 - A failure that a known fault explains isn't shown as a clue against other parts, and isn't counted. A failed soak of a dead part alone is shown, but isn't counted either.
+- An explained failure is shown once its other parts are cleared, and the latest 100 that could still come to be shown are kept. Past that, a part that's already certain may get one clue fewer, or its clue may be lower in the list. What each part could be is never affected. An attempt has 100 of its own.
 - When a part is binned or shipped, the clues that name it are dropped.
 - The times at which machines come back are fixed, so one that's still in use after 24 bench hours had no dead part.
 - Changing `BENCH_HOUR` doesn't move the times of jobs that are queued, or of machines that are out. A machine that was to leave while the server was down is timed at the new pace.
 - The journal and a volunteer's shipments list the highest number first.
-- Quotas, each refused with 409: 1,000 models, and for each volunteer 500 parts and 100 queued jobs. With 1,000 clues that no known fault explains, no test can be queued until some suspect parts have left.
-- A volunteer's 5,000 jobs are those finished and those queued, and not those canceled. A batch that would pass the limit is refused whole, with 409 `journal_full`, unless another refusal applies. One who was past 5,000 before there was a limit keeps them all, and those queued are still done.
-- Deleting an account deletes its workshop, journal and shipments.
+- Quotas, each refused with 409: 1,000 models, 1,000 exercises, and for each volunteer 500 parts and 100 queued jobs. With 1,000 clues that no known fault explains, no test can be queued until some suspect parts have left.
+- A volunteer's 5,000 jobs are those finished and those queued, and not those canceled. A batch that would pass the limit is refused whole, with 409 `journal_full`, unless a refusal other than `over_budget` applies. One who was past 5,000 before there was a limit keeps them all, and those queued are still done.
+- An exercise that isn't valid gets its 400 even if its name is taken, and `taken` comes before the limit of 1,000.
+- In an attempt, a model that isn't in the catalog, a full rack or a full shelf is refused as it always is, ahead of `not_in_lot`. A job of no hours can be queued with none left.
+- An attempt stays open until its volunteer finishes it, even with no hours or machines left.
+- A lead technician may attempt an exercise, and is then in its results like anyone else.
+- Deleting an account deletes its workshop, journal, shipments and attempts.
