@@ -18,6 +18,7 @@ import ./passing_time
 import ./reports
 import ./secrecy
 import ./state { database, lead_role }
+import ./syllabus
 
 // A volunteer's rows are read only for that volunteer, or for a lead technician.
 claim never uses private_rows.read_as except [
@@ -29,6 +30,7 @@ claim never uses private_rows.read_as except [
 fn add_routes(edit router: http.Router<Text>) {
   accounts.add_routes(edit router)
   catalog.add_routes(edit router)
+  syllabus.add_routes(edit router)
   bench.add_routes(edit router)
   reports.add_routes(edit router)
   passing_time.add_tasks(edit router)

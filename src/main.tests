@@ -6,13 +6,14 @@ import server/request_search
 import server/scenarios { Reply, TestClient, anonymous, as_user, kill, start, wait }
 import server/two_worlds
 import server/verbs { Verbs }
+import ./exercise { Plan }
 import ./job { Job }
 import ./model { Design, Model }
 import ./views
 import ./evidence { Condition }
 import ./samples {
   ember_coil, faults, mood_lamp, next_kettle, sigh_valve, spark_cell, whistle, bin, dew_pump, fit,
-  hood, kettle_json, probe, remove, run, scrap, send, trade,
+  hood, kettle_json, lamps_plan, loom_design, probe, remove, run, scrap, send, trade,
 }
 
 const lead_settings: List<Text> = ["LEAD_NAME=lead", "LEAD_PASSWORD=lead password"]
@@ -423,7 +424,9 @@ test "a volunteer has 5,000 jobs, finished or queued, and all else goes on at th
 // At this pace the set-up's sessions are still fresh when it ends, as `DELETE /me` needs.
 fn with_quick_kettles(scenario: fn()) {
   scenarios.run(main, settings: lead_settings + ["BENCH_HOUR=1m"], () => {
-    expect log_in("lead").post("/models", kettle_json()).status() == 201
+    lead = log_in("lead")
+    expect lead.post("/models", kettle_json()).status() == 201
+    expect set_lamps(lead).status() == 201
     scenario()
   })
 }
@@ -448,14 +451,17 @@ fn set_up_customer(name: Str) -> Customer {
   Customer {
     people: [volunteer],
     staff: [lead],
-    staff_only: ["POST /models", "/volunteers/*"],
+    staff_only: ["POST /models", "POST /exercises", "/volunteers/*"],
     leavers: [(spare, spare.new_request("POST", "/logout", ""))],
   }
 }
 
 test "each route keeps volunteers apart" with scenarios {
   set_time_limit(5m)
-  access_test.run(with_quick_kettles, set_up_customer, [:shared("GET /models/:name")])
+  access_test.run(with_quick_kettles, set_up_customer, [
+    :shared("GET /models/:name"),
+    :shared_input("/exercises/*", "name"),
+  ])
 }
 
 // The test above notes that a case of POST /jobs never works. It makes each case by changing one
@@ -634,5 +640,78 @@ test "in those two worlds, the machine does meet different fates"
     wait(if is_worn { 2h } else { 26h })
     expect ann.get("/shipments").text_at("items.0.status")
       == if is_worn { "came_back" } else { "held_up" }
+  })
+}
+
+fn set_lamps(client: TestClient, name: Str = "lamps") -> Reply {
+  client.post("/exercises", json.encode(Plan { ..lamps_plan(), name }))
+}
+
+// Runs a server that has both sample models and the sample exercise, and passes its lead.
+fn with_lamps(scenario: fn(TestClient)) {
+  with_kettles(() => {
+    lead = log_in("lead")
+    expect lead.post("/models", json.encode(loom_design())).status() == 201
+    expect set_lamps(lead).status() == 201
+    scenario(lead)
+  })
+}
+
+test "only a lead technician sets an exercise, or sees its faults" with scenarios {
+  with_lamps(lead => {
+    ann = sign_up("ann")
+    expect set_lamps(ann, "mine").status() == 403
+
+    kill()
+    start([])
+    again = set_lamps(lead)
+    expect again.status() == 409 and again.text_at("error") == "taken"
+    expect ann.get("/exercises").json_at("exercises") == `["lamps"]`
+    expect ann.get("/exercises/lamps").body
+      == `{"name":"lamps","hours":10,"lot":[{"model":"fog-kettle"},{"model":"fog-kettle"},{"model":"fog-kettle"}]}`
+    expect lead.get("/exercises/lamps").body == json.encode(lamps_plan())
+    expect ann.get("/exercises/bells").status() == 404
+  })
+}
+
+test "a bad exercise is refused with the field that's at fault" with scenarios {
+  spare = `{"model":"echo-loom","faults":[{"part":"shuttle","condition":"dead"}]},`
+  edits: List<(Text, Text, Text)> = [
+    (`"lamps"`, `"Lamps"`, "name"),
+    (`:10`, `:0`, "hours"),
+    (`:10`, `:1001`, "hours"),
+    (`"lot":[`, `"lot":[` + spare.repeat(10), "lot"),
+    (json.encode(lamps_plan()).cut_text(`"lot":`).1 else panic("it has a lot"), "[]}", "lot"),
+    (`fog-kettle`, `toaster`, "lot[0].model"),
+    (`"spark-cell","condition":"dead"`, `"spark-cell","condition":"worn"`, "lot[2].faults"),
+    (`{"part":"spark-cell","condition":"dead"}`, "", "lot[2].faults"),
+    (`whistle`, `hood`, "lot[1].faults[1].part"),
+    (`whistle`, `shuttle`, "lot[1].faults[1].part"),
+    (`whistle`, `dew-pump`, "lot[1].faults[1].part"),
+    (`worn`, `sound`, "lot[1].faults[1].condition"),
+    (`worn`, `bent`, "lot[1].faults[1].condition"),
+  ]
+
+  with_lamps(lead => {
+    plan = json.encode(lamps_plan())
+    for (good, bad, field) in edits {
+      reply = lead.post("/exercises", plan.replace(good, bad))
+      expect reply.status() == 400 and reply.text_at("field") == field
+    }
+
+    largest =
+      plan.replace(`"lamps","hours":10,"lot":[`, `"all","hours":1000,"lot":[` + spare.repeat(9))
+    expect lead.post("/exercises", largest).status() == 201
+    expect lead.get("/exercises").json_at("exercises") == `["all","lamps"]`
+  })
+}
+
+test "a 1,001st exercise is refused" with scenarios {
+  set_time_limit(2m)
+  with_lamps(lead => {
+    for number in 2..=1_000 { expect set_lamps(lead, "{number}").status() == 201 }
+    expect set_lamps(lead, "more").status() == 409
+    expect set_lamps(lead).text_at("error") == "taken"
+    expect lead.get("/exercises").int_at("exercises.size") == 1_000
   })
 }

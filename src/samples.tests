@@ -1,6 +1,7 @@
-// Models that the tests share.
+// Models and an exercise that the tests share.
 import json
 import ./evidence { Condition, Load, Serial }
+import ./exercise { Exercise, Plan }
 import ./job { Job }
 import ./layout { Layout, Tag }
 import ./model { Design, Model }
@@ -24,6 +25,12 @@ pub fn kettles(count: Int) -> Layout {
   for _ in 0..count { _ = layout.receive(kettle()) }
   layout
 }
+
+const lamps_bytes: [u8] = embed "../exercises/lamps.json"
+
+pub fn lamps_plan() -> Plan { json.decode<Plan>(lamps_bytes) }
+
+pub fn lamps() -> Exercise { Exercise(lamps_plan(), [kettle()]) }
 
 // The serials of the first kettle in a workshop. Add `next_kettle` for each one after it.
 pub const hood = 1

@@ -4,6 +4,7 @@ import server/saved_state { Tx }
 import server/store
 import ./access
 import ./audit { Replay }
+import ./exercise { Exercise }
 import ./layout { Tag }
 import ./model { Model }
 import ./queue { max_jobs }
@@ -14,6 +15,7 @@ import ./workshop { Entry, Workshop }
 pub const lead_role = 1
 
 pub const max_models = 1_000
+const max_exercises = 1_000
 
 pub data WorkshopIndexes { next_finish: store.Due }
 
@@ -31,9 +33,10 @@ pub ShipmentIndexes is store.Indexes<(Text, Tag), Private<Shipment>> {
   }
 }
 
-// Models are kept by name. Every other key begins with a volunteer's id.
+// Models and exercises are kept by name. Every other key begins with a volunteer's id.
 pub type State {
   pub models: store.Table<Text, Model> = store.Table(),
+  pub exercises: store.Table<Text, Exercise> = store.Table(),
   pub workshops: store.Table<Text, Private<Workshop>, store.InMemory, WorkshopIndexes> =
     store.Table(),
   pub journal: store.Table<(Text, Int), Private<Entry>> = store.Table(),  // by the job's number
@@ -49,7 +52,7 @@ pub const database = saved_state.Database<State>.new()
 // calls it as that volunteer.
 pub fn State.remove_member(edit self, edit tx: Tx, _member_id: Str) -> Bool {
   // A new table won't compile until it's listed here.
-  State { models: _, workshops: _, journal: _, shipments: _ } = self
+  State { models: _, exercises: _, workshops: _, journal: _, shipments: _ } = self
   @workshops.remove(tx.user_id)
   entries = @journal.remove_range(:under(tx.user_id), limit: 1_000)
   shipments = @shipments.remove_range(:under(tx.user_id), limit: 1_000)
@@ -61,7 +64,7 @@ pub State is saved_state.Stored {
 
   fn rules(before: State, after: State, edit tx: Tx) {
     // A new table won't compile until it's listed here.
-    State { models, workshops, journal, shipments } = after
+    State { models, exercises, workshops, journal, shipments } = after
 
     // Parts fit any machine whose model has the same name, so a name can't change its meaning.
     kept_models =
@@ -74,6 +77,20 @@ pub State is saved_state.Stored {
       "at most 1,000 models",
       models.size() <= max_models,
       message: "The catalog is full.",
+    )
+
+    kept_exercises = tx.keeps_rule(
+      "an exercise never changes",
+      exercises.all_old_rows(before.exercises, _ => false),
+    )
+    proved require kept_exercises
+
+    set_by_lead = tx.role >= lead_role or exercises.size() == before.exercises.size()
+    tx.guard_rule("only a lead technician sets an exercise", set_by_lead)
+    tx.guard_rule(
+      "at most 1,000 exercises",
+      exercises.size() <= max_exercises,
+      message: "There's no room for another exercise.",
     )
 
     own_rows = workshops.all_changes(before.workshops, (id, _, row) => is_own(tx.user_id, id, row))

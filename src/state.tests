@@ -5,8 +5,8 @@ import ./job { Job }
 import ./model { Design, PartDesign }
 import ./passing_time { Pace, change_workshop }
 import ./samples {
-  dew_pump, faults, hood, kettle, kettle_design, loom, probe, remove, run, scrap, send, trade,
-  whistle,
+  dew_pump, faults, hood, kettle, kettle_design, lamps, loom, probe, remove, run, scrap, send,
+  trade, whistle,
 }
 
 // Returns whether the rules let this user make this edit, in a State where Ann has begun.
@@ -38,6 +38,16 @@ fn add_models(edit state: State, count: Int) {
 test "the catalog holds 1,000 models" {
   expect is_allowed("lead", state => add_models(edit state, 999), lead_role)
   expect not is_allowed("lead", state => add_models(edit state, 1_000), lead_role)
+}
+
+test "only a lead technician sets an exercise, and nobody removes one" {
+  expect is_allowed("lead", state => state.exercises.put("lamps", lamps()), lead_role)
+  expect not is_allowed("ann", state => state.exercises.put("lamps", lamps()))
+
+  var before = State {}
+  before.exercises.put("lamps", lamps())
+  expect broken_from(before, 0, state => state.exercises.remove("lamps"))
+    == "an exercise never changes"
 }
 
 test "a volunteer changes only their own workshop" {
