@@ -1,5 +1,5 @@
 // Who may read which rows. A volunteer has a workshop of their own, and sees no other.
-// A lead technician also sees each volunteer's tally and shipments.
+// A lead technician also sees each volunteer's tally, journal and shipments.
 import server/http
 import server/private_rows { Private, Reader }
 import server/saved_state { Tx }

@@ -322,6 +322,19 @@ test "a lead technician sees whose machines came back, until the volunteer leave
   })
 }
 
+test "only a lead technician reads another's journal" with scenarios {
+  with_ann_and_kettle(ann => {
+    lead = log_in("lead")
+    expect book(ann, [run(1), send(1)]).status() == 201
+    wait(3h)
+    path = "/volunteers/{lead.get("/volunteers").text_at("items.0.id")}/journal"
+    expect lead.get(path).int_at("items.size") == 2
+    expect lead.get("{path}?limit=1").body == ann.get("/journal?limit=1").body
+    expect sign_up("bo").get(path).status() == 403
+    expect lead.get("/volunteers/nobody/journal").status() == 404
+  })
+}
+
 test "two requests at the same time can't put one part in two machines" with scenarios {
   with_ann_and_kettle(ann => {
     expect take_kettle(ann).status() == 201 and take_kettle(ann).status() == 201

@@ -9,9 +9,10 @@ import ./state { State, database }
 import ./workshop { Entry, Tally }
 
 pub fn add_routes(edit router: http.Router<Text>) {
-  router.read("GET /journal", journal)
+  router.read("GET /journal", own_journal)
   router.read("GET /shipments", own_shipments)
   router.read("GET /volunteers", volunteers)
+  router.read("GET /volunteers/:id/journal", journal_of)
   router.read("GET /volunteers/:id/shipments", shipments_of)
 }
 
@@ -22,13 +23,14 @@ data Wanted is http.Query { from: Text = "", limit: PageSize = 50 }
 data Page<T> { items: List<T>, next: Text? }
 Page<T: Json> is Json
 
-fn journal(caller: SignedIn<Text>, request: Request, wanted: Wanted) -> Page<Entry> {
-  database.read(request, state => {
-    viewer = access.viewer_for(caller)
-    rows = state.journal.all().under(viewer.volunteer()).reversed()
-    page = rows.page(wanted.from, wanted.limit, (_, stored) => copy viewer.open(stored))
-    Page { items: page.items, next: page.next }
-  })
+fn own_journal(caller: SignedIn<Text>, request: Request, wanted: Wanted) -> Page<Entry> {
+  database.read(request, state => journal(state, access.viewer_for(caller), wanted))
+}
+
+fn journal(state: State, viewer: Viewer, wanted: Wanted) -> Page<Entry> {
+  rows = state.journal.all().under(viewer.volunteer()).reversed()
+  page = rows.page(wanted.from, wanted.limit, (_, stored) => copy viewer.open(stored))
+  Page { items: page.items, next: page.next }
 }
 
 fn own_shipments(caller: SignedIn<Text>, request: Request, wanted: Wanted) -> Page<Report> {
@@ -54,6 +56,11 @@ fn volunteers(lead: Staff<Text>, request: Request, wanted: Wanted) -> Page<Stand
 
     Page { items: page.items, next: page.next }
   })
+}
+
+fn journal_of(lead: Staff<Text>, request: Request, id: Str, wanted: Wanted) -> Page<Entry> {
+  _ = error.found(database.members().get(id))
+  database.read(request, state => journal(state, access.supervisor_of(lead, id), wanted))
 }
 
 fn shipments_of(lead: Staff<Text>, request: Request, id: Str, wanted: Wanted) -> Page<Report> {
