@@ -188,6 +188,12 @@ pub fn Layout.reach(self, serial: Serial) -> read Slot {
   @reach_slot(part.machine else fail Refusal.on_shelf(serial), part.slot)
 }
 
+// Carries on from the numbers that another layout has used.
+pub fn Layout.skip_numbers_of(edit self, other: Layout) {
+  @last_tag = max(@last_tag, other.last_tag)
+  @last_serial = max(@last_serial, other.last_serial)
+}
+
 // Puts a whole machine on the rack.
 pub fn Layout.receive(edit self, model: Model) -> Tag {
   claim if succeeds {

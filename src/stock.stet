@@ -35,10 +35,13 @@ pub spec fn Stock.has_all_of(self, earlier: Stock) -> Bool {
   }
 }
 
-// Whether each part whose serial is `last` or lower was in stock earlier, in the same condition.
-pub fn Stock.comes_from(self, earlier: Stock, last: Serial) -> Bool {
+// Whether each part whose serial is `last` or lower was in stock earlier, or was set aside, in the
+// same condition.
+pub fn Stock.comes_from(self, earlier: Stock, set_aside: Stock?, last: Serial) -> Bool {
   every serial, condition in @conditions {
-    serial > last or earlier.conditions.get(serial) == condition
+    serial > last
+      or earlier.conditions.get(serial) == condition
+      or set_aside?.conditions.get(serial) == condition
   }
 }
 

@@ -1,9 +1,12 @@
 // One volunteer's workshop: where the parts are, what state they're in, and the work on the bench.
+part attempt
+
 import json { Json }
 import server/store
 import ./evidence {
   Clue, Condition, Conditions, Load, Serial, condition_in, max_unseen, would_pass,
 }
+import ./exercise { Exercise, Lot }
 import ./job { Job, Sign, are_probed_with, are_signs_of }
 import ./layout { Layout, Tag }
 import ./model { Model, Name, Symptom }
@@ -34,10 +37,28 @@ pub type Workshop {
   pub readonly last_runs: Map<Tag, Seen> = Map(),
   pub readonly queue: Queue = Queue(),
   pub readonly tally: Tally = Tally {},
+  pub readonly attempt: Attempt? = none,
 }
   // Each part in the workshop has a hidden condition, and nothing else has one.
   claim every serial, _ in @layout.parts { @stock.condition(serial) is not none }
   claim every serial, _ in @stock.truth() { @layout.parts.has(serial) }
+
+  // The same goes for the parts that are set aside.
+  claim if @attempt?.set_aside is some(own) {
+    (every serial, _ in own.layout.parts { own.stock.condition(serial) is not none })
+      and every serial, _ in own.stock.truth() { own.layout.parts.has(serial) }
+  }
+
+  // Each part in an attempt came after it began, so none of them is also set aside.
+  claim if @attempt?.set_aside is some(own) {
+    own.layout.last_serial <= @layout.last_serial
+      and every serial, _ in @layout.parts { serial > own.layout.last_serial }
+  }
+
+  // Nothing that's done in an attempt touches what's set aside.
+  claim every method except [start_attempt, finish_attempt] {
+    identical(@attempt?.set_aside, (old @attempt)?.set_aside)
+  }
 
   // Whatever is done in a workshop, each part that stays in it keeps its condition.
   claim every method { @stock.keeps_conditions_of(old @stock) }
@@ -53,7 +74,12 @@ pub fn Workshop.goes_on_from(self, earlier: Workshop) -> Bool {
   @layout.last_serial >= earlier.layout.last_serial
     and @layout.last_tag >= earlier.layout.last_tag
     and @queue.last_number >= earlier.queue.last_number
-    and @stock.comes_from(earlier.stock, earlier.layout.last_serial)
+    and earlier.accounts_for(@stock)
+    and if @attempt is some(open) { earlier.accounts_for(open.set_aside.stock) } else { true }
+}
+
+fn Workshop.accounts_for(self, later: Stock) -> Bool {
+  later.comes_from(@stock, @attempt?.set_aside.stock, @layout.last_serial)
 }
 
 pub proof fn goes_on_by_steps(first: Workshop, second: Workshop, third: Workshop) {
@@ -157,7 +183,7 @@ pub fn Workshop.receive(edit self, model: Model, conditions: [Condition]) -> Tag
   }
 
   prove every serial, _ in @layout.parts { @stock.condition(serial) is not none }
-  prove @stock.comes_from(old @stock, old @layout.last_serial)
+  prove (old self).accounts_for(@stock)
   spec stocked = @stock
 
   serials = fitted.values()

@@ -3,8 +3,8 @@ import ./queue { max_queued }
 import ./views
 import ./model { Design, PartDesign }
 import ./samples {
-  bin, dew_pump, ember_coil, faults, fit, hood, kettle, loom, mood_lamp, next_kettle, probe, remove,
-  run, scrap, send, sigh_valve, spark_cell, trade,
+  bin, dew_pump, ember_coil, faults, fit, hood, kettle, lamps, loom, mood_lamp, next_kettle, probe,
+  remove, run, scrap, send, sigh_valve, spark_cell, trade,
 }
 
 const noon = Moment.epoch() + 12h
@@ -240,6 +240,33 @@ test "a workshop that was saved with too many explained failures can test again"
   expect workshop.work([run(1)]).size == 1
   expect workshop.stock.evidence.telling_clues() == shown
   expect workshop.stock.evidence.clues.size <= shown.size + max_unseen
+}
+
+test "what's set aside is absent during an attempt, and comes back as it was" {
+  var workshop = workshop_with(List.filled(4, faults([ember_coil])))
+  _ = workshop.work([remove(hood), probe(dew_pump, :soak), run(2, :soak)])
+  before = views.whole(workshop)
+
+  workshop.start_attempt(lamps(), was_tried: false)
+  expect views.whole(workshop).machines == [] and views.whole(workshop).shelf.parts == []
+  expect workshop.book([run(1)], noon, 1h) fails :refused(0, :no_such_machine(1))
+  expect workshop.book([bin(hood)], noon, 1h) fails :refused(0, :no_such_part(hood))
+
+  expect workshop.finish_attempt() == "lamps"
+  expect views.whole(workshop) == before
+}
+
+test "starting and finishing are refused by the first reason that applies" {
+  var workshop = workshop_with([faults([mood_lamp])])
+  workshop.book([run(1)], noon, 1h)
+  expect workshop.start_attempt(lamps(), was_tried: true) fails :already_tried
+  expect workshop.start_attempt(lamps(), was_tried: false) fails :bench_busy
+  expect workshop.finish_attempt() fails :no_attempt
+
+  expect workshop.cancel_from(1)
+  workshop.start_attempt(lamps(), was_tried: false)
+  expect workshop.start_attempt(lamps(), was_tried: true) fails :already_tried
+  expect workshop.start_attempt(lamps(), was_tried: false) fails :in_attempt
 }
 
 // A plain version of the game, which calls nothing of the program's. It has three machines of this

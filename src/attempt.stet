@@ -1,0 +1,66 @@
+// An attempt at an exercise, which has the rack and the shelf to itself until it's finished.
+part of workshop
+
+// A volunteer's own machines and parts, and all that's known of them.
+pub data Belongings { layout: Layout, stock: Stock, last_runs: Map<Tag, Seen> }
+
+// `lot` has the machines that are still to come.
+pub data Attempt { exercise: Name, lot: Lot, set_aside: Belongings }
+
+pub type AttemptRefusal = already_tried | in_attempt | no_attempt | bench_busy
+
+// Returns the exercise that's being attempted, if any.
+pub fn Workshop.exercise(self) -> Name? { @attempt?.exercise }
+
+// Whether just these are on the rack and the shelf. The numbering may have moved on.
+spec fn Workshop.has_just(self, own: Belongings) -> Bool {
+  identical(@layout.machines, own.layout.machines)
+    and identical(@layout.parts, own.layout.parts)
+    and identical(@stock, own.stock)
+    and identical(@last_runs, own.last_runs)
+}
+
+// `was_tried` says whether the volunteer has ever started this exercise.
+pub fn Workshop.start_attempt(edit self, exercise: Exercise, was_tried: Bool) {
+  claim succeeds == (not was_tried and old @attempt is none and (old @queue).bookings.is_empty())
+  claim if fails { identical(self, old self) }
+  claim if succeeds { @layout.machines.is_empty() and @layout.parts.is_empty() }
+  claim if succeeds {
+    @attempt is some(open)
+      and (open.exercise, open.lot) == (exercise.name, exercise.lot)
+      and (old self).has_just(open.set_aside)
+  }
+
+  if was_tried { fail AttemptRefusal.already_tried }
+  if @attempt is not none { fail AttemptRefusal.in_attempt }
+  if not @queue.bookings.is_empty() { fail AttemptRefusal.bench_busy }
+  set_aside = Belongings {
+    layout: replace(edit @layout, Layout()),
+    stock: replace(edit @stock, Stock()),
+    last_runs: replace(edit @last_runs, Map()),
+  }
+
+  @layout.skip_numbers_of(set_aside.layout)
+  @attempt = Attempt { exercise: exercise.name, lot: exercise.lot, set_aside }
+}
+
+// Clears away what's left of the attempt, and returns its exercise.
+pub fn Workshop.finish_attempt(edit self) -> Name {
+  claim succeeds == (old @attempt is not none and (old @queue).bookings.is_empty())
+  claim if fails { identical(self, old self) }
+  claim if succeeds {
+    @attempt is none
+      and old @attempt is some(was)
+      and result == was.exercise
+      and @has_just(was.set_aside)
+  }
+
+  Attempt { exercise, set_aside, .. } = copy @attempt else fail AttemptRefusal.no_attempt
+  if not @queue.bookings.is_empty() { fail AttemptRefusal.bench_busy }
+  leftovers = replace(edit @layout, set_aside.layout)
+  @layout.skip_numbers_of(leftovers)
+  @stock = set_aside.stock
+  @last_runs = set_aside.last_runs
+  @attempt = none
+  exercise
+}
