@@ -9,7 +9,7 @@ limits src/main.stet
   nobody may use saved_state.Tx.skip_proof
 
   // These reach a hidden condition, or a machine's fate, so a route can't try them on a copy.
-  only src/workshop may use src/stock.stet, src/shipment.Shipment.settle
+  only src/workshop may use src/stock.stet, src/exercise.Lot.take_next, src/shipment.Shipment.settle
   only src/syllabus may use src/exercise.Lot.with_faults
   only src/passing_time, src/audit may use src/workshop.Workshop.finish_job
   only src/passing_time may use src/workshop.Workshop.settle

@@ -44,6 +44,32 @@ pub fn Workshop.start_attempt(edit self, exercise: Exercise, was_tried: Bool) {
   @attempt = Attempt { exercise: exercise.name, lot: exercise.lot, set_aside }
 }
 
+// Takes in the lot's next machine of this model.
+pub fn Workshop.receive_from_lot(edit self, model: Model) -> Tag {
+  require @attempt is not none
+
+  // It arrives as any donation does, in the conditions that the lot gave.
+  claim before Workshop.receive(_, received, conditions) {
+    received == model and Lot.take_next(_, model) returned some(conditions)
+  }
+
+  claim if succeeds and old @attempt is some(was) {
+    @attempt is some(open) and any conditions: List<Condition> {
+      open.lot.has_given(was.lot, model, conditions) and every serial, part in @layout.parts {
+        if part.machine == result { @stock.condition(serial) == conditions.get(part.slot) }
+      }
+    }
+  }
+
+  // A refusal uses up nothing.
+  claim if fails { identical(self, old self) }
+
+  @layout.check_room_for(model)
+  edit open = @attempt else panic("an attempt is open")
+  conditions = open.lot.take_next(model) else fail Refusal.not_in_lot
+  @receive(model, conditions)
+}
+
 // Clears away what's left of the attempt, and returns its exercise.
 pub fn Workshop.finish_attempt(edit self) -> Name {
   claim succeeds == (old @attempt is not none and (old @queue).bookings.is_empty())

@@ -24,6 +24,35 @@ pub fn Lot.models(self) -> List<Name> { @machines.map(machine => machine.model) 
 
 pub fn Lot.with_faults(self) -> List<PlannedMachine> { @machines }
 
+// Whether each part that's listed is as it's listed, and every other is sound.
+pub spec fn PlannedMachine.describes(self, model: Model, conditions: [Condition]) -> Bool {
+  conditions.size == model.slots.size and every at, slot in model.slots {
+    conditions[at] == (@faults.first_where(fault => fault.part == slot.name)?.condition else :sound)
+  }
+}
+
+// Whether this is `earlier` less its first machine of this model, which had these conditions.
+pub spec fn Lot.has_given(self, earlier: Lot, model: Model, conditions: [Condition]) -> Bool {
+  earlier.machines.find_where(machine => machine.model == model.name) is some(at)
+    and earlier.machines[at].describes(model, conditions)
+    and @machines == earlier.machines[..at] + earlier.machines[at + 1..]
+}
+
+// Removes the next machine of this model, and returns a condition for each of its slots.
+pub fn Lot.take_next(edit self, model: Model) -> List<Condition>? {
+  claim (result is not none) == (old self).models().has(model.name)
+  claim if result is some(conditions) {
+    @has_given(old self, model, conditions)
+  } else {
+    identical(self, old self)
+  }
+
+  planned = @machines.remove(try @machines.find_where(machine => machine.model == model.name))
+  model.slots.map(
+    slot => planned.faults.first_where(fault => fault.part == slot.name)?.condition else :sound
+  )
+}
+
 pub type Exercise { pub readonly name: Name, pub readonly hours: Budget, pub readonly lot: Lot }
 pub Exercise is store.Row
 

@@ -81,6 +81,7 @@ pub type Refusal =
   | missing_parts(Tag)
   | rack_full
   | shelf_full
+  | not_in_lot
 
 pub fn Layout.new() -> Layout { Layout {} }
 
@@ -194,14 +195,18 @@ pub fn Layout.skip_numbers_of(edit self, other: Layout) {
   @last_serial = max(@last_serial, other.last_serial)
 }
 
+pub fn Layout.check_room_for(self, model: Model) {
+  if @machines.size >= rack_size { fail Refusal.rack_full }
+  if @parts.size + model.slots.size > max_parts_in_workshop { fail Refusal.shelf_full }
+}
+
 // Puts a whole machine on the rack.
 pub fn Layout.receive(edit self, model: Model) -> Tag {
   claim if succeeds {
     @machines.get(result) == model and not (old @machines).has(result)
   }
 
-  if @machines.size >= rack_size { fail Refusal.rack_full }
-  if @parts.size + model.slots.size > max_parts_in_workshop { fail Refusal.shelf_full }
+  @check_room_for(model)
   @last_tag += 1
   @machines[@last_tag] = model
   for at, slot in model.slots {

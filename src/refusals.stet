@@ -23,6 +23,7 @@ pub fn to_error(refusal: Refusal) -> error.Error {
       "a workshop holds {max_parts_in_workshop} parts, so bin some",
       code: "shelf_full",
     )
+    :not_in_lot => error.conflict("the lot has no machine of that model left", code: "not_in_lot")
   }
 }
 

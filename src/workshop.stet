@@ -8,7 +8,7 @@ import ./evidence {
 }
 import ./exercise { Exercise, Lot }
 import ./job { Job, Sign, are_probed_with, are_signs_of }
-import ./layout { Layout, Tag }
+import ./layout { Layout, Refusal, Tag }
 import ./model { Model, Name, Symptom }
 import ./queue { Booking, NotBooked, Queue }
 import ./shipment { Shipment, ShippedPart }

@@ -1,10 +1,11 @@
 import random
+import ./exercise { Fault, Plan, PlannedMachine }
 import ./queue { max_queued }
 import ./views
 import ./model { Design, PartDesign }
 import ./samples {
   bin, dew_pump, ember_coil, faults, fit, hood, kettle, lamps, loom, mood_lamp, next_kettle, probe,
-  remove, run, scrap, send, sigh_valve, spark_cell, trade,
+  remove, run, scrap, send, sigh_valve, spark_cell, trade, whistle,
 }
 
 const noon = Moment.epoch() + 12h
@@ -267,6 +268,78 @@ test "starting and finishing are refused by the first reason that applies" {
   workshop.start_attempt(lamps(), was_tried: false)
   expect workshop.start_attempt(lamps(), was_tried: true) fails :already_tried
   expect workshop.start_attempt(lamps(), was_tried: false) fails :in_attempt
+}
+
+fn Workshop.take_all_lamps(edit self) {
+  @start_attempt(lamps(), was_tried: false)
+  for _ in 0..3 { _ = @receive_from_lot(kettle()) }
+}
+
+test "a lot's machines arrive as donations with those faults would" {
+  var workshop = Workshop()
+  workshop.take_all_lamps()
+  donated =
+    workshop_with([faults([mood_lamp]), faults([dew_pump], worn: [whistle]), faults([spark_cell])])
+  expect workshop.stock == donated.stock
+  expect views.whole(workshop).machines == views.whole(donated).machines
+  expect workshop.receive_from_lot(each(kettle(), loom())) fails :not_in_lot
+}
+
+// An attempt at this many machines of one model, each of whose last part is dead.
+fn attempt_at(count: Int, model: Model) -> Workshop {
+  fault = Fault { part: model.slots[model.slots.size - 1].name, condition: :dead }
+  lot = List.filled(count, PlannedMachine { model: model.name, faults: [fault] })
+  var workshop = Workshop()
+  workshop.start_attempt(
+    Exercise(Plan { name: "many", hours: 1_000, lot }, [model]),
+    was_tried: false,
+  )
+  workshop
+}
+
+test "a full rack uses up none of the lot, and is refused ahead of an empty lot" {
+  var workshop = attempt_at(5, kettle())
+  for _ in 0..4 { _ = workshop.receive_from_lot(kettle()) }
+  expect workshop.receive_from_lot(each(kettle(), loom())) fails :rack_full
+  _ = workshop.work([scrap(1)])
+  expect workshop.receive_from_lot(kettle()) == 5
+}
+
+test "a full shelf is refused ahead of an empty lot" {
+  chain = two_chains().layout.machines[1]
+  var workshop = attempt_at(12, chain)
+  for _ in 0..12 {
+    tag = workshop.receive_from_lot(chain)
+    _ = workshop.work([scrap(tag)])
+  }
+
+  expect workshop.receive_from_lot(chain) fails :shelf_full
+}
+
+test "parts that are set aside don't fill the shelf, and numbering carries on" {
+  var workshop = Workshop()
+  for tag in 1..=55 {
+    _ = workshop.receive(kettle(), faults([mood_lamp]))
+    _ = workshop.work([scrap(tag)])
+  }
+
+  workshop.take_all_lamps()
+  expect workshop.layout.fitted(56).get(0) == 55 * 9 + 1
+  _ = workshop.finish_attempt()
+  expect workshop.receive(kettle(), faults([mood_lamp])) fails :shelf_full
+  _ = workshop.work([bin(1), bin(2), bin(3), bin(4)])
+  expect workshop.receive(kettle(), faults([mood_lamp])) == 59
+  expect workshop.layout.fitted(59).get(0) == 58 * 9 + 1
+}
+
+test "clues that are set aside don't stop an attempt's tests, and all come back" {
+  var workshop = chains_with_clues(1_000)
+  if each(false, true) { _ = workshop.stock.passes(:quick, [1]) }  // This explains them.
+  clues = workshop.stock.evidence.clues.keys()
+  workshop.take_all_lamps()
+  expect workshop.work([run(3)]).size == 1
+  _ = workshop.finish_attempt()
+  expect workshop.stock.evidence.clues.keys() == clues
 }
 
 // A plain version of the game, which calls nothing of the program's. It has three machines of this
