@@ -4,13 +4,25 @@ part of workshop
 // A volunteer's own machines and parts, and all that's known of them.
 pub data Belongings { layout: Layout, stock: Stock, last_runs: Map<Tag, Seen> }
 
-// `lot` has the machines that are still to come.
-pub data Attempt { exercise: Name, lot: Lot, set_aside: Belongings }
+pub data Attempt {
+  exercise: Name,
+  hours: Budget,
+  hours_before: Int,  // the volunteer's bench hours when it began
+  lot: Lot,           // the machines that are still to come
+  set_aside: Belongings,
+}
 
 pub type AttemptRefusal = already_tried | in_attempt | no_attempt | bench_busy
 
 // Returns the exercise that's being attempted, if any.
 pub fn Workshop.exercise(self) -> Name? { @attempt?.exercise }
+
+// Returns the hours that an attempt will have left once its queue is done.
+pub fn Workshop.hours_left(self) -> Int? {
+  open = try @attempt
+  used = @tally.bench_hours - open.hours_before
+  open.hours - used - @queue.bookings.sum(booking => booking.hours)
+}
 
 // Whether just these are on the rack and the shelf. The numbering may have moved on.
 spec fn Workshop.has_just(self, own: Belongings) -> Bool {
@@ -27,7 +39,8 @@ pub fn Workshop.start_attempt(edit self, exercise: Exercise, was_tried: Bool) {
   claim if succeeds { @layout.machines.is_empty() and @layout.parts.is_empty() }
   claim if succeeds {
     @attempt is some(open)
-      and (open.exercise, open.lot) == (exercise.name, exercise.lot)
+      and (open.exercise, open.hours, open.lot) == (exercise.name, exercise.hours, exercise.lot)
+      and open.hours_before == @tally.bench_hours
       and (old self).has_just(open.set_aside)
   }
 
@@ -41,7 +54,13 @@ pub fn Workshop.start_attempt(edit self, exercise: Exercise, was_tried: Bool) {
   }
 
   @layout.skip_numbers_of(set_aside.layout)
-  @attempt = Attempt { exercise: exercise.name, lot: exercise.lot, set_aside }
+  @attempt = Attempt {
+    exercise: exercise.name,
+    hours: exercise.hours,
+    hours_before: @tally.bench_hours,
+    lot: exercise.lot,
+    set_aside,
+  }
 }
 
 // Takes in the lot's next machine of this model.

@@ -22,6 +22,10 @@ pub Lot is store.Row
 
 pub fn Lot.models(self) -> List<Name> { @machines.map(machine => machine.model) }
 
+pub spec fn Lot.has_models_of(self, other: Lot) -> Bool {
+  @machines.map(machine => machine.model) == other.machines.map(machine => machine.model)
+}
+
 pub fn Lot.with_faults(self) -> List<PlannedMachine> { @machines }
 
 // Whether each part that's listed is as it's listed, and every other is sound.

@@ -29,7 +29,12 @@ pub Queue is store.Row
 pub fn Queue.new() -> Queue { Queue {} }
 
 // `at` is the job's position among those that were to be added.
-pub type NotBooked = refused(at: Size, why: Refusal) | queue_full | too_many_clues | journal_full
+pub type NotBooked =
+  | refused(at: Size, why: Refusal)
+  | queue_full
+  | too_many_clues
+  | journal_full
+  | over_budget
 
 spec fn Booking.follows(self, ahead: Booking?, now: Moment, hour: Duration) -> Bool {
   @job.may_take(@hours) and @finishes_at == max(now, ahead?.finishes_at else now) + hour * @hours
@@ -37,7 +42,7 @@ spec fn Booking.follows(self, ahead: Booking?, now: Moment, hour: Duration) -> B
 
 // Adds all of the jobs or none. Each is tried on the layout as it will be when its turn comes, so
 // one that's accepted can't fail later. `hour` is how long a bench hour takes, and `so_far` is how
-// many jobs the volunteer has, finished or queued.
+// many jobs the volunteer has, finished or queued. Only an attempt has `hours_left`.
 pub fn Queue.book(
   edit self,
   layout: Layout,
@@ -45,6 +50,7 @@ pub fn Queue.book(
   now: Moment,
   hour: Duration,
   so_far: Int = 0,
+  hours_left: Int? = none,
 ) {
   require hour >= 0s
   claim if fails { identical(self, old self) }
@@ -56,6 +62,12 @@ pub fn Queue.book(
 
   claim if succeeds { so_far + jobs.size <= max_jobs }
   claim if fails NotBooked.journal_full { so_far + jobs.size > max_jobs }
+
+  claim if succeeds and hours_left is some(left) {
+    @bookings.sum(booking => booking.hours) <= (old @bookings).sum(booking => booking.hours) + left
+  }
+
+  claim if fails NotBooked.over_budget { hours_left is not none }
 
   // Each job has all of its hours, from now or from when the one before it finishes.
   claim every at in old @bookings.size..@bookings.size {
@@ -89,8 +101,12 @@ pub fn Queue.book(
     })
   }
 
-  // This comes last, since any other refusal is given in its place.
+  // These come last, since any other refusal is given in their place.
   if so_far + jobs.size > max_jobs { fail NotBooked.journal_full }
+  if hours_left is some(left) and added.sum(booking => booking.hours) > left {
+    fail NotBooked.over_budget
+  }
+
   @last_number += added.size
   @bookings.append(added)
 }

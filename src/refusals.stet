@@ -38,5 +38,6 @@ pub fn booking_error(failure: NotBooked) -> error.Error {
       "a volunteer may have {max_jobs} jobs in all, finished or queued",
       code: "journal_full",
     )
+    :over_budget => error.conflict("the attempt has too few hours left", code: "over_budget")
   }
 }

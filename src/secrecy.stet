@@ -1,13 +1,14 @@
 // Proves that a volunteer's requests give away no hidden condition. Nothing calls this code.
 //
-// Each proof makes one request of two workshops that differ only in their parts' conditions. What a
-// finished job or a donation adds to the evidence is claimed in workshop.stet.
+// Each proof makes one request of two workshops that differ only in their parts' conditions, even
+// those that are set aside or still in a lot. What a finished job or a donation adds to the
+// evidence is claimed in workshop.stet.
 import error
 import ./bench
 import ./job { Job }
 import ./layout { Tag }
 import ./views
-import ./workshop { Workshop }
+import ./workshop { Attempt, Workshop }
 
 spec fn look_alike(one: Workshop, other: Workshop) -> Bool {
   identical(one.layout, other.layout)
@@ -15,6 +16,17 @@ spec fn look_alike(one: Workshop, other: Workshop) -> Bool {
     and identical(one.last_runs, other.last_runs)
     and identical(one.queue, other.queue)
     and identical(one.tally, other.tally)
+    and attempts_look_alike(one.attempt, other.attempt)
+}
+
+spec fn attempts_look_alike(first: Attempt?, second: Attempt?) -> Bool {
+  one = first else return second is none
+  other = second else return false
+  (one.exercise, one.hours, one.hours_before) == (other.exercise, other.hours, other.hours_before)
+    and one.lot.has_models_of(other.lot)
+    and identical(one.set_aside.layout, other.set_aside.layout)
+    and identical(one.set_aside.stock.evidence, other.set_aside.stock.evidence)
+    and identical(one.set_aside.last_runs, other.set_aside.last_runs)
 }
 
 type Outcome<T> = replied(T) | refused(error.Error)

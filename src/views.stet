@@ -53,11 +53,23 @@ pub fn machine(workshop: Workshop, tag: Tag) -> MachineView {
 pub data LoosePart { serial: Serial, model: Name, name: Name }
 pub data Shelf { parts: List<LoosePart>, suspects: List<Suspect> }
 
+pub data AttemptView is Json { exercise: Name, hours_left: Int, lot_left: List<Name> }
+
+pub fn attempt(workshop: Workshop) -> AttemptView? {
+  open = try workshop.attempt
+  AttemptView {
+    exercise: open.exercise,
+    hours_left: try workshop.hours_left(),
+    lot_left: open.lot.models(),
+  }
+}
+
 pub data WorkshopView is Json {
   machines: List<MachineView>,
   shelf: Shelf,
   queue: List<Booking>,
   tally: Tally,
+  attempt: AttemptView?,
 }
 
 pub fn whole(workshop: Workshop) -> WorkshopView {
@@ -82,5 +94,6 @@ pub fn whole(workshop: Workshop) -> WorkshopView {
     shelf: Shelf { parts: loose, suspects: workshop.suspects(none) },
     queue: workshop.queue.bookings,
     tally: workshop.tally,
+    attempt: attempt(workshop),
   }
 }

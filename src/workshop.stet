@@ -6,7 +6,7 @@ import server/store
 import ./evidence {
   Clue, Condition, Conditions, Load, Serial, condition_in, max_unseen, would_pass,
 }
-import ./exercise { Exercise, Lot }
+import ./exercise { Budget, Exercise, Lot }
 import ./job { Job, Sign, are_probed_with, are_signs_of }
 import ./layout { Layout, Refusal, Tag }
 import ./model { Model, Name, Symptom }
@@ -55,9 +55,18 @@ pub type Workshop {
       and every serial, _ in @layout.parts { serial > own.layout.last_serial }
   }
 
-  // Nothing that's done in an attempt touches what's set aside.
+  // An attempt's finished and queued jobs never pass its hours.
+  claim if @attempt is some(open) {
+    (every booking in @queue.bookings { booking.hours >= 0 })
+      and @tally.bench_hours - open.hours_before + @queue.bookings.sum(booking => booking.hours)
+        <= open.hours
+  }
+
+  // Nothing that's done in an attempt touches its hours, or what's set aside.
   claim every method except [start_attempt, finish_attempt] {
     identical(@attempt?.set_aside, (old @attempt)?.set_aside)
+      and @attempt?.hours == (old @attempt)?.hours
+      and @attempt?.hours_before == (old @attempt)?.hours_before
   }
 
   // Whatever is done in a workshop, each part that stays in it keeps its condition.
@@ -295,7 +304,7 @@ pub fn Workshop.book(edit self, jobs: [Job], now: Moment, hour: Duration, so_far
   has_test = jobs.any(job => job is :run(_) | :probe(_))
   if has_test and @stock.evidence.count_unexplained() >= max_clues { fail NotBooked.too_many_clues }
 
-  @queue.book(@layout, jobs, now, hour, so_far)
+  @queue.book(@layout, jobs, now, hour, so_far, @hours_left())
 }
 
 pub fn Workshop.cancel_from(edit self, number: Int) -> Bool { @queue.cancel_from(number) }

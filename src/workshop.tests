@@ -342,6 +342,34 @@ test "clues that are set aside don't stop an attempt's tests, and all come back"
   expect workshop.stock.evidence.clues.keys() == clues
 }
 
+test "an attempt's finished and queued jobs share its hours, and earlier ones don't count" {
+  var workshop = workshop_with([faults([mood_lamp])])
+  _ = workshop.work([run(1, :soak), run(1, :soak)])
+  workshop.take_all_lamps()
+  _ = workshop.work([run(2, :soak)])
+  expect workshop.book(List.filled(5, run(2)), noon, 1h) fails :over_budget
+  expect workshop.hours_left() == 4
+
+  workshop.book([run(2), run(2), run(2), remove(10)], noon, 1h)
+  expect workshop.book([run(2)], noon, 1h) fails :over_budget
+  workshop.book([bin(10)], noon, 1h)
+  expect workshop.hours_left() == 0
+  expect workshop.finish_attempt() fails :bench_busy
+
+  expect workshop.cancel_from(4) and workshop.hours_left() == 4
+  _ = workshop.finish_attempt()
+  expect workshop.work([run(1, :soak), run(1, :soak)]).size == 2
+}
+
+test "any other refusal is given in place of too few hours" {
+  var workshop = Workshop()
+  workshop.take_all_lamps()
+  soaks = List.filled(2, run(1, :soak))
+  expect workshop.book(soaks + [run(9)], noon, 1h) fails :refused(2, :no_such_machine(9))
+  expect workshop.book(List.filled(101, run(1)), noon, 1h) fails :queue_full
+  expect workshop.book(soaks, noon, 1h, so_far: 4_999) fails :journal_full
+}
+
 // A plain version of the game, which calls nothing of the program's. It has three machines of this
 // model, whose lid is over a tray that's over a cell. The bell covers the cell and also needs it.
 fn toy() -> Model {
