@@ -33,6 +33,28 @@ pub fn Replay.of(before: State, after: State, viewer: Viewer, now: Moment) -> Re
 // A rule can't read the settings, so it doesn't check when a new shipment is due.
 const any_pace = 1h
 
+// After its jobs, a change may start an attempt, take in machines from its lot, or finish it. This
+// does the same, and returns whether that's allowed and gives just what was saved.
+pub fn Replay.follow_attempt(edit self, before: State, saved: Workshop) -> Bool {
+  if @workshop.attempt is none {
+    name = saved.exercise() else return true
+    exercise = before.exercises.get(name) else return false
+    @workshop.start_attempt(exercise, was_tried: false) catch _ { return false }
+  }
+
+  if saved.attempt is none {
+    _ = @workshop.finish_attempt() catch _ { return false }
+  } else {
+    for tag, model in saved.layout.machines {
+      if tag > @workshop.layout.last_tag {
+        _ = @workshop.receive_from_lot(model) catch _ { return false }
+      }
+    }
+  }
+
+  saved.attempt == @workshop.attempt and saved.stock == @workshop.stock
+}
+
 // Whether those jobs account for every new entry and shipment.
 pub fn Replay.explains_history(self, before: State, after: State) -> Bool {
   after.journal.all_changes(

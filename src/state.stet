@@ -144,10 +144,14 @@ fn guard_work(before: State, after: State, viewer: access.Viewer, edit tx: Tx) {
     and after.shipments.all_changes(before.shipments, (_, _, _) => false)
   if is_untouched { return }
 
-  replay = Replay.of(before, after, viewer, tx.now)
+  var replay = Replay.of(before, after, viewer, tx.now)
     else return tx.guard_rule("a job finishes once its time is up, with its true result", false)
 
   saved = access.workshop(after, viewer)
+  tx.guard_rule(
+    "an attempt has just its lot and its hours, and leaves what's set aside alone",
+    replay.follow_attempt(before, saved),
+  )
   tx.guard_rule("a job is done in its turn", replay.explains_history(before, after))
   tx.guard_rule("a part moves or leaves only by a finished job", replay.explains_layout(saved))
   tx.guard_rule("only a finished test adds to the evidence", replay.explains_evidence(saved))

@@ -1,12 +1,13 @@
 // These tests break each rule in `State.rules` on purpose. The routes never do, so nothing else
 // would notice if a rule were weakened.
 import server/members
+import ./exercise { Plan }
 import ./job { Job }
 import ./model { Design, PartDesign }
 import ./passing_time { Pace, change_workshop }
 import ./samples {
-  dew_pump, faults, hood, kettle, kettle_design, lamps, loom, probe, remove, run, scrap, send,
-  trade, whistle,
+  dew_pump, faults, hood, kettle, kettle_design, lamps, lamps_plan, loom, mood_lamp, probe, remove,
+  run, scrap, send, trade, whistle,
 }
 
 // Returns whether the rules let this user make this edit, in a State where Ann has begun.
@@ -340,4 +341,73 @@ test "a volunteer who was already past the limit keeps their jobs, and can finis
     visit(edit state, 9, _ => {})
     expect state.journal.count_under("ann") == 5_050
   }) is none
+}
+
+const fair_attempt = "an attempt has just its lot and its hours, and leaves what's set aside alone"
+
+fn start(edit state: State, exercise: Exercise) {
+  visit(edit state, 9, workshop => {
+    workshop.start_attempt(exercise, was_tried: false) catch _ { panic("the bench is free") }
+  })
+}
+
+fn game_with_lamps() -> State {
+  var state = game_so_far()
+  state.exercises.put("lamps", lamps())
+  state
+}
+
+// Ann starts at hour 9, and sets aside kettle 1 and its hood.
+fn game_in_attempt() -> State {
+  var state = game_with_lamps()
+  start(edit state, lamps())
+  state
+}
+
+test "an attempt can't begin with other hours or faults than the lead set" {
+  plan = lamps_plan()
+  changed = each(
+    plan,
+    Plan { ..plan, name: "unset" },
+    Plan { ..plan, hours: 11 },
+    Plan { ..plan, lot: plan.lot.reversed() },
+  )
+  exercise = Exercise(changed, [kettle()])
+  expect broken_from(game_with_lamps(), 9, state => start(edit state, exercise))
+    == if changed == plan { none } else { some(fair_attempt) }
+}
+
+test "an attempt can't take in a donation, even one that's just like the lot's next machine" {
+  expect broken_from(game_in_attempt(), 9, state => visit(edit state, 9, workshop => {
+    _ = workshop.receive_from_lot(kettle()) catch _ { panic("the lot has a kettle") }
+  })) is none
+
+  expect broken_from(game_in_attempt(), 9, state => {
+    visit(edit state, 9, workshop => take_kettle(edit workshop, mood_lamp))
+  }) == fair_attempt
+}
+
+test "what's set aside can't be worked on off the record" {
+  var before = game_with_lamps()
+  visit(edit before, 9, _ => {})
+  var other = copy before
+  visit(edit other, 9, workshop => {
+    book(edit workshop, [probe(dew_pump, :soak)], 9)
+    _ = workshop.finish_job(Moment.epoch() + 99h, 1h)
+  })
+
+  start(edit before, lamps())
+  start(edit other, lamps())
+  expect broken_from(before, 9, state => put_workshop(edit state, row(other.workshops.get("ann"))))
+    == fair_attempt
+}
+
+test "a part that's set aside can't be given another condition" {
+  var other = game_so_far(dew_pump)
+  start(edit other, lamps())
+  expect broken_from(
+    game_in_attempt(),
+    9,
+    state => put_workshop(edit state, row(other.workshops.get("ann"))),
+  ) == "a part keeps its condition, and never returns once it has left"
 }
