@@ -16,6 +16,7 @@ pub type Shipment {
   parts: List<ShippedPart>,
   due: Moment,
   is_settled: Bool = false,
+  pub readonly exercise: Name? = none,
 }
   // Once a machine has left, all that can happen is that its fate becomes known.
   claim every method {
@@ -49,14 +50,16 @@ pub fn Shipment.new(
   parts: List<ShippedPart>,
   shipped_at: Moment,
   hour: Duration,
+  exercise: Name? = none,
 ) -> Shipment {
   claim result.machine == machine and result.parts == parts and not result.is_settled
   claim result.is_timed_from(shipped_at, hour)
+  claim result.exercise == exercise
 
   var hours = warranty_hours
   for part in parts { hours = min(hours, hours_in_use(part.condition)) }
 
-  Shipment { machine, model, shipped_at, parts, due: shipped_at + hour * hours }
+  Shipment { machine, model, shipped_at, parts, due: shipped_at + hour * hours, exercise }
 }
 
 pub spec fn Shipment.contents(self) -> [ShippedPart] { @parts }
@@ -90,6 +93,7 @@ pub data Report {
   status: Status = :in_use,
   settled_at: Moment? = none,
   faults: List<ShippedPart> = [],
+  exercise: Name? = none,
 }
 
 pub Report is Json
@@ -101,7 +105,8 @@ pub fn Shipment.report(self) -> Report {
 
   // Until then, nothing in the report depends on the parts.
   claim if not @is_settled {
-    result == Report { machine: @machine, model: @model, shipped_at: @shipped_at }
+    result
+      == Report { machine: @machine, model: @model, shipped_at: @shipped_at, exercise: @exercise }
   }
 
   // Afterward it names each faulty part, and no other.
@@ -109,7 +114,7 @@ pub fn Shipment.report(self) -> Report {
     result.faults == @parts.filter(part => part.condition is not :sound)
   }
 
-  report = Report { machine: @machine, model: @model, shipped_at: @shipped_at }
+  report = Report { machine: @machine, model: @model, shipped_at: @shipped_at, exercise: @exercise }
   if not @is_settled { return report }
   faults = @parts.filter(part => part.condition is not :sound)
   status: Status = if faults.is_empty() { :held_up } else { :came_back }

@@ -319,6 +319,7 @@ pub data Entry {
   finished_at: Moment,
   symptoms: List<Symptom>? = none,
   reading: Reading? = none,
+  exercise: Name? = none,
 }
 
 pub Entry is Json
@@ -408,6 +409,12 @@ pub fn Workshop.finish_job(edit self, now: Moment, hour: Duration) -> Finished? 
     @stock.evidence.clues.size <= @stock.evidence.telling_clues().size + max_unseen
   }
 
+  // What's done in an attempt carries its exercise.
+  claim if result is some(done) {
+    done.entry.exercise == (old self).exercise()
+      and if done.shipment is some(shipment) { shipment.exercise == done.entry.exercise }
+  }
+
   // The tally says nothing of a machine's fate when it's shipped.
   claim (@tally.came_back, @tally.held_up) == (old @tally.came_back, old @tally.held_up)
 
@@ -418,7 +425,8 @@ pub fn Workshop.finish_job(edit self, now: Moment, hour: Duration) -> Finished? 
 
   Booking { number, job, hours, finishes_at } = try @queue.pop_finished(now)
   work = job.carry_out(edit @layout) catch _ { panic("a queued job can be done") }
-  var done = Finished { entry: Entry { number, job, hours, finished_at: finishes_at } }
+  exercise = @exercise()
+  var done = Finished { entry: Entry { number, job, hours, finished_at: finishes_at, exercise } }
   match work.effect {
     :moved => {}
     :ran(tag, load, signs) => {
@@ -432,7 +440,8 @@ pub fn Workshop.finish_job(edit self, now: Moment, hour: Duration) -> Finished? 
     }
     :binned(serial) => _ = @stock.release(serial)
     :shipped(tag, model, parts) => {
-      done.shipment = Shipment(tag, model, release_all(edit @stock, parts), finishes_at, hour)
+      done.shipment =
+        Shipment(tag, model, release_all(edit @stock, parts), finishes_at, hour, exercise)
     }
   }
 

@@ -370,6 +370,17 @@ test "any other refusal is given in place of too few hours" {
   expect workshop.book(soaks, noon, 1h, so_far: 4_999) fails :journal_full
 }
 
+test "only an attempt's entries and shipments carry its exercise" {
+  var workshop = workshop_with([faults([mood_lamp])])
+  workshop.take_all_lamps()
+  var done = workshop.work([send(2)])
+  _ = workshop.finish_attempt()
+  done += workshop.work([send(1)])
+  expect done.map(each => (each.entry.number, each.entry.exercise))
+    == [(1, some("lamps")), (2, none)]
+  expect done.map(each => each.shipment?.report().exercise) == [some("lamps"), none]
+}
+
 // A plain version of the game, which calls nothing of the program's. It has three machines of this
 // model, whose lid is over a tray that's over a cell. The bell covers the cell and also needs it.
 fn toy() -> Model {
