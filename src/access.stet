@@ -1,8 +1,9 @@
 // Who may read which rows. A volunteer has a workshop of their own, and sees no other.
-// A lead technician also sees each volunteer's tally, journal and shipments.
+// A lead technician also sees each volunteer's tally, journal, shipments and results.
 import server/http
 import server/private_rows { Private, Reader }
 import server/saved_state { Tx }
+import ./scorecard { Scorecard }
 import ./state { State }
 import ./workshop { Workshop }
 
@@ -41,6 +42,10 @@ pub fn Viewer.open<T>(self, stored: Private<T>) -> read T {
 // A volunteer who hasn't begun has an empty workshop.
 pub fn workshop(state: State, viewer: Viewer) -> Workshop {
   viewer.open(state.workshops.get(viewer.volunteer()) else return Workshop())
+}
+
+pub fn scorecard(state: State, viewer: Viewer, exercise: Str) -> Scorecard? {
+  viewer.open(try state.scorecards.get((viewer.volunteer(), exercise)))
 }
 
 // Counts a volunteer's jobs, finished or queued, so finishing one leaves this as it was.

@@ -3,17 +3,21 @@
 import error
 import json { Json }
 import server/http { Created, Reply, Request, Response, SignedIn }
+import server/private_rows { Private }
+import server/saved_state { Tx }
 import server/verbs { Verbs }
 import ./access
 import ./donation
+import ./exercise { Exercise }
 import ./job { Job }
 import ./layout { Tag }
-import ./model { Name }
-import ./passing_time { change_workshop }
+import ./model { Model, Name }
+import ./passing_time { Pace, change_workshop }
 import ./queue { Booking }
 import ./refusals
-import ./state { database }
-import ./views { MachineView, WorkshopView }
+import ./scorecard { ResultView, Scorecard }
+import ./state { State, database }
+import ./views { AttemptView, MachineView, WorkshopView }
 import ./workshop { Workshop }
 
 pub fn add_routes(edit router: http.Router<Text>) {
@@ -22,6 +26,8 @@ pub fn add_routes(edit router: http.Router<Text>) {
   router.read("GET /machines/:tag", show_machine)
   router.write("POST /jobs", book)
   router.write("DELETE /jobs/:number", cancel)
+  router.write("POST /exercises/:name/start", start)
+  router.write("POST /attempt/finish", finish)
 }
 
 fn show_workshop(caller: SignedIn<Text>, request: Request) -> WorkshopView {
@@ -46,12 +52,16 @@ fn take_donation(caller: SignedIn<Text>, request: Request, wanted: Donation) -> 
   pace = passing_time.pace()
   database.write(request, caller, (state, tx) => {
     model = error.check_field("model", state.models.get(wanted.model), "isn't in the catalog")
-    conditions = donation.draw_conditions(model)
     change_workshop(edit state, tx, pace, workshop => {
-      tag = workshop.receive(model, conditions) catch why { fail refusals.to_error(why) }
+      tag = take_in(edit workshop, model) catch why { fail refusals.to_error(why) }
       Created(views.machine(workshop, tag)).respond()
     })
   })
+}
+
+fn take_in(edit workshop: Workshop, model: Model) -> Tag {
+  if workshop.attempt is not none { return workshop.receive_from_lot(model) }
+  workshop.receive(model, donation.draw_conditions(model))
 }
 
 type Jobs = List<Job> where not it.is_empty(), "can't be empty"
@@ -92,4 +102,60 @@ fn cancel(caller: SignedIn<Text>, request: Request, number: Int) -> Response {
 pub fn cancel_reply(edit workshop: Workshop, number: Int) -> Response {
   if not workshop.cancel_from(number) { fail error.not_found() }
   http.empty(204)
+}
+
+fn start(caller: SignedIn<Text>, request: Request, name: Str) -> Response {
+  pace = passing_time.pace()
+  database.write(request, caller, (state, tx) => {
+    exercise = error.found(state.exercises.get(name))
+    volunteer = error.found(tx.members.get(tx.user_id))
+    Created(start_attempt(edit state, tx, pace, exercise, volunteer.name)).respond()
+  })
+}
+
+pub fn start_attempt(
+  edit state: State,
+  tx: Tx,
+  pace: Pace,
+  exercise: Exercise,
+  volunteer: Str,
+) -> AttemptView {
+  key: (Text, Text) = (tx.user_id, exercise.name)
+  was_tried = state.scorecards.has(key)
+  reply = change_workshop(
+    edit state,
+    tx,
+    pace,
+    workshop => start_reply(edit workshop, exercise, was_tried),
+  )
+  state.scorecards.insert(key, Private(tx.user_id, Scorecard { name: volunteer }))
+  reply
+}
+
+pub fn start_reply(edit workshop: Workshop, exercise: Exercise, was_tried: Bool) -> AttemptView {
+  workshop.start_attempt(exercise, was_tried) catch why { fail refusals.attempt_error(why) }
+  views.attempt(workshop) else panic("an attempt has just begun")
+}
+
+fn finish(caller: SignedIn<Text>, request: Request) -> Response {
+  pace = passing_time.pace()
+  database.write(
+    request,
+    caller,
+    (state, tx) => http.json_of(200, finish_attempt(edit state, tx, pace)),
+  )
+}
+
+pub fn finish_attempt(edit state: State, tx: Tx, pace: Pace) -> ResultView {
+  exercise = change_workshop(edit state, tx, pace, workshop => finish_reply(edit workshop))
+  var card = access.scorecard(state, access.writer_for(tx), exercise)
+    else panic("an attempt has a scorecard")
+  card.is_open = false
+  state.scorecards.put((tx.user_id, exercise), Private(tx.user_id, card))
+  card.view(tx.user_id)
+}
+
+// Returns the exercise whose result is to be sent.
+pub fn finish_reply(edit workshop: Workshop) -> Name {
+  workshop.finish_attempt() catch why { fail refusals.attempt_error(why) }
 }

@@ -728,3 +728,142 @@ test "a 1,001st exercise is refused" with scenarios {
     expect lead.get("/exercises").int_at("exercises.size") == 1_000
   })
 }
+
+fn start_exercise(client: TestClient, name: Str = "lamps") -> Reply {
+  client.post("/exercises/{name}/start", "")
+}
+
+fn finish_attempt(client: TestClient) -> Reply { client.post("/attempt/finish", "") }
+
+fn conflict(reply: Reply) -> Text {
+  expect reply.status() == 409
+  reply.text_at("error")
+}
+
+// Returns the status, the score and the hours of the client's own result.
+fn standing(client: TestClient, name: Str = "lamps") -> (Text, Int, Int) {
+  reply = client.get("/exercises/{name}")
+  (
+    reply.text_at("result.status"),
+    reply.int_at("result.score"),
+    reply.int_at("result.tally.bench_hours"),
+  )
+}
+
+const lamp_is_dark = `["The lamp stays dark."]`
+
+// Signs up a volunteer, who starts `lamps` and takes in its three kettles.
+fn join_lamps(name: Str) -> TestClient {
+  volunteer = sign_up(name)
+  expect start_exercise(volunteer).status() == 201
+  for _ in 0..3 { expect take_kettle(volunteer).status() == 201 }
+  volunteer
+}
+
+test "the lot's machines come in order, with the lead's faults" with scenarios {
+  with_lamps(_ => {
+    ann = join_lamps("ann")
+    first = ann.get("/machines/1")
+    expect first.json_at("last_run.symptoms") == lamp_is_dark
+    expect first.json_at("suspects.0")
+      == `{"serial":4,"name":"mood-lamp","could_be":["dead"],"is_certain":true,"clues":1}`
+    second = ann.get("/machines/2")
+    expect second.json_at("last_run.symptoms") == `["No fog comes out."]`
+    expect second.contains(`"name":"whistle","could_be":["worn"],"is_certain":false`)
+    expect ann.get("/machines/3").int_at("last_run.symptoms.size") == 3
+
+    expect conflict(take_kettle(ann)) == "not_in_lot"
+    expect conflict(ann.post("/machines", `{"model":"echo-loom"}`)) == "not_in_lot"
+    expect ann.post("/machines", `{"model":"toaster"}`).status() == 400
+    expect join_lamps("bo").get("/workshop").body == ann.get("/workshop").body
+  })
+}
+
+test "an attempt keeps to its hours, and its result waits for its machines" with scenarios {
+  with_lamps(_ => {
+    ann = join_lamps("ann")
+    expect book(ann, [trade(4, 13), send(1)]).status() == 201
+    wait(5h + 1m)
+    expect ann.get("/workshop").json_at("attempt")
+      == `{"exercise":"lamps","hours_left":5,"lot_left":[]}`
+    expect conflict(book(ann, [run(2, :soak)])) == "over_budget"
+    expect conflict(book(ann, [run(9, :soak)])) == "no_such_machine"
+
+    expect book(ann, List.filled(5, run(2))).status() == 201
+    expect ann.get("/workshop").int_at("attempt.hours_left") == 0
+    expect conflict(book(ann, [run(2)])) == "over_budget"
+    expect conflict(finish_attempt(ann)) == "bench_busy"
+    expect ann.delete("/jobs/3").status() == 204
+    expect ann.get("/workshop").int_at("attempt.hours_left") == 5
+    expect standing(ann) == ("open", 0, 5)
+
+    expect finish_attempt(ann).body == ann.get("/exercises/lamps").json_at("result")
+    cleared = ann.get("/workshop")
+    expect cleared.int_at("machines.size") == 0 and cleared.int_at("shelf.parts.size") == 0
+    expect not cleared.contains("attempt")
+    wait(95h + 58m)
+    expect standing(ann) == ("waiting", 0, 5)
+    wait(2m)
+    expect standing(ann) == ("done", 1, 5)
+    expect conflict(start_exercise(ann)) == "already_tried"
+    expect conflict(finish_attempt(ann)) == "no_attempt"
+    expect start_exercise(ann, "bells").status() == 404
+  })
+}
+
+test "a volunteer's own machines are set aside, and come back after a restart" with scenarios {
+  with_lamps(_ => {
+    bob = sign_up("bob")
+    for _ in 0..4 { expect take_kettle(bob).status() == 201 }
+    expect book(bob, [send(1), remove(10)]).status() == 201
+    expect conflict(start_exercise(bob)) == "bench_busy"
+    wait(3h)
+    expect take_kettle(bob).status() == 201
+    before = bob.get("/workshop")
+
+    expect start_exercise(bob).body == bob.get("/workshop").json_at("attempt")
+    expect bob.get("/workshop").json_at("machines") == "[]"
+    expect bob.get("/workshop").json_at("shelf") == `{"parts":[],"suspects":[]}`
+    expect bob.get("/machines/2").status() == 404
+    expect conflict(book(bob, [run(2)])) == "no_such_machine"
+    expect conflict(book(bob, [bin(10)])) == "no_such_part"
+    first = take_kettle(bob)
+    expect first.int_at("machine") == 6 and first.json_at("last_run.symptoms") == lamp_is_dark
+    expect first.int_at("parts.0.serial") == 46 and first.int_at("parts.8.serial") == 54
+    wait(24h)
+    expect bob.get("/workshop").int_at("tally.came_back") == 1
+    expect bob.get("/exercises/lamps").int_at("result.tally.came_back") == 0
+
+    kill()
+    start([])
+    expect bob.get("/workshop").json_at("attempt")
+      == `{"exercise":"lamps","hours_left":10,"lot_left":["fog-kettle","fog-kettle"]}`
+    expect book(bob, [send(6)]).status() == 201
+    wait(61m)
+    expect finish_attempt(bob).status() == 200
+    for field in ["machines", "shelf"] {
+      expect bob.get("/workshop").json_at(field) == before.json_at(field)
+    }
+
+    wait(24h)
+    expect book(bob, [scrap(5)]).status() == 201
+    wait(7h)
+    expect standing(bob) == ("done", -1, 1)
+    expect take_kettle(bob).int_at("machine") == 7
+  })
+}
+
+test "a machine counts for the attempt that shipped it, even during another" with scenarios {
+  with_lamps(lead => {
+    expect set_lamps(lead, "more-lamps").status() == 201
+    ann = join_lamps("ann")
+    expect book(ann, [send(1)]).status() == 201
+    expect conflict(start_exercise(ann)) == "already_tried"
+    expect conflict(start_exercise(ann, "more-lamps")) == "in_attempt"
+    wait(2h)
+    expect finish_attempt(ann).status() == 200 and start_exercise(ann, "more-lamps").status() == 201
+    wait(24h)
+    expect standing(ann) == ("done", -1, 1) and standing(ann, "more-lamps") == ("open", 0, 0)
+    expect ann.get("/shipments").text_at("items.0.exercise") == "lamps"
+  })
+}

@@ -6,8 +6,9 @@ import server/private_rows { Private }
 import server/saved_state { Tx }
 import ./access
 import ./layout { Tag }
+import ./model { Name }
 import ./state { State, database }
-import ./workshop { Workshop, goes_on_by_steps }
+import ./workshop { Tally, Workshop, goes_on_by_steps }
 
 // How long a bench hour takes. A class can shorten it, to play in one sitting.
 pub data Pace { hour: Duration }
@@ -78,6 +79,7 @@ fn finish_jobs(edit state: State, tx: Tx, edit workshop: Workshop, until: Moment
     invariant workshop.goes_on_from(old workshop) and has_history_of(state, old state)
 
     state.journal.insert((id, done.entry.number), Private(id, done.entry))
+    count_for(edit state, tx, done.entry.exercise, tally => tally.add_job(done.entry))
     if done.shipment is some(shipment) {
       state.shipments.insert((id, shipment.machine), Private(id, shipment))
     }
@@ -90,6 +92,16 @@ fn settle(edit state: State, tx: Tx, current: Pace, machine: Tag) {
     copy access.writer_for(tx).open(state.shipments.get(key) else panic("a due row is there"))
   change_workshop(edit state, tx, current, workshop => workshop.settle(edit shipment))
   state.shipments.put(key, Private(tx.user_id, shipment))
+  count_for(edit state, tx, shipment.exercise, tally => tally.add_fate(shipment))
+}
+
+// Adds to the tally of the volunteer's attempt at this exercise, if there's one to add to.
+fn count_for(edit state: State, tx: Tx, exercise: Name?, count: fn(edit Tally)) {
+  name = exercise else return
+  var card =
+    access.scorecard(state, access.writer_for(tx), name) else panic("an attempt has a scorecard")
+  count(edit card.tally)
+  state.scorecards.put((tx.user_id, name), Private(tx.user_id, card))
 }
 
 // Changes the workshop of the volunteer that `tx` is for. It first finishes the jobs whose time is

@@ -2,6 +2,7 @@
 import error
 import ./layout { Refusal, max_parts_in_workshop, rack_size }
 import ./queue { NotBooked, max_jobs, max_queued }
+import ./workshop { AttemptRefusal }
 
 pub fn to_error(refusal: Refusal) -> error.Error {
   match refusal {
@@ -39,5 +40,14 @@ pub fn booking_error(failure: NotBooked) -> error.Error {
       code: "journal_full",
     )
     :over_budget => error.conflict("the attempt has too few hours left", code: "over_budget")
+  }
+}
+
+pub fn attempt_error(refusal: AttemptRefusal) -> error.Error {
+  match refusal {
+    :already_tried => error.conflict("an exercise can only be started once", code: "already_tried")
+    :in_attempt => error.conflict("finish the open attempt first", code: "in_attempt")
+    :no_attempt => error.conflict("no attempt is open", code: "no_attempt")
+    :bench_busy => error.conflict("wait for the queued jobs, or cancel them", code: "bench_busy")
   }
 }

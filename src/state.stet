@@ -8,6 +8,7 @@ import ./exercise { Exercise }
 import ./layout { Tag }
 import ./model { Model }
 import ./queue { max_jobs }
+import ./scorecard { Scorecard }
 import ./shipment { Shipment }
 import ./workshop { Entry, Workshop }
 
@@ -42,6 +43,7 @@ pub type State {
   pub journal: store.Table<(Text, Int), Private<Entry>> = store.Table(),  // by the job's number
   pub shipments: store.Table<(Text, Tag), Private<Shipment>, store.InMemory, ShipmentIndexes> =
     store.Table(),
+  pub scorecards: store.Table<(Text, Text), Private<Scorecard>> = store.Table(),  // by the exercise
 }
 
 pub State is store.Tables
@@ -52,11 +54,15 @@ pub const database = saved_state.Database<State>.new()
 // calls it as that volunteer.
 pub fn State.remove_member(edit self, edit tx: Tx, _member_id: Str) -> Bool {
   // A new table won't compile until it's listed here.
-  State { models: _, exercises: _, workshops: _, journal: _, shipments: _ } = self
+  State { models: _, exercises: _, workshops: _, journal: _, shipments: _, scorecards: _ } = self
   @workshops.remove(tx.user_id)
   entries = @journal.remove_range(:under(tx.user_id), limit: 1_000)
   shipments = @shipments.remove_range(:under(tx.user_id), limit: 1_000)
-  not entries.is_empty() or not shipments.is_empty()
+  if not entries.is_empty() or not shipments.is_empty() { return true }
+
+  // These go last, since a shipment that's settled between two calls is counted on its scorecard.
+  _ = @scorecards.remove_range(:under(tx.user_id))
+  false
 }
 
 pub State is saved_state.Stored {
@@ -64,7 +70,7 @@ pub State is saved_state.Stored {
 
   fn rules(before: State, after: State, edit tx: Tx) {
     // A new table won't compile until it's listed here.
-    State { models, exercises, workshops, journal, shipments } = after
+    State { models, exercises, workshops, journal, shipments, scorecards } = after
 
     // Parts fit any machine whose model has the same name, so a name can't change its meaning.
     kept_models =
@@ -96,6 +102,10 @@ pub State is saved_state.Stored {
     own_rows = workshops.all_changes(before.workshops, (id, _, row) => is_own(tx.user_id, id, row))
       and journal.all_changes(before.journal, ((id, _), _, row) => is_own(tx.user_id, id, row))
       and shipments.all_changes(before.shipments, ((id, _), _, row) => is_own(tx.user_id, id, row))
+      and scorecards.all_changes(
+        before.scorecards,
+        ((id, _), _, row) => is_own(tx.user_id, id, row),
+      )
     tx.guard_rule("a volunteer changes only their own rows", own_rows)
     if not own_rows { return }  // The other rules couldn't read those rows.
     viewer = access.writer_for(tx)
@@ -131,6 +141,7 @@ pub State is saved_state.Stored {
     keeps_rows = workshops.all_changes(before.workshops, (_, _, now) => now is not none)
       and journal.all_changes(before.journal, (_, _, now) => now is not none)
       and shipments.all_changes(before.shipments, (_, _, now) => now is not none)
+      and scorecards.all_changes(before.scorecards, (_, _, now) => now is not none)
     has_left = tx.members.get(tx.user_id) is none
     tx.guard_rule("a volunteer's rows are deleted only after their account", keeps_rows or has_left)
     if keeps_rows { guard_work(before, after, viewer, edit tx) }

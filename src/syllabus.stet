@@ -3,8 +3,10 @@ import error
 import json { Json }
 import server/http { Created, MaybeStaff, Reply, Request, Response, SignedIn, Staff }
 import server/verbs { Verbs }
+import ./access
 import ./exercise { BadPlan, Exercise, Fault, Lot, Plan }
 import ./model { Name }
+import ./scorecard { ResultView }
 import ./state { database }
 
 pub fn add_routes(edit router: http.Router<Text>) {
@@ -50,15 +52,17 @@ fn list(_: SignedIn<Text>, request: Request) -> Syllabus {
 }
 
 data ListedMachine { model: Name, faults: List<Fault>? = none }
-data ExerciseView is Json { name: Name, hours: Int, lot: List<ListedMachine> }
+data ExerciseView is Json { name: Name, hours: Int, lot: List<ListedMachine>, result: ResultView? }
 
 fn show(asker: MaybeStaff<Text>, request: Request, name: Str) -> ExerciseView {
   database.read(request, state => {
     exercise = error.found(state.exercises.get(name))
+    viewer = access.viewer_for(asker.caller)
     ExerciseView {
       name: exercise.name,
       hours: exercise.hours,
       lot: list_lot(exercise.lot, is_lead: asker.staff is not none),
+      result: access.scorecard(state, viewer, name)?.view(viewer.volunteer()),
     }
   })
 }

@@ -31,6 +31,16 @@ pub data Tally {
 
 pub Tally is Json
 
+pub fn Tally.add_job(edit self, entry: Entry) {
+  @bench_hours += entry.hours
+  if entry.job is :tear_down(_) { @torn_down += 1 }
+  if entry.job is :ship(_) { @shipped += 1 }
+}
+
+pub fn Tally.add_fate(edit self, settled: Shipment) {
+  if settled.report().status is :came_back { @came_back += 1 } else { @held_up += 1 }
+}
+
 pub type Workshop {
   pub readonly layout: Layout = Layout(),
   pub readonly stock: Stock = Stock(),
@@ -446,9 +456,7 @@ pub fn Workshop.finish_job(edit self, now: Moment, hour: Duration) -> Finished? 
   }
 
   @stock.drop_spent_clues()
-  @tally.bench_hours += hours
-  if job is :tear_down(_) { @tally.torn_down += 1 }
-  if job is :ship(_) { @tally.shipped += 1 }
+  @tally.add_job(done.entry)
   @last_runs.retain((tag, _) => @layout.machines.has(tag))
   done
 }
@@ -490,7 +498,7 @@ pub fn Workshop.settle(edit self, edit shipment: Shipment) {
   claim shipment.goes_on_from(old shipment)
 
   shipment.settle()
-  if shipment.report().status is :came_back { @tally.came_back += 1 } else { @tally.held_up += 1 }
+  @tally.add_fate(shipment)
 }
 
 // A part that may be faulty. `is_certain` says that it can't be sound, and `clues` counts the

@@ -1,0 +1,21 @@
+// How a volunteer did at one exercise. It outlasts the attempt, whose machines may still be in use.
+import json { Json }
+import ./workshop { Tally }
+
+// `name` is the volunteer's, which no route changes.
+pub data Scorecard { name: Text, is_open: Bool = true, tally: Tally = Tally {} }
+
+pub type Progress = open | waiting | done
+
+fn Scorecard.status(self) -> Progress {
+  if @is_open { return :open }
+  if @tally.came_back + @tally.held_up < @tally.shipped { :waiting } else { :done }
+}
+
+fn Scorecard.score(self) -> Int { @tally.held_up - @tally.came_back }
+
+pub data ResultView is Json { id: Text, name: Text, tally: Tally, score: Int, status: Progress }
+
+pub fn Scorecard.view(self, id: Str) -> ResultView {
+  ResultView { id, name: @name, tally: @tally, score: @score(), status: @status() }
+}
