@@ -46,5 +46,6 @@ None.
 - An exercise that isn't valid gets its 400 even if its name is taken, and `taken` comes before the limit of 1,000.
 - In an attempt, a model that isn't in the catalog, a full rack or a full shelf is refused as it always is, ahead of `not_in_lot`. A job of no hours can be queued with none left.
 - An attempt stays open until its volunteer finishes it, even with no hours or machines left.
+- Results are ordered by name without regard to case. A result that becomes `done` while a lead is paging may move to a page that was already read.
 - A lead technician may attempt an exercise, and is then in its results like anyone else.
 - Deleting an account deletes its workshop, journal, shipments and attempts.

@@ -867,3 +867,68 @@ test "a machine counts for the attempt that shipped it, even during another" wit
     expect ann.get("/shipments").text_at("items.0.exercise") == "lamps"
   })
 }
+
+// Returns the names in an exercise's results, which it reads two to a page.
+fn ranking(lead: TestClient, name: Str = "lamps") -> List<Text> {
+  var names = List<Text>(), from = ""
+  loop {
+    page = json.parse(lead.get("/exercises/{name}/results?limit=2&from={from}").body)
+    for item in page.at("items").items() { names.push(item.at("name").text()) }
+    from = page.at("next").opt_text() else return names
+  }
+}
+
+fn play_lamps(name: Str, jobs: List<Job>) -> TestClient {
+  volunteer = join_lamps(name)
+  for job in jobs { expect book(volunteer, [job]).status() == 201 }
+  wait(7h, jumps: 4)
+  expect finish_attempt(volunteer).status() == 200
+  volunteer
+}
+
+test "a lead technician reads the results, and how a volunteer got there" with scenarios {
+  with_lamps(lead => {
+    ann = play_lamps("ann", [trade(4, 13), send(1)])
+    _ = play_lamps("bob", [send(1)])
+    cy = play_lamps("cy", [trade(4, 13), run(1), send(1)])
+    _ = play_lamps("dee", [])
+    expect start_exercise(sign_up("abe")).status() == 201
+    wait(96h)
+    expect ranking(lead) == ["ann", "cy", "dee", "bob", "abe"]
+    results = lead.get("/exercises/lamps/results")
+    expect List.filled_by(5, at => results.int_at("items.{at}.score")) == [1, 1, 0, -1, 0]
+    expect results.json_at("items.0") == ann.get("/exercises/lamps").json_at("result")
+    expect results.json_at("items.1.tally")
+      == `{"bench_hours":6,"torn_down":0,"shipped":1,"came_back":0,"held_up":1}`
+    expect results.text_at("items.4.status") == "open"
+
+    journal = lead.get("/volunteers/{results.text_at("items.0.id")}/journal")
+    expect journal.int_at("items.size") == 2
+    for at, job in [send(1), trade(4, 13)] {
+      expect journal.json_at("items.{at}.job") == json.encode(job)
+      expect journal.text_at("items.{at}.exercise") == "lamps"
+    }
+
+    expect ann.get("/exercises/lamps/results").status() == 403
+    expect ann.get("/volunteers/{results.text_at("items.3.id")}/journal").status() == 403
+    expect lead.get("/exercises/bells/results").status() == 404
+    expect cy.call("DELETE", "/me", `{"password":"cy password"}`).status() == 204
+    expect ranking(lead) == ["ann", "dee", "bob", "abe"]
+  })
+}
+
+test "ties go by name, as do results that aren't done, and exercises are kept apart"
+    with scenarios {
+  with_lamps(lead => {
+    expect set_lamps(lead, "lamps-2").status() == 201
+    expect start_exercise(lead, "lamps-2").status() == 201
+    _ = play_lamps("eve", [run(1)])
+    _ = play_lamps("Zed", [])
+    _ = play_lamps("yan", [])
+    _ = play_lamps("cal", [send(1)])
+    _ = join_lamps("bea")
+    _ = play_lamps("abe", [run(1), send(1)])
+    expect ranking(lead) == ["yan", "Zed", "eve", "abe", "bea", "cal"]
+    expect ranking(lead, "lamps-2") == ["lead"]
+  })
+}

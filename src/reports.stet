@@ -4,6 +4,7 @@ import json { Json }
 import server/http { Request, SignedIn, Staff }
 import server/verbs { Verbs }
 import ./access { Viewer }
+import ./scorecard { ResultView }
 import ./shipment { Report }
 import ./state { State, database }
 import ./workshop { Entry, Tally }
@@ -14,6 +15,7 @@ pub fn add_routes(edit router: http.Router<Text>) {
   router.read("GET /volunteers", volunteers)
   router.read("GET /volunteers/:id/journal", journal_of)
   router.read("GET /volunteers/:id/shipments", shipments_of)
+  router.read("GET /exercises/:name/results", results)
 }
 
 type PageSize = Int where 1 <= it <= 200
@@ -66,4 +68,18 @@ fn journal_of(lead: Staff<Text>, request: Request, id: Str, wanted: Wanted) -> P
 fn shipments_of(lead: Staff<Text>, request: Request, id: Str, wanted: Wanted) -> Page<Report> {
   _ = error.found(database.members().get(id))
   database.read(request, state => shipments(state, access.supervisor_of(lead, id), wanted))
+}
+
+fn results(lead: Staff<Text>, request: Request, name: Str, wanted: Wanted) -> Page<ResultView> {
+  accounts = database.members()
+  database.read(request, state => {
+    if not state.exercises.has(name) { fail error.not_found() }
+    rows = state.scorecards.all_by(it => it.rank).under(name)
+    page = rows.page(wanted.from, wanted.limit, ((id, _), stored) => {
+      _ = try accounts.get(id)  // A scorecard is deleted just after its volunteer's account.
+      access.supervisor_of(lead, id).open(stored).view(id)
+    })
+
+    Page { items: page.items, next: page.next }
+  })
 }

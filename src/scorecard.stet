@@ -1,5 +1,6 @@
 // How a volunteer did at one exercise. It outlasts the attempt, whose machines may still be in use.
 import json { Json }
+import unicode
 import ./workshop { Tally }
 
 // `name` is the volunteer's, which no route changes.
@@ -13,6 +14,18 @@ fn Scorecard.status(self) -> Progress {
 }
 
 fn Scorecard.score(self) -> Int { @tally.held_up - @tally.came_back }
+
+// Results are listed in the order of this key, which begins with their exercise.
+pub type Rank = (Text, Int, Int, Int, Text)
+
+pub fn Scorecard.rank(self, exercise: Str) -> Rank {
+  name = unicode.name_key(@name)
+  if @status() is :done {
+    (exercise, 0, -@score(), @tally.bench_hours, name)
+  } else {
+    (exercise, 1, 0, 0, name)
+  }
+}
 
 pub data ResultView is Json { id: Text, name: Text, tally: Tally, score: Int, status: Progress }
 

@@ -8,7 +8,7 @@ import ./exercise { Exercise }
 import ./layout { Tag }
 import ./model { Model }
 import ./queue { max_jobs }
-import ./scorecard { Scorecard }
+import ./scorecard { Rank, Scorecard }
 import ./shipment { Shipment }
 import ./workshop { Entry, Workshop }
 
@@ -34,6 +34,14 @@ pub ShipmentIndexes is store.Indexes<(Text, Tag), Private<Shipment>> {
   }
 }
 
+pub data ScorecardIndexes { rank: store.Index<Rank> }
+
+pub ScorecardIndexes is store.Indexes<(Text, Text), Private<Scorecard>> {
+  fn add_keys(edit self, key: (Text, Text), stored: Private<Scorecard>) {
+    @rank.add(stored.read_for_index(@rank).rank(exercise: key.1))
+  }
+}
+
 // Models and exercises are kept by name. Every other key begins with a volunteer's id.
 pub type State {
   pub models: store.Table<Text, Model> = store.Table(),
@@ -43,7 +51,9 @@ pub type State {
   pub journal: store.Table<(Text, Int), Private<Entry>> = store.Table(),  // by the job's number
   pub shipments: store.Table<(Text, Tag), Private<Shipment>, store.InMemory, ShipmentIndexes> =
     store.Table(),
-  pub scorecards: store.Table<(Text, Text), Private<Scorecard>> = store.Table(),  // by the exercise
+  // by the exercise
+  pub scorecards: store.Table<(Text, Text), Private<Scorecard>, store.InMemory, ScorecardIndexes> =
+    store.Table(),
 }
 
 pub State is store.Tables
