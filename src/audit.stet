@@ -2,17 +2,26 @@
 // It does the newly finished jobs again on the workshop as it was, and compares the outcome.
 import ./access { Viewer }
 import ./layout { Tag }
+import ./model { Name }
 import ./state { State }
-import ./workshop { Workshop }
+import ./workshop { Tally, Workshop }
 
 // The workshop as it should be after a change's jobs, with their numbers and what they shipped.
-pub type Replay { workshop: Workshop, numbers: Set<Int> = Set(), shipped: Set<Tag> = Set() }
+// `began_in` is the exercise that was being attempted before the change.
+pub type Replay {
+  workshop: Workshop,
+  began_in: Name?,
+  numbers: Set<Int> = Set(),
+  shipped: Set<Tag> = Set(),
+}
 
 // Finishes each job at the front of the queue that `after` has in its journal. Returns none if its
 // time isn't up, or if its entry or its shipment isn't what the job really gives.
 pub fn Replay.of(before: State, after: State, viewer: Viewer, now: Moment) -> Replay? {
   id = viewer.volunteer()
-  var replay = Replay { workshop: access.workshop(before, viewer) }
+  workshop = access.workshop(before, viewer)
+  began_in = workshop.exercise()
+  var replay = Replay { workshop, began_in }
   while replay.workshop.queue.bookings.first()?.number is some(number) {
     saved = after.journal.get((id, number)) else break
     done = try replay.workshop.finish_job(now, any_pace)
@@ -117,4 +126,58 @@ pub fn Replay.explains_tally(
   })
 
   saved.tally == expected
+}
+
+// Whether a scorecard is new just when its attempt begins, is open just while that is, and counts
+// just that attempt's jobs and fates.
+pub fn Replay.explains_scorecards(self, before: State, after: State, viewer: Viewer) -> Bool {
+  ends_in = @workshop.exercise()
+  var tallies = Map<Text, Tally>()
+  for exercise in [@began_in, ends_in] {
+    expect_tally(edit tallies, before, viewer, exercise, _ => {})
+  }
+
+  _ = after.journal.all_changes(before.journal, (_, _, now) => {
+    entry = viewer.open(now else return true)
+    expect_tally(edit tallies, before, viewer, entry.exercise, tally => tally.add_job(entry))
+    true
+  })
+
+  _ = after.shipments.all_changes(before.shipments, (_, was, now) => {
+    shipment = viewer.open(now else return true)
+    if was is not none {
+      expect_tally(
+        edit tallies,
+        before,
+        viewer,
+        shipment.exercise,
+        tally => tally.add_fate(shipment),
+      )
+    }
+
+    true
+  })
+
+  after.scorecards.all_changes(before.scorecards, ((_, exercise), _, _) => tallies.has(exercise))
+    and tallies.all((exercise, tally) => {
+      card = access.scorecard(after, viewer, exercise) else return false
+      is_new = access.scorecard(before, viewer, exercise) is none
+      card.tally == tally
+        and card.is_open == (ends_in == exercise)
+        and is_new == (card.is_open and @began_in != exercise)
+    })
+}
+
+// Adds to the tally that's expected for an exercise, which starts as it was saved.
+fn expect_tally(
+  edit tallies: Map<Text, Tally>,
+  before: State,
+  viewer: Viewer,
+  exercise: Name?,
+  count: fn(edit Tally),
+) {
+  name = exercise else return
+  count(
+    edit tallies.get_or_insert(name, access.scorecard(before, viewer, name)?.tally else Tally {})
+  )
 }

@@ -65,12 +65,12 @@ pub const database = saved_state.Database<State>.new()
 pub fn State.remove_member(edit self, edit tx: Tx, _member_id: Str) -> Bool {
   // A new table won't compile until it's listed here.
   State { models: _, exercises: _, workshops: _, journal: _, shipments: _, scorecards: _ } = self
-  @workshops.remove(tx.user_id)
   entries = @journal.remove_range(:under(tx.user_id), limit: 1_000)
   shipments = @shipments.remove_range(:under(tx.user_id), limit: 1_000)
   if not entries.is_empty() or not shipments.is_empty() { return true }
 
-  // These go last, since a shipment that's settled between two calls is counted on its scorecard.
+  // These go last, since they count any job or fate that comes between two calls.
+  @workshops.remove(tx.user_id)
   _ = @scorecards.remove_range(:under(tx.user_id))
   false
 }
@@ -163,6 +163,7 @@ fn guard_work(before: State, after: State, viewer: access.Viewer, edit tx: Tx) {
   is_untouched = after.workshops.all_changes(before.workshops, (_, _, _) => false)
     and after.journal.all_changes(before.journal, (_, _, _) => false)
     and after.shipments.all_changes(before.shipments, (_, _, _) => false)
+    and after.scorecards.all_changes(before.scorecards, (_, _, _) => false)
   if is_untouched { return }
 
   var replay = Replay.of(before, after, viewer, tx.now)
@@ -181,6 +182,10 @@ fn guard_work(before: State, after: State, viewer: access.Viewer, edit tx: Tx) {
     replay.explains_queue(saved, tx.now),
   )
   tx.guard_rule("the tally adds up", replay.explains_tally(before, after, viewer, saved))
+  tx.guard_rule(
+    "an exercise is tried once, and its result is that attempt's",
+    replay.explains_scorecards(before, after, viewer),
+  )
 
   // A volunteer who was past the limit before there was one can still finish or cancel their jobs.
   is_within_limit = not replay.has_new_jobs(saved) or access.count_jobs(after, viewer) <= max_jobs

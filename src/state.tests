@@ -1,6 +1,7 @@
 // These tests break each rule in `State.rules` on purpose. The routes never do, so nothing else
 // would notice if a rule were weakened.
 import server/members
+import ./bench
 import ./exercise { Plan }
 import ./job { Job }
 import ./model { Design, PartDesign }
@@ -194,11 +195,13 @@ test "a volunteer's rows can't be deleted while they have an account" {
   var before = State {}
   before.workshops.put(id, Private(id, Workshop()))
   add_history(edit before, id, 1)
+  before.scorecards.put((id, "lamps"), Private(id, Scorecard { name: "ann" }))
 
   var after = copy before, tx = saved_state.fake_tx(id, Moment.epoch())
-  match each(0..3) {
+  match each(0..4) {
     0 => after.workshops.remove(id)
     1 => after.journal.remove((id, 1))
+    2 => after.scorecards.remove((id, "lamps"))
     else => after.shipments.remove((id, 1))
   }
 
@@ -348,9 +351,9 @@ test "a volunteer who was already past the limit keeps their jobs, and can finis
 const fair_attempt = "an attempt has just its lot and its hours, and leaves what's set aside alone"
 
 fn start(edit state: State, exercise: Exercise) {
-  visit(edit state, 9, workshop => {
-    workshop.start_attempt(exercise, was_tried: false) catch _ { panic("the bench is free") }
-  })
+  _ = bench.start_attempt(edit state, at_hour(9), Pace { hour: 1h }, exercise, "ann") catch _ {
+    panic("the bench is free")
+  }
 }
 
 fn game_with_lamps() -> State {
@@ -412,4 +415,50 @@ test "a part that's set aside can't be given another condition" {
     9,
     state => put_workshop(edit state, row(other.workshops.get("ann"))),
   ) == "a part keeps its condition, and never returns once it has left"
+}
+
+const true_scorecard = "an exercise is tried once, and its result is that attempt's"
+
+fn put_scorecard(edit state: State, exercise: Str, card: Scorecard) {
+  state.scorecards.put((card.name, exercise), Private(card.name, card))
+}
+
+test "a result can't be made up, improved, or closed while its attempt is open" {
+  fresh = Scorecard { name: "ann" }
+  (exercise, card) = each(
+    ("bells", Scorecard { ..fresh, is_open: false }),
+    ("lamps", Scorecard { ..fresh, tally: workshop.Tally { held_up: 1 } }),
+    ("lamps", Scorecard { ..fresh, is_open: false }),
+  )
+  expect broken_from(game_in_attempt(), 9, state => put_scorecard(edit state, exercise, card))
+    == true_scorecard
+  expect broken_by(1, state => put_scorecard(edit state, "lamps", Scorecard { name: "bo" }))
+    == "a volunteer changes only their own rows"
+}
+
+test "a result can't leave out a job, or stay open after its attempt" {
+  var before = game_in_attempt()
+  visit(edit before, 9, workshop => {
+    tag = workshop.receive_from_lot(kettle()) catch _ { panic("the lot has a kettle") }
+    book(edit workshop, [run(tag)], 9)
+  })
+
+  expect broken_from(before, 10, state => visit(edit state, 10, _ => {})) is none
+  expect broken_from(before, 10, state => {
+    visit(edit state, 10, _ => {})
+    put_scorecard(edit state, "lamps", Scorecard { name: "ann" })
+  }) == true_scorecard
+
+  expect broken_from(before, 10, state => visit(edit state, 10, workshop => {
+    _ = workshop.finish_attempt() catch _ { panic("the bench is free") }
+  })) == true_scorecard
+}
+
+test "an exercise can't be tried again" {
+  var before = game_in_attempt()
+  _ = bench.finish_attempt(edit before, at_hour(9), Pace { hour: 1h })
+  expect broken_from(before, 9, state => {
+    state.scorecards.remove(("ann", "lamps"))
+    start(edit state, lamps())
+  }) == true_scorecard
 }
