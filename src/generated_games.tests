@@ -1,6 +1,7 @@
 // Generated models, and generated things for a volunteer to try with them.
 import random { Rng }
 import ./evidence { Condition, Load }
+import ./exercise { Fault, Plan, PlannedMachine }
 import ./job { Job }
 import ./model { Design, PartDesign }
 import ./plain_game { Place, Plain }
@@ -51,6 +52,27 @@ pub fn draw_conditions(edit rng: Rng, design: Design) -> List<Condition> {
       pick(edit rng, [Condition.dead, :worn, :sound, :sound, :sound, :sound])
     }
   })
+}
+
+pub fn draw_plan(edit rng: Rng, name: Str, catalog: [Design]) -> Plan {
+  lot = List.filled_by(1 + rng.below(7), _ => {
+    design = pick(edit rng, catalog)
+    var working = design.parts.filter(part => not part.is_cover)
+    rng.shuffle(edit working)
+    var faults: List<Fault> = [Fault { part: working[0].name, condition: :dead }]
+    for part in working[1..] {
+      if rng.below(6) == 0 {
+        faults.insert(0, Fault {
+          part: part.name,
+          condition: pick(edit rng, [Condition.dead, :worn]),
+        })
+      }
+    }
+
+    PlannedMachine { model: design.name, faults }
+  })
+
+  Plan { name, hours: 1 + rng.below(40), lot }
 }
 
 // Returns a few jobs, which may not be allowed. A job drawn blindly would seldom reach an inner

@@ -1,6 +1,8 @@
 import random
+import ./bench
 import ./evidence { Condition }
-import ./generated_games { draw_conditions, draw_design, draw_jobs }
+import ./exercise { Exercise, Plan, PlannedMachine }
+import ./generated_games { draw_conditions, draw_design, draw_jobs, draw_plan }
 import ./job { Job }
 import ./model { Design, Model }
 import ./plain_game { Done, Place, Plain }
@@ -36,7 +38,9 @@ test "a background step finishes one job, and any that end at the same moment" {
 }
 
 data Planned { number: Int, job: Job, ends: Int }
-data Sent { ends: Int, faults: List<(Int, Condition)> }
+data Sent { number: Int, ends: Int, faults: List<(Int, Condition)> }
+
+data OpenAttempt { name: Text, hours: Int, lot: List<PlannedMachine> }
 
 // The stored game and a plain one, side by side. Times are in hours.
 type Match {
@@ -47,6 +51,10 @@ type Match {
   last_number: Int = 0,
   journal: List<(Planned, Done)> = [],
   sent: Map<Int, Sent> = Map(),
+  open: OpenAttempt? = none,
+  tried: List<Text> = [],
+  booked_in: Map<Int, Text> = Map(),  // the exercise of each job that has one
+  over_budget: Int = 0,
 }
 
 fn hour_of(time: Moment) -> Int { (time - Moment.epoch()).seconds() / 3_600 }
@@ -81,6 +89,77 @@ fn Match.donate(edit self, design: Design, conditions: [Condition]) {
   })
 }
 
+fn Match.take_from_lot(edit self, design: Design) {
+  is_taken = @request((workshop, _) => {
+    _ = workshop.receive_from_lot(Model(design) catch _ { panic("the design is valid") }) catch _ {
+      return false
+    }
+
+    true
+  })
+
+  edit open = @open else panic("an attempt is open")
+  at = open.lot.find_where(machine => machine.model == design.name) else {
+    expect not is_taken
+    return
+  }
+
+  listed = Map.of(open.lot[at].faults, fault => (fault.part, fault.condition))
+  expect is_taken
+    == @plain.donate(design, design.parts.map(part => listed.get(part.name) else :sound))
+  if is_taken { _ = open.lot.remove(at) }
+}
+
+fn Match.start(edit self, plan: Plan) {
+  is_allowed = not @tried.has(plan.name) and @open is none and @queue == []
+  expect is_allowed == @change((state, tx) => {
+    exercise = state.exercises.get(plan.name) else panic("it was set")
+    _ = bench.start_attempt(edit state, tx, usual, exercise, "ann") catch _ { return false }
+    true
+  })
+
+  if not is_allowed { return }
+  @plain.set_aside()
+  @tried.push(plan.name)
+  @open = OpenAttempt { name: plan.name, hours: plan.hours, lot: plan.lot }
+}
+
+fn Match.finish(edit self) {
+  is_allowed = @open is not none and @queue == []
+  expect is_allowed == @change((state, tx) => {
+    _ = bench.finish_attempt(edit state, tx, usual) catch _ { return false }
+    true
+  })
+
+  if not is_allowed { return }
+  @plain.bring_back()
+  @open = none
+}
+
+// Counts the jobs and fates of an attempt, or all of them.
+fn Match.tally(self, exercise: Text? = none) -> Tally {
+  rows = @journal.filter(row => exercise is none or @booked_in.get(row.0.number) == exercise)
+  sent = @sent.values().filter(each => rows.any(row => row.0.number == each.number))
+  known = sent.filter(each => each.ends <= @now)
+  Tally {
+    bench_hours: rows.sum(row => row.1.hours),
+    torn_down: rows.count(row => row.0.job is :tear_down(_)),
+    shipped: sent.size,
+    came_back: known.count(each => each.faults != []),
+    held_up: known.count(each => each.faults == []),
+  }
+}
+
+fn Match.hours_left(self) -> Int? {
+  open = try @open
+  var planned = copy @plain, left = open.hours - @tally(open.name).bench_hours
+  for each in @queue {
+    left -= planned.work(each.job)?.hours else panic("it was accepted")
+  }
+
+  left
+}
+
 // The plain game as it will be once the queue is empty.
 fn Match.planned(self) -> Plain {
   var planned = copy @plain
@@ -95,7 +174,9 @@ fn Match.book(edit self, jobs: [Job]) {
     added.push(Planned { number: @last_number + added.size + 1, job, ends })
   }
 
-  is_allowed = added.size == jobs.size and @queue.size + jobs.size <= 100
+  is_over = @hours_left() is some(left) and ends - (@queue.last()?.ends else @now) > left
+  if is_over { @over_budget += 1 }
+  is_allowed = added.size == jobs.size and @queue.size + jobs.size <= 100 and not is_over
   expect is_allowed == @request((workshop, now) => {
     workshop.book(jobs, now, usual.hour) catch _ { return false }
     true
@@ -103,6 +184,7 @@ fn Match.book(edit self, jobs: [Job]) {
 
   if is_allowed {
     @last_number += added.size
+    for each in added { @booked_in[each.number] = @open?.name else break }
     @queue.append(added)
   }
 }
@@ -123,7 +205,7 @@ fn Match.wait(edit self, hours: Int) {
       all = parts.map(serial => (serial, @plain.pieces[serial].condition))
       found = all.filter(part => part.1 is not :sound).sorted_by(part => part.0)
       lasts = if found.any(part => part.1 is :dead) { 24 } else if found.size > 0 { 72 } else { 96 }
-      @sent[ship.machine] = Sent { ends: next.ends + lasts, faults: found }
+      @sent[ship.machine] = Sent { number: next.number, ends: next.ends + lasts, faults: found }
     }
 
     @journal.push((next, done))
@@ -189,13 +271,20 @@ fn Match.expect_same_workshop(self) {
     ends: hour_of(each.finishes_at),
   })
 
-  known = @sent.values().filter(each => each.ends <= @now)
-  expect shown.tally == Tally {
-    bench_hours: @journal.sum(row => row.1.hours),
-    torn_down: @journal.count(row => row.0.job is :tear_down(_)),
-    shipped: @sent.size,
-    came_back: known.count(each => each.faults != []),
-    held_up: known.count(each => each.faults == []),
+  expect shown.tally == @tally()
+  expect shown.attempt?.hours_left == @hours_left()
+  expect shown.attempt?.lot_left == @open?.lot.map(machine => machine.model)
+}
+
+fn Match.expect_same_results(self) {
+  expect @state.scorecards.size() == @tried.size
+  for name in @tried {
+    shown = access.scorecard(@state, access.writer_for(after(0h)), name)?.view("ann")
+      else panic("it was tried")
+    is_out = @sent.any((_, each) => @booked_in.get(each.number) == name and each.ends > @now)
+    expect shown.tally == @tally(name)
+    expect shown.status
+      == if @open?.name == name { :open } else if is_out { :waiting } else { :done }
   }
 }
 
@@ -207,6 +296,7 @@ fn Match.expect_same_history(self) {
     entry = entries[at]
     expect planned
       == Planned { number: entry.number, job: entry.job, ends: hour_of(entry.finished_at) }
+    expect entry.exercise == @booked_in.get(planned.number)
     expect (entry.hours, entry.symptoms) == (done.hours, done.symptoms)
     expect entry.reading.map(reading => (reading.parts, reading.passed)) == done.reading
   }
@@ -214,6 +304,7 @@ fn Match.expect_same_history(self) {
   for machine, sent in @sent {
     report = viewer.open(@state.shipments.get(("ann", machine)) else panic("it was sent")).report()
     faults = report.faults.map(part => (part.serial, part.condition)).sorted_by(part => part.0)
+    expect report.exercise == @booked_in.get(sent.number)
     if sent.ends > @now {
       expect report.status is :in_use and faults == []
     } else {
@@ -225,7 +316,7 @@ fn Match.expect_same_history(self) {
 
 // Donations, bookings and cancellations come in any order, while the background tasks are often
 // late. A game has two models, so that parts of one are offered to the other.
-fn play(seed: u64) -> Match {
+fn play(seed: u64, exercises: Int = 0) -> Match {
   var rng = random.new(seed), game = Match {}
   first = match rng.below(6) {
     0 => kettle_design()
@@ -235,11 +326,21 @@ fn play(seed: u64) -> Match {
 
   catalog = [first, first, draw_design(edit rng, "second")]
   for design in catalog { game.state.models.put(design.name, Model(design)) }
+  plans = List.filled_by(exercises, at => draw_plan(edit rng, "e{at}", catalog))
+  for plan in plans {
+    game.state.exercises.put(plan.name, Exercise(plan, game.state.models.all().values()))
+  }
+
   for _ in 0..60 {
+    if exercises > 0 { game.try_exercises(edit rng, plans) }
     match rng.below(12) {
       0 | 1 => {
         design = catalog[rng.below(3)]
-        game.donate(design, draw_conditions(edit rng, design))
+        if game.open is none {
+          game.donate(design, draw_conditions(edit rng, design))
+        } else {
+          game.take_from_lot(design)
+        }
       }
       2 => game.cancel(game.last_number - rng.below(6))
       3..=5 => game.wait(rng.below(if rng.below(4) == 0 { 100 } else { 8 }))
@@ -251,6 +352,7 @@ fn play(seed: u64) -> Match {
       game.catch_up(settles_first: rng.below(2) == 0)
       game.expect_same_workshop()
       game.expect_same_history()
+      game.expect_same_results()
     }
   }
 
@@ -258,7 +360,15 @@ fn play(seed: u64) -> Match {
   game.catch_up(settles_first: false)
   game.expect_same_workshop()
   game.expect_same_history()
+  game.expect_same_results()
   game
+}
+
+// Now and then starts or finishes an attempt, usually at the moment that the bench is free.
+fn Match.try_exercises(edit self, edit rng: random.Rng, plans: [Plan]) {
+  if rng.below(8) > 0 { return }
+  if rng.below(4) > 0 { @wait((@queue.last()?.ends else @now) - @now) }
+  if rng.below(3) == 0 { @finish() } else { @start(plans[rng.below(plans.size)]) }
 }
 
 test "a whole game with generated models matches the plain version" (seed: u64) { _ = play(seed) }
@@ -276,4 +386,15 @@ test "generated games get as far as every kind of job, result and fate" {
     and rows.count(row => row.0.job is :tear_down(_)) >= 5
   tallies = games.map(game => game.workshop().tally)
   expect tallies.sum(tally => tally.came_back) >= 5 and tallies.sum(tally => tally.held_up) >= 5
+}
+
+test "a whole game with exercises matches the plain version" (seed: u64) {
+  _ = play(seed, exercises: 3)
+}
+
+test "generated games get as far as a second attempt, the end of a budget, and a shipment" {
+  games = List.filled_by(30, seed => play(u64(seed), exercises: 3))
+  expect games.count(game => game.tried.size > 1) >= 5
+  expect games.count(game => game.over_budget > 0) >= 5
+  expect games.count(game => game.tried.any(name => game.tally(name).shipped > 0)) >= 5
 }

@@ -25,6 +25,8 @@ pub type Plain {
   pub readonly last_symptoms: Map<Int, List<Text>> = Map(),
   donations: Int = 0,
   trials: List<Trial> = [],
+  own_rack: Map<Int, Design> = Map(),
+  own_places: Map<Int, Place> = Map(),
 }
 
 pub fn Plain.new() -> Plain { Plain {} }
@@ -117,6 +119,19 @@ pub fn Plain.donate(edit self, design: Design, conditions: [Condition]) -> Bool 
 
   _ = @passes(:quick, @at(:inside(tag)))
   @switch_on(tag, :quick) is not none
+}
+
+// During an attempt, a volunteer's own parts are as good as gone.
+pub fn Plain.set_aside(edit self) {
+  @own_rack = replace(edit @rack, Map())
+  for serial in @pieces.keys() {
+    @own_places[serial] = replace(edit @pieces[serial].place, :gone)
+  }
+}
+
+pub fn Plain.bring_back(edit self) {
+  @rack = @own_rack
+  for serial in @pieces.keys() { @pieces[serial].place = @own_places.get(serial) else :gone }
 }
 
 fn Piece.hours(self) -> Int { @design.parts[@slot].hours }
