@@ -444,10 +444,18 @@ fn with_quick_kettles(scenario: fn()) {
   })
 }
 
-// A volunteer with a shipment, a part on the shelf and a job in the queue. The next three tests
-// find each route by themselves.
+const lead_routes: List<Text> = [
+  "POST /models",
+  "POST /exercises",
+  "GET /exercises/:name/results",
+  "/volunteers/*",
+]
+
+// A volunteer with a result, a shipment, a part on the shelf and a job in the queue. The next three
+// tests find each route by themselves.
 fn set_up_customer(name: Str) -> Customer {
   (volunteer, spare, lead) = (sign_up(name), log_in(name), log_in("lead"))
+  expect start_exercise(volunteer).status() == 201 and finish_attempt(volunteer).status() == 200
   expect take_kettle(volunteer).status() == 201 and take_kettle(volunteer).status() == 201
   expect book(volunteer, [send(2), remove(hood)]).status() == 201
   wait(121s)
@@ -464,7 +472,7 @@ fn set_up_customer(name: Str) -> Customer {
   Customer {
     people: [volunteer],
     staff: [lead],
-    staff_only: ["POST /models", "POST /exercises", "/volunteers/*"],
+    staff_only: lead_routes,
     leavers: [(spare, spare.new_request("POST", "/logout", ""))],
   }
 }
@@ -930,5 +938,86 @@ test "ties go by name, as do results that aren't done, and exercises are kept ap
     _ = play_lamps("abe", [run(1), send(1)])
     expect ranking(lead) == ["yan", "Zed", "eve", "abe", "bea", "cal"]
     expect ranking(lead, "lamps-2") == ["lead"]
+  })
+}
+
+test "requests at the same time share one attempt, one lot and one budget" with scenarios {
+  with_lamps(lead => {
+    expect set_lamps(lead, "more-lamps").status() == 201
+    ann = sign_up("ann")
+    names: List<Text> = ["lamps", "lamps", "more-lamps"]
+    simulate(only: [], () => {
+      expect tasks.map_index(3, i => start_exercise(ann, names[i]).status()).sorted()
+        == [201, 409, 409]
+      expect tasks.map_index(4, _ => take_kettle(ann).status()).sorted() == [201, 201, 201, 409]
+      expect tasks.map_index(2, _ => book(ann, [run(1, :soak)]).status()).sorted() == [201, 409]
+    })
+
+    expect ann.get("/workshop").int_at("attempt.hours_left") == 4
+  })
+}
+
+test "whatever fails, an attempt starts once and finishes once" with scenarios {
+  fails_at_start = each(true, false)
+  with_lamps(_ => {
+    ann = sign_up("ann")
+    expect take_kettle(ann).status() == 201
+    before = ann.get("/workshop").body
+
+    starting = ann.with_header("idempotency-key", "start")
+    if fails_at_start { _ = simulate(() => start_exercise(starting)) }
+    expect start_exercise(starting).status() == 201 and take_kettle(ann).int_at("machine") == 2
+
+    finishing = ann.with_header("idempotency-key", "finish")
+    if not fails_at_start { _ = simulate(() => finish_attempt(finishing)) }
+    expect finish_attempt(finishing).status() == 200
+    expect ann.get("/workshop").body == before and standing(ann) == ("done", 0, 0)
+  })
+}
+
+// A volunteer in the middle of an attempt, with a machine set aside.
+fn set_up_attempt(name: Str) -> Customer {
+  (volunteer, lead) = (sign_up(name), log_in("lead"))
+  expect take_kettle(volunteer).status() == 201 and start_exercise(volunteer).status() == 201
+  expect take_kettle(volunteer).status() == 201 and take_kettle(volunteer).status() == 201
+  expect book(volunteer, [send(2), run(3, :soak)]).status() == 201
+  wait(61s)
+  Customer { people: [volunteer], staff: [lead], staff_only: lead_routes }
+}
+
+test "no sequence of requests in an attempt breaks a rule or causes a panic" (
+  seed: request_search.Seed,
+) with scenarios {
+  set_time_limit(5m)
+  request_search.run(with_quick_kettles, seed, set_up_attempt)
+}
+
+test "a volunteer can't tell the faults that no test has shown, in an attempt or after it"
+    with scenarios {
+  set_time_limit(5m)
+  is_finished = each(false, true)
+
+  // Only a soak would show the second kettle's worn part, and the third's dead cell hides its coil.
+  one = json.encode(lamps_plan())
+  other = one
+    .replace("whistle", "sigh-valve")
+    .replace(
+      `{"part":"spark-cell"`,
+      `{"part":"ember-coil","condition":"dead"},{"part":"spark-cell"`,
+    )
+  two_worlds.run(with_kettles, worlds => {
+    (ann, lead) = (sign_up("ann"), log_in("lead"))
+    _ = worlds.secretly_either(
+      owner: lead,
+      outsiders: [ann],
+      () => lead.post("/exercises", one),
+      () => lead.post("/exercises", other),
+    )
+
+    expect start_exercise(ann).status() == 201
+    expect take_kettle(ann).status() == 201 and take_kettle(ann).status() == 201
+    expect book(ann, [run(2), send(2)]).status() == 201
+    wait(3h)
+    if is_finished { expect finish_attempt(ann).status() == 200 }
   })
 }
