@@ -5,6 +5,7 @@
 // evidence is claimed in workshop.stet.
 import error
 import ./bench
+import ./exercise { Exercise }
 import ./job { Job }
 import ./layout { Tag }
 import ./views
@@ -82,6 +83,39 @@ pub fn canceling_shows_no_condition(
 
   first = outcome(() => bench.cancel_reply(edit one, number))
   second = outcome(() => bench.cancel_reply(edit other, number))
+  proof_only(
+    if look_alike(old one, old other) { identical(first, second) and look_alike(one, other) }
+  )
+}
+
+// POST /exercises/:name/start, likewise, and for two exercises that differ only in their faults.
+pub fn starting_shows_no_condition(
+  edit one: Workshop,
+  edit other: Workshop,
+  exercise: Exercise,
+  twin: Exercise,
+  was_tried: Bool,
+) -> ProofOnly<Bool> fails nothing {
+  claim result
+
+  first = outcome(() => bench.start_reply(edit one, exercise, was_tried))
+  second = outcome(() => bench.start_reply(edit other, twin, was_tried))
+  proof_only(
+    if look_alike(old one, old other)
+        and (exercise.name, exercise.hours) == (twin.name, twin.hours)
+        and exercise.lot.has_models_of(twin.lot) {
+      identical(first, second) and look_alike(one, other)
+    }
+  )
+}
+
+// POST /attempt/finish, likewise.
+pub fn finishing_shows_no_condition(edit one: Workshop, edit other: Workshop) -> ProofOnly<Bool>
+    fails nothing {
+  claim result
+
+  first = outcome(() => bench.finish_reply(edit one))
+  second = outcome(() => bench.finish_reply(edit other))
   proof_only(
     if look_alike(old one, old other) { identical(first, second) and look_alike(one, other) }
   )

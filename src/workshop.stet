@@ -79,6 +79,12 @@ pub type Workshop {
       and @attempt?.hours_before == (old @attempt)?.hours_before
   }
 
+  // Only a machine that's taken in changes the lot, and only a finished job changes the hours used.
+  claim every method except [start_attempt, finish_attempt, receive_from_lot] {
+    identical(@attempt, old @attempt)
+  }
+  claim every method except [finish_job] { @tally.bench_hours == old @tally.bench_hours }
+
   // Whatever is done in a workshop, each part that stays in it keeps its condition.
   claim every method { @stock.keeps_conditions_of(old @stock) }
   claim every method { @goes_on_from(old self) }
@@ -90,11 +96,24 @@ pub fn Workshop.new() -> Workshop { Workshop {} }
 // Whether this can be a later state of `earlier`. No number is used again, no part that has left is
 // back, and none has a different condition.
 pub fn Workshop.goes_on_from(self, earlier: Workshop) -> Bool {
+  claim result == is_later_state(self, earlier)
+
   @layout.last_serial >= earlier.layout.last_serial
     and @layout.last_tag >= earlier.layout.last_tag
     and @queue.last_number >= earlier.queue.last_number
     and earlier.accounts_for(@stock)
     and if @attempt is some(open) { earlier.accounts_for(open.set_aside.stock) } else { true }
+}
+
+// The same test, but opaque, so that the proofs about routes needn't look inside it.
+spec fn is_later_state(later: Workshop, earlier: Workshop) -> Bool {
+  opaque
+
+  later.layout.last_serial >= earlier.layout.last_serial
+    and later.layout.last_tag >= earlier.layout.last_tag
+    and later.queue.last_number >= earlier.queue.last_number
+    and earlier.accounts_for(later.stock)
+    and if later.attempt is some(open) { earlier.accounts_for(open.set_aside.stock) }
 }
 
 fn Workshop.accounts_for(self, later: Stock) -> Bool {
@@ -425,7 +444,8 @@ pub fn Workshop.finish_job(edit self, now: Moment, hour: Duration) -> Finished? 
       and if done.shipment is some(shipment) { shipment.exercise == done.entry.exercise }
   }
 
-  // The tally says nothing of a machine's fate when it's shipped.
+  // The tally gains the job's hours, and says nothing of a machine's fate when it's shipped.
+  claim @tally.bench_hours == old @tally.bench_hours + (result?.entry.hours else 0)
   claim (@tally.came_back, @tally.held_up) == (old @tally.came_back, old @tally.held_up)
 
   // No other job shows anything, or makes the evidence forget a part that's still here.
@@ -434,8 +454,8 @@ pub fn Workshop.finish_job(edit self, now: Moment, hour: Duration) -> Finished? 
   }
 
   Booking { number, job, hours, finishes_at } = try @queue.pop_finished(now)
-  work = job.carry_out(edit @layout) catch _ { panic("a queued job can be done") }
   exercise = @exercise()
+  work = job.carry_out(edit @layout) catch _ { panic("a queued job can be done") }
   var done = Finished { entry: Entry { number, job, hours, finished_at: finishes_at, exercise } }
   match work.effect {
     :moved => {}
