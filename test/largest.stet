@@ -1,5 +1,5 @@
 // Runs the built server with the largest model, the most parts and the longest queue, and kills it
-// in the middle of the work.
+// in the middle of the work. It then sets all of that aside for the largest exercise.
 import exec
 import json { Json }
 import settings
@@ -10,12 +10,22 @@ data Login is Json { name: Text, password: Text }
 data Joined is Json { token: Text }
 data Part is Json { name: Text, needs: List<Text>, under: List<Text>, symptom: Text }
 data Design is Json { name: Text, parts: List<Part> }
+data Fault is Json { part: Text, condition: Text }
+data Planned is Json { model: Text, faults: List<Fault> }
+data Plan is Json { name: Text, hours: Int, lot: List<Planned> }
 data Machine is Json { machine: Int }
 data Job is Json { do: Text, machine: Int }
 data Jobs is Json { jobs: List<Job> }
 data Tally is Json { bench_hours: Int, torn_down: Int, came_back: Int }
+data Outcome is Json { tally: Tally }
 data Shelf is Json { parts: List<json.RawJson> }
-data Workshop is Json { queue: List<json.RawJson>, shelf: Shelf, tally: Tally }
+
+data Workshop is Json {
+  machines: json.RawJson,
+  queue: List<json.RawJson>,
+  shelf: Shelf,
+  tally: Tally,
+}
 
 const lead = Login { name: "lead", password: "a long password" }
 
@@ -69,18 +79,28 @@ fn wait_until(api: web.Client, is_done: fn(Workshop) -> Bool) -> Workshop {
   panic("the work wasn't done in 30 s")
 }
 
+fn largest_plan() -> Plan {
+  faults = largest_design().parts.map(part => Fault { part: part.name, condition: "dead" })
+  Plan { name: "giants", hours: 1_000, lot: List.filled(12, Planned { model: "giant", faults }) }
+}
+
+// Tears down eight machines, and returns four more.
+fn fill_workshop(api: web.Client) -> List<Int> {
+  for _ in 0..8 {
+    book(api, [Job { do: "tear_down", machine: take_donation(api) }])
+    _ = wait_until(api, workshop => workshop.queue.is_empty())
+  }
+
+  List.filled_by(4, _ => take_donation(api))
+}
+
 fn main() {
   url = settings.url("URL") else panic("URL isn't set")
   var api = web.Client { site: web.site(url) }, server = start()
   api.auth = web.bearer_from_secret(api.post_json<Joined>("/login", json.encode(lead)).token, url)
   _ = api.post_json<Design>("/models", json.encode(largest_design()))
 
-  for _ in 0..8 {
-    book(api, [Job { do: "tear_down", machine: take_donation(api) }])
-    _ = wait_until(api, workshop => workshop.queue.is_empty())
-  }
-
-  rack = List.filled_by(4, _ => take_donation(api))
+  rack = fill_workshop(api)
   runs = List.filled_by(99, n => Job { do: "run", machine: rack[n % 4] })
   book(api, runs + [Job { do: "ship", machine: rack[0] }])
 
@@ -90,6 +110,24 @@ fn main() {
   if after.shelf.parts.size != 8 * 40 { panic("the shelf has lost or gained parts") }
   if after.tally != Tally { bench_hours: 8 * 20 + 100, torn_down: 8, came_back: 1 } {
     panic("a job was lost or done twice")
+  }
+
+  _ = api.post_json<Plan>("/exercises", json.encode(largest_plan()))
+  _ = api.post_json<json.RawJson>("/exercises/giants/start", "\{}")
+  lot = fill_workshop(api)
+  book(api, List.filled_by(100, n => Job { do: "run", machine: lot[n % 4] }))
+
+  _ = exec.stop(server, :kill, 0s)
+  server = start()
+  _ = wait_until(api, workshop => workshop.queue.is_empty())
+  if api.post_json<Outcome>("/attempt/finish", "\{}").tally
+      != Tally { bench_hours: 8 * 20 + 100, torn_down: 8, came_back: 0 } {
+    panic("the attempt's tally is wrong")
+  }
+
+  back = api.get_json<Workshop>("/workshop")
+  if json.encode(Workshop { ..back, tally: after.tally }) != json.encode(after) {
+    panic("what was set aside has changed")
   }
 
   if exec.stop(server, :term, 10s) is not :exited(0) { panic("the server didn't stop cleanly") }
