@@ -48,6 +48,40 @@ A machine's `suspects` are its parts that may still be faulty. Each has the faul
 
 A shipped machine is `in_use` at first. It `came_back` after 24 bench hours if a part was dead, or after 72 if one was worn, and the report names its faults. Otherwise it has `held_up` after 96.
 
+## An exercise
+A lead technician can set an exercise: a lot of 1 to 12 machines with chosen faults, and 1 to 1,000 bench hours to spend on them. A fault makes a working part `dead` or `worn`, each machine needs a dead one, and the other parts are sound. An exercise never changes, and each volunteer gets one attempt at it.
+
+exercises/lamps.json has 10 hours and three fog kettles:
+
+    {"name":"lamps","hours":10,"lot":[
+      {"model":"fog-kettle","faults":[{"part":"mood-lamp","condition":"dead"}]},
+      {"model":"fog-kettle","faults":[{"part":"dew-pump","condition":"dead"},{"part":"whistle","condition":"worn"}]},
+      {"model":"fog-kettle","faults":[{"part":"spark-cell","condition":"dead"}]}]}
+
+All three are broken and there are no spares, so one has to be sacrificed. Giving up the second mends both of the others, in exactly 10 hours. This goes on from the first game:
+
+    bo=$(token join '{"name":"bo","password":"a third long password"}')
+    as $lead exercises --json @exercises/lamps.json
+    as $bo exercises/lamps                  # the hours and the models, but no faults
+    as $bo exercises/lamps/start -X POST
+    for n in 1 2 3; do as $bo machines --json '{"model":"fog-kettle"}'; done
+
+    # Machine 2's lamp goes to machine 1, and its spark cell to machine 3.
+    as $bo jobs --json '{"jobs":[
+      {"do":"swap","part":4,"other":13}, {"do":"ship","machine":1},
+      {"do":"swap","part":21,"other":12}, {"do":"ship","machine":3}]}'
+    sleep 11; as $bo attempt/finish -X POST        # waiting, with a score of 0
+    sleep 96; as $lead exercises/lamps/results     # done, with a score of 2
+
+An attempt begins with an empty rack and shelf. Your own machines and parts are set aside, and count toward no limit. You play as usual, except:
+- `POST /machines` gives the lot's next machine of that model, or 409 `not_in_lot`.
+- A batch that would take the attempt's finished and queued jobs past its hours gets 409 `over_budget`. Canceling gives hours back.
+- `GET /workshop` has `attempt`, with the `exercise`, the `hours_left` after the queue, and `lot_left`, the models still to come. Journal entries and shipments carry the `exercise` too.
+
+Starting is refused with 409 `already_tried`, `in_attempt` or `bench_busy` (jobs are queued), and finishing with `no_attempt` or `bench_busy`. Finishing clears the leftovers away for good, and brings your own back. Numbering, your overall tally and the limit of 5,000 jobs carry on throughout.
+
+A result has the volunteer's `id` and `name`, the attempt's `tally`, a `score` of machines that held up less those that came back, and a `status`. That's `open`, then `waiting` while one of its machines is in use, then `done`. Those that are done are listed first, by highest score, fewest hours and name, and the rest follow by name.
+
 ## Routes
 | Route | For |
 |-|-|
@@ -58,10 +92,14 @@ A shipped machine is `in_use` at first. It `came_back` after 24 bench hours if a
 | `POST /jobs` | Queueing `jobs`, all or none. A 409 names one that couldn't be done in its turn |
 | `DELETE /jobs/:number` | Canceling a job, and all of those behind it |
 | `GET /journal`, `/shipments` | Finished jobs with their results, and shipped machines |
+| `GET /exercises`, `/exercises/:name` | The names of the `exercises`, or one's `hours`, `lot` and your `result`, if any. Only a lead technician sees the lot's `faults` |
+| `POST /exercises/:name/start` | Beginning an attempt. It returns the `attempt`'s three fields |
+| `POST /attempt/finish` | Ending it. It returns your result |
 | `POST /models` | A lead technician describes a model |
-| `GET /volunteers`, `/volunteers/:id/shipments` | A lead technician sees tallies, and what came back |
+| `POST /exercises`, `GET /exercises/:name/results` | A lead technician sets an exercise, and sees its results |
+| `GET /volunteers`, `/volunteers/:id/journal`, `/volunteers/:id/shipments` | A lead technician sees tallies, what was done, and what came back |
 
-The journal, shipments and volunteers come in pages: pass a page's `next` as `?from=`, and `?limit=` up to 200. A write that repeats an `idempotency-key` header is done once.
+The journal, shipments, volunteers and results come in pages: pass a page's `next` as `?from=`, and `?limit=` up to 200. A write that repeats an `idempotency-key` header is done once.
 
 A model has a `name` and up to 40 `parts`. A part has a `name`, and may have `needs` and `under` (other parts' names), a `symptom` that shows when it isn't working, `hours` to remove or fit (1 by default), and `is_cover` if it does no work and never fails. At least two parts have to be working ones, so that a machine can be mended.
 
@@ -72,32 +110,39 @@ Proved:
 - **Suspects (1).** Every part in a workshop has a hidden condition, and nothing else has one. The suspects shown for a machine or the shelf include every real fault there. A list of suspects has just the faults that the workshop's evidence leaves open. A sound part is never called certainly faulty.
 - **Tests (1, 5).** A probe tests its part and the fitted parts that it needs, or its part alone on the shelf. A run lists a symptom, once, if any part that has it would fail such a probe. The journal gets the true result, and the evidence rules out just the conditions that would have given another. No other job rules anything out, or changes what a remaining part could be.
 - **The limit on clues (11).** A batch is refused over clues exactly if it has a test, and the workshop has 1,000 that no known fault explains. Each finished job leaves at most 100 clues that aren't shown. Dropping the rest changes neither what a part could be nor which clues are shown at that moment.
-- **Conditions (2).** No route or background task changes the condition of a part in a saved workshop, or brings back one that has left. A part is shipped in the condition that it had.
+- **Conditions (2).** No route or background task changes the condition of a part in a saved workshop, even one that's set aside, or brings back one that has left. A part is shipped in the condition that it had.
 - **Places (3, 8).** Within a workshop a part has one place, and no slot holds two. A job moves just the parts that it's meant to, and loses none but those that it bins or ships. A shipment has a part from every slot of its machine, and none of those is still in the workshop.
 - **Covers (4).** A model lists just the covers and needs that the lead described, direct or not, and a machine keeps its model. A part is removed, fitted, swapped or probed only when none of its covers is in that machine, and a teardown removes parts the same way.
-- **Secrets (5).** The replies to `GET /workshop`, `GET /machines/:tag`, `POST /jobs` and `DELETE /jobs/:number`, refusals included, are the same for two workshops that differ only in hidden conditions. That starts from the workshop that the handler passes in, once its overdue jobs are finished, and leaves out timing. A donation's evidence is just that its covers are sound, that something in it is dead, and that a quick run has the symptoms that are listed. The report of a machine in use has only its tag, model and date.
+- **Secrets (5).** The replies to `GET /workshop`, `GET /machines/:tag`, `POST /jobs` and `DELETE /jobs/:number`, refusals included, are the same for two workshops that differ only in hidden conditions. That starts from the workshop that the handler passes in, once its overdue jobs are finished, and leaves out timing. A donation's evidence is just that its covers are sound, that something in it is dead, and that a quick run has the symptoms that are listed. The report of a machine in use has only its tag, model, date and exercise.
 - **The queue (6).** A batch is queued whole or not at all. Each job is given its hours after the one ahead of it, 1 for a quick test and 6 for a soak. Only the first job finishes, never before its time, and no number is used twice.
 - **The limit on jobs (10).** Given how many jobs a volunteer has, a batch is never queued past the 5,000, and is refused as `journal_full` only if it would pass them. Counting those jobs is only tested.
 - **Donations and fates (7).** A donation's covers are sound and one of its working parts is dead. A shipment is due after 24, 72 or 96 bench hours, by its worst part. Once settled, it's reported as back exactly if a part was faulty, and its faults are named.
-- **History (9).** No route or task edits a finished job, changes a shipment except to settle it, or changes or removes a model.
+- **History (9).** No route or task edits a finished job, changes a shipment except to settle it, or changes or removes a model or an exercise.
+- **An attempt's hours (12).** It starts with its exercise's hours, and its finished and queued jobs never pass them.
+- **The lot (12, 13).** An attempt starts with no parts and its exercise's whole lot, and never holds a part from before it began. Taking a machine from the lot uses up the first of that model, whose parts have the listed faults and are otherwise sound. A refusal uses up nothing. That no other machine comes in is checked on every change.
+- **An exercise's secrets (13).** The four replies under Secrets don't depend on the faults in a lot, and nor do the reply to starting, or whether finishing is refused. Neither leaves anything for a later reply to give away. A machine from the lot goes through the same proved code as a donation.
+- **What's set aside (14).** Starting sets aside exactly the machines, parts, conditions, evidence and last runs that were there. Nothing that's done in the attempt changes them, and finishing brings back exactly those.
 
 The proofs about every route take the store library's word for what it does, and don't cover deleting a volunteer's rows.
 
 Checked on every change, and not proved for every route:
-- Newly finished jobs are done again on the saved workshop, and have to give the same journal entries, shipments, layout, evidence and tally. So without a job whose time is up, no part that was there moves or leaves, and nothing is learned of it. A new shipment's due time isn't compared.
+- Newly finished jobs are done again on the saved workshop, and have to give the same journal entries, shipments, layout, evidence and tally. So unless an attempt starts or finishes, or a job's time is up, no part that was there moves or leaves, and nothing is learned of it. A new shipment's due time isn't compared.
 - A queued job stays as it was until it's done, or is canceled before its time is up. A machine's fate isn't settled before it's due, and is counted once.
 - A change that queues a job leaves its volunteer with at most 5,000.
-- A machine is of a model in the catalog, and only a lead technician adds a model.
+- Starting an attempt, taking in a machine during one and finishing it are done again too, from the saved exercise, and have to give the same hours, lot, conditions and things set aside.
+- An exercise is started once by each volunteer. A result is open just while its attempt is, and counts just that attempt's jobs and fates.
+- A machine is of a model in the catalog, and only a lead technician adds a model or an exercise.
 - A volunteer changes only their own rows, which are deleted only after their account.
 
-The compiler also keeps the functions that reach a condition or a fate out of the routes' modules (package.stet).
+The compiler also keeps the functions that reach a condition or a fate out of the routes' modules (package.stet). The exception is the one that lists an exercise's faults for a lead, which only syllabus.stet may call.
 
 Only tested:
-- That a valid model or job is accepted, that a test is refused when a part that it needs is missing, and the hours of jobs that aren't tests. Whole games with generated models are compared with a plain version, in their suspects, clues, times, journal, reports and tally.
+- That a valid model or job is accepted, that a test is refused when a part that it needs is missing, and the hours of jobs that aren't tests. Whole games with generated models and exercises are compared with a plain version, in their suspects, clues, times, journal, reports, tally and results.
 - That dropping an explained failure doesn't change the clues that are shown later, or their order, so long as no more than 100 have to be kept (NOTES.md).
 - That a new model needs two working parts, and that any other refusal is given in place of `too_few_parts` or `journal_full`.
+- Which exercises are refused, that a batch within an attempt's hours is accepted, the order of an attempt's refusals, and a result's score, status and place in the list.
 - That an accepted job can always be done, and is done once despite races, crashes and disk faults, and that the background tasks settle each machine.
-- That no other route, and no donation's reply, gives away a hidden condition or the fate of a machine in use. The real server is run in two worlds that differ only in those, for two chosen games.
+- That no other route, and no donation's reply, gives away a hidden condition, an exercise's faults or the fate of a machine in use. The real server is run in two worlds that differ only in those, for two chosen games and an exercise. Only the last has an attempt to finish, so the tests note that the others can't try `POST /attempt/finish`.
 - That the routes pass the real time, the pace and a donation's drawn faults to the proved code.
 - That `POST /models` saves the model that was sent, the order of suspects, and the JSON.
 - That volunteers can't see each other's workshops. The access test notes that a case of `POST /jobs` never works, since the part and machine numbers that it makes up are refused. Another test tries all eight kinds of job across volunteers.
