@@ -1,7 +1,7 @@
 # Notes
 
 ## Open questions about the spec
-None.
+- What should a skip do when the jobs behind it count on the skipped one? The ticket says that they're kept and done, but a probe can't be done once the removal of its cover is skipped (rules 4 and 6), and a swap or a teardown may take longer, and pass an attempt's hours (rule 12). Such a skip is refused, and changes nothing. It gets 409 `needed_later`, which names the first job that couldn't be done, or else 409 `over_budget`. Dropping those jobs as well would be the other choice.
 
 ## Rules that must always hold
 1. The list of suspects always includes the real fault, and lists nothing that the tests have ruled out.
@@ -18,6 +18,8 @@ None.
 12. An attempt never uses more than its hours, or any part from outside its lot.
 13. Everyone gets the faults that the lead set, and a volunteer learns of them only as they would of any donation's.
 14. What I set aside comes back just as it was, with all that I knew about it.
+15. A skipped job has no effect on my workshop, and costs me nothing.
+16. Skipping leaves no idle time on my bench.
 
 ## Other rules
 - A machine may have several faults, and its suspects include every real one.
@@ -34,12 +36,13 @@ None.
 - A donation takes no bench time, and comes with the symptoms of a quick run. About one in three has a worn part, and one in seven has a second dead one, or fewer if the model has only a few working parts.
 - A cover is in the way of everything beneath it, even if the covers between were left off.
 - A job has no effect until it finishes. So a machine holds its place on the rack until then, and a canceled job costs no bench hours.
+- A skipped job counts as canceled. The jobs behind it take the hours that they would have without it, which may be more or fewer. One that can still be done is kept, even if it now ships a machine that wasn't mended.
 - A probe in a machine is refused if something that the part needs has been removed.
 - A failure that a known fault explains isn't shown as a clue against other parts, and isn't counted. A failed soak of a dead part alone is shown, but isn't counted either.
 - An explained failure is shown once its other parts are cleared, and the latest 100 that could still come to be shown are kept. Past that, a part that's already certain may get one clue fewer, or its clue may be lower in the list. What each part could be is never affected. An attempt has 100 of its own.
 - When a part is binned or shipped, the clues that name it are dropped.
 - The times at which machines come back are fixed, so one that's still in use after 24 bench hours had no dead part.
-- Changing `BENCH_HOUR` doesn't move the times of jobs that are queued, or of machines that are out. A machine that was to leave while the server was down is timed at the new pace.
+- Changing `BENCH_HOUR` doesn't move the times of jobs that are queued, or of machines that are out. A machine that was to leave while the server was down is timed at the new pace. So is every job behind one that's skipped, even if that one took no hours.
 - The journal and a volunteer's shipments list the highest number first.
 - Quotas, each refused with 409: 1,000 models, 1,000 exercises, and for each volunteer 500 parts and 100 queued jobs. With 1,000 clues that no known fault explains, no test can be queued until some suspect parts have left.
 - A volunteer's 5,000 jobs are those finished and those queued, and not those canceled. A batch that would pass the limit is refused whole, with 409 `journal_full`, unless a refusal other than `over_budget` applies. One who was past 5,000 before there was a limit keeps them all, and those queued are still done.
