@@ -40,9 +40,52 @@ spec fn Booking.follows(self, ahead: Booking?, now: Moment, hour: Duration) -> B
   @job.may_take(@hours) and @finishes_at == max(now, ahead?.finishes_at else now) + hour * @hours
 }
 
-// Adds all of the jobs or none. Each is tried on the layout as it will be when its turn comes, so
-// one that's accepted can't fail later. `hour` is how long a bench hour takes, and `so_far` is how
-// many jobs the volunteer has, finished or queued. Only an attempt has `hours_left`.
+data Blocked { at: Size, why: Refusal }
+
+// Works out the hours and times of jobs that are to go behind `ahead`. Each is tried on the layout
+// as it will be when its turn comes, so one that's accepted can't fail later.
+fn schedule(
+  layout: Layout,
+  ahead: [Booking],
+  jobs: [Job],
+  numbers: [Int],
+  now: Moment,
+  hour: Duration,
+) -> List<Booking> {
+  require numbers.size == jobs.size, hour >= 0s
+  claim if succeeds {
+    result.size == jobs.size and every at, booking in result {
+      (booking.number, booking.job) == (numbers[at], jobs[at])
+        and booking.follows(result.get(at - 1) else ahead.last(), now, hour)
+    }
+  }
+
+  var planned = copy layout
+  for booking in ahead {
+    _ = booking.job.carry_out(edit planned) catch _ { panic("a queued job can be done") }
+  }
+
+  var added = List<Booking>(), free_at = max(now, ahead.last()?.finishes_at else now)
+  for at, job in jobs {
+    invariant added.size == at
+
+    invariant free_at == max(now, (added.last() else ahead.last())?.finishes_at else now)
+
+    // The first of these jobs follows the last one that's ahead.
+    invariant every i, booking in added {
+      booking.follows(added.get(i - 1) else ahead.last(), now, hour)
+    }
+
+    work = job.carry_out(edit planned) catch why { fail Blocked { at, why } }
+    free_at += hour * work.hours
+    added.push(Booking { number: numbers[at], job, hours: work.hours, finishes_at: free_at })
+  }
+
+  added
+}
+
+// Adds all of the jobs or none. `hour` is how long a bench hour takes, and `so_far` is how many
+// jobs the volunteer has, finished or queued. Only an attempt has `hours_left`.
 pub fn Queue.book(
   edit self,
   layout: Layout,
@@ -75,30 +118,9 @@ pub fn Queue.book(
   }
 
   if @bookings.size + jobs.size > max_queued { fail NotBooked.queue_full }
-  var planned = copy layout
-  for booking in @bookings {
-    _ = booking.job.carry_out(edit planned) catch _ { panic("a queued job can be done") }
-  }
-
-  var added = List<Booking>(), free_at = max(now, @bookings.last()?.finishes_at else now)
-  for at, job in jobs {
-    invariant added.size == at
-
-    invariant free_at == max(now, (added.last() else @bookings.last())?.finishes_at else now)
-
-    // The first new job follows the last one that was already queued.
-    invariant every i, booking in added {
-      booking.follows(added.get(i - 1) else @bookings.last(), now, hour)
-    }
-
-    work = job.carry_out(edit planned) catch why { fail NotBooked.refused(at, why) }
-    free_at += hour * work.hours
-    added.push(Booking {
-      number: @last_number + at + 1,
-      job,
-      hours: work.hours,
-      finishes_at: free_at,
-    })
+  numbers = List.filled_by(jobs.size, at => @last_number + at + 1)
+  added = schedule(layout, @bookings, jobs, numbers, now, hour) catch blocked {
+    fail NotBooked.refused(blocked.at, blocked.why)
   }
 
   // These come last, since any other refusal is given in their place.
