@@ -17,8 +17,9 @@ pub type Queue { pub readonly bookings: List<Booking> = [], pub readonly last_nu
   claim every booking in @bookings { booking.number <= @last_number }
   claim every at in 1..@bookings.size { @bookings[at - 1].number < @bookings[at].number }
 
-  // A job stays as it was booked, and a number is never given again.
-  claim every method {
+  // A job stays as it was booked, and a number is never given again. `skip` claims the same, apart
+  // from the hours and times of the jobs that move up.
+  claim every method except [skip] {
     @last_number >= old @last_number and every booking in @bookings {
       (old @bookings).has(booking) or booking.number > old @last_number
     }
@@ -142,6 +143,53 @@ pub fn Queue.cancel_from(edit self, number: Int) -> Bool {
 
   @bookings.truncate(@bookings.find_where(booking => booking.number == number) else return false)
   true
+}
+
+// `needed_by` has the number of the first job that couldn't be done without the skipped one.
+pub type NotSkipped = not_queued | needed_by(Int) | over_budget
+
+// Takes one job out, and books those behind it again under their own numbers. Their hours may
+// change too, since a swap's or a teardown's depend on where the parts are by then.
+pub fn Queue.skip(
+  edit self,
+  layout: Layout,
+  number: Int,
+  now: Moment,
+  hour: Duration,
+  hours_left: Int? = none,
+) {
+  require hour >= 0s
+  claim if fails { identical(self, old self) }
+  claim (fails NotSkipped.not_queued) == (old @bookings).all(booking => booking.number != number)
+  claim @last_number == old @last_number
+
+  // The jobs ahead are untouched. Each of the others moves up, and starts when the bench is free.
+  claim if succeeds and (old @bookings).find_where(each => each.number == number) is some(skipped) {
+    @bookings.size == old @bookings.size - 1 and every at, booking in @bookings {
+      if at < skipped {
+        booking == (old @bookings)[at]
+      } else {
+        booking.number == (old @bookings)[at + 1].number
+          and booking.job == (old @bookings)[at + 1].job
+          and booking.follows(@bookings.get(at - 1), now, hour)
+      }
+    }
+  }
+
+  gap = @bookings.find_where(booking => booking.number == number) else fail NotSkipped.not_queued
+  jobs = @bookings[gap + 1..].map(booking => booking.job)
+  numbers = @bookings[gap + 1..].map(booking => booking.number)
+  moved = schedule(layout, @bookings[..gap], jobs, numbers, now, hour) catch blocked {
+    fail NotSkipped.needed_by(numbers[blocked.at])
+  }
+
+  freed = @bookings[gap..].sum(booking => booking.hours)
+  if hours_left is some(left) and moved.sum(booking => booking.hours) > left + freed {
+    fail NotSkipped.over_budget
+  }
+
+  @bookings.truncate(gap)
+  @bookings.append(moved)
 }
 
 pub fn Queue.next_finish(self) -> Moment? { @bookings.first()?.finishes_at }

@@ -1,4 +1,6 @@
-import ./samples { dew_pump, hood, kettles, remove, run, scrap }
+import ./samples {
+  bin, dew_pump, fit, hood, kettles, mood_lamp, probe, remove, run, scrap, send, trade,
+}
 
 const noon = Moment.epoch() + 12h
 
@@ -51,4 +53,63 @@ test "a batch that would pass a volunteer's 5,000 jobs is refused whole" {
   expect queue.book(kettles(1), [run(1)], noon, 1h, so_far: each(5_000, 6_000)) fails :journal_full
   expect queue.bookings == [] and queue.last_number == 0
   queue.book(kettles(1), [run(1), run(1)], noon, 1h, so_far: 4_998)
+}
+
+fn queue_of(jobs: [Job]) -> Queue {
+  var queue = Queue()
+  queue.book(kettles(2), jobs, noon, 1h)
+  queue
+}
+
+test "the jobs behind a skipped one move up, and its number isn't used again" {
+  var queue = queue_of([run(1), run(1, :soak), run(2), run(1)])
+  queue.skip(kettles(2), 2, noon + 30m, 1h)
+  expect queue.hours_from_noon() == [1h, 2h, 3h]
+  expect queue.skip(kettles(2), each(0, 2, 5), noon + 30m, 1h) fails :not_queued
+
+  queue.skip(kettles(2), 4, noon + 30m, 1h)
+  queue.book(kettles(2), [run(1)], noon + 30m, 1h)
+  expect queue.bookings.map(booking => booking.number) == [1, 3, 5]
+}
+
+test "when the job in progress is skipped, the next starts then and has all of its hours" {
+  var queue = queue_of([run(1, :soak), run(2, :soak), run(1)])
+  queue.skip(kettles(2), 1, noon + 5h, 1h)
+  expect queue.hours_from_noon() == [11h, 12h]
+}
+
+test "only the jobs behind a skipped one take a new pace, even if it took no hours" {
+  var queue = queue_of([remove(hood), each(run(1), bin(hood)), run(1, :soak)])
+  queue.skip(kettles(2), 2, noon + 30m, 1m)
+  expect queue.hours_from_noon() == [1h, 1h + 6m]
+}
+
+test "a job can't be skipped if one behind it couldn't then be done" {
+  (first, skipped, last) = each(
+    (run(1), remove(hood), probe(dew_pump)),
+    (run(1), remove(hood), fit(hood, 1)),
+    (run(1), scrap(1), bin(hood)),
+    (remove(hood), fit(hood, 1), send(1)),
+    (remove(mood_lamp), fit(mood_lamp, 1), run(1)),
+  )
+  var queue = queue_of([first, skipped, run(2), last])
+  before = queue
+  expect queue.skip(kettles(2), 2, noon, 1h) fails :needed_by(4)
+  expect queue == before
+
+  for number in [4, 2] { queue.skip(kettles(2), number, noon, 1h) }
+  expect queue.hours_from_noon() == [1h, 2h]
+}
+
+test "a job behind a skipped one takes the hours that it would have without it" {
+  (skipped, last, hours_before, hours_after) = each(
+    (remove(mood_lamp), trade(mood_lamp, 13), 2, 4),
+    (fit(hood, 1), trade(hood, 10), 4, 2),
+    (remove(dew_pump), scrap(1), 5, 6),
+  )
+  var queue = queue_of([remove(hood), skipped, last])
+  expect queue.bookings[2].hours == hours_before
+  queue.skip(kettles(2), 2, noon, 1h)
+  expect queue.bookings[1].hours == hours_after
+  expect queue.hours_from_noon() == [1h, 1h + 1h * hours_after]
 }

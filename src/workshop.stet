@@ -338,6 +338,10 @@ pub fn Workshop.book(edit self, jobs: [Job], now: Moment, hour: Duration, so_far
 
 pub fn Workshop.cancel_from(edit self, number: Int) -> Bool { @queue.cancel_from(number) }
 
+pub fn Workshop.skip(edit self, number: Int, now: Moment, hour: Duration) {
+  @queue.skip(@layout, number, now, hour, @hours_left())
+}
+
 pub data Reading { parts: List<Serial>, passed: Bool }
 
 // A finished job. A run has `symptoms`, and a probe has a `reading`.

@@ -370,6 +370,28 @@ test "any other refusal is given in place of too few hours" {
   expect workshop.book(soaks, noon, 1h, so_far: 4_999) fails :journal_full
 }
 
+test "a skip that makes a swap longer may use an attempt's last hour, but no more" {
+  var workshop = Workshop()
+  workshop.take_all_lamps()
+  workshop.book([remove(4), trade(4, 13), run(3, :soak), run(3)], noon, 1h)
+  before = workshop.queue
+  expect workshop.hours_left() == 0
+  expect workshop.skip(1, noon, 1h) fails :over_budget
+  expect workshop.queue == before
+
+  workshop.skip(4, noon, 1h)
+  expect workshop.hours_left() == 1
+  workshop.skip(1, noon, 1h)
+  expect workshop.hours_left() == 0
+}
+
+test "a skip is refused as needed later ahead of too few hours" {
+  var workshop = Workshop()
+  workshop.take_all_lamps()
+  workshop.book([remove(4), trade(4, 13), run(3, :soak), run(3), bin(13)], noon, 1h)
+  expect workshop.skip(1, noon, 1h) fails :needed_by(5)
+}
+
 test "only an attempt's entries and shipments carry its exercise" {
   var workshop = workshop_with([faults([mood_lamp])])
   workshop.take_all_lamps()
