@@ -3,6 +3,7 @@
 import ./access { Viewer }
 import ./layout { Tag }
 import ./model { Name }
+import ./queue { Booking }
 import ./state { State }
 import ./workshop { Tally, Workshop }
 
@@ -92,12 +93,29 @@ pub fn Replay.explains_evidence(self, saved: Workshop) -> Bool {
     and every tag, seen in @workshop.last_runs { saved.last_runs.get(tag) == seen }
 }
 
-// Whether the other jobs are still queued, apart from a cancellation of some that weren't due.
+// Whether the other jobs are still queued, apart from canceling or skipping some that weren't due.
 pub fn Replay.explains_queue(self, saved: Workshop, now: Moment) -> Bool {
   expected = @workshop.queue
   kept = saved.queue.bookings.filter(booking => booking.number <= expected.last_number)
-  kept == expected.bookings.first_items(kept.size)
-    and expected.bookings[kept.size..].all(booking => booking.finishes_at > now)
+  var same = 0
+  while same < kept.size and expected.bookings.get(same) == kept[same] { same += 1 }
+
+  expected.bookings[same..].all(booking => booking.finishes_at > now)
+    and (same == kept.size or @explains_skip(kept, same, now))
+}
+
+// Whether `kept` is what skipping the job at `gap` leaves. The pace is taken from the first job
+// that moved and has any hours.
+fn Replay.explains_skip(self, kept: [Booking], gap: Int, now: Moment) -> Bool {
+  skipped = @workshop.queue.bookings.get(gap) else return false
+  free_at = max(now, kept.get(gap - 1)?.finishes_at else now)
+  timed = kept[gap..].first_where(booking => booking.hours > 0)
+  hour = timed.map(booking => (booking.finishes_at - free_at) / booking.hours) else any_pace
+  if hour <= 0s { return false }
+
+  var queue = copy @workshop.queue
+  queue.skip(@workshop.layout, skipped.number, now, hour) catch _ { return false }
+  queue.bookings == kept
 }
 
 pub fn Replay.has_new_jobs(self, saved: Workshop) -> Bool {

@@ -302,6 +302,41 @@ test "a queued job can't be exchanged for another" {
     == "a job stays queued until it's done or canceled"
 }
 
+fn skip(edit workshop: Workshop, number: Int, hours: Int, hour: Duration = 1h) {
+  workshop.skip(number, Moment.epoch() + 1h * hours, hour) catch _ { panic("it can be skipped") }
+}
+
+const stays_queued = "a job stays queued until it's done or canceled"
+
+test "a job can be skipped at any pace, even as the one ahead of it finishes" {
+  (number, hours) = each((2, 1), (3, 1), (4, 1), (3, 7))
+  hour = each(1ms, 1001us, 1h, 24h)
+  expect broken_by(hours, state => {
+    visit(edit state, hours, workshop => skip(edit workshop, number, hours, hour))
+  }) is none
+}
+
+test "a job can't be skipped once its time is up" {
+  var workshop = row(game_so_far().workshops.get("ann"))
+  skip(edit workshop, 2, hours: 2)
+  expect broken_by(2, state => put_workshop(edit state, workshop)) == stays_queued
+}
+
+test "the jobs behind a skipped one can't start early or late, or take no time" {
+  (hours, hour) = each((0, 1h), (2, 1h), (1, 0s))
+  expect broken_by(1, state => {
+    visit(edit state, 1, workshop => skip(edit workshop, 2, hours, hour))
+  }) == stays_queued
+}
+
+test "a skipped job can't be put back" {
+  number = each(2, 3, 4)
+  var before = game_so_far()
+  unskipped = row(before.workshops.get("ann"))
+  visit(edit before, 1, workshop => skip(edit workshop, number, hours: 1))
+  expect broken_from(before, 1, state => put_workshop(edit state, unskipped)) == stays_queued
+}
+
 test "a machine's fate can't be known early, or counted without being known" {
   expect broken_by(24, state => settle(edit state, 24))
     == "a machine's fate isn't known before its time"
