@@ -26,6 +26,7 @@ pub fn add_routes(edit router: http.Router<Text>) {
   router.read("GET /machines/:tag", show_machine)
   router.write("POST /jobs", book)
   router.write("DELETE /jobs/:number", cancel)
+  router.write("POST /jobs/:number/skip", skip)
   router.write("POST /exercises/:name/start", start)
   router.write("POST /attempt/finish", finish)
 }
@@ -102,6 +103,23 @@ fn cancel(caller: SignedIn<Text>, request: Request, number: Int) -> Response {
 pub fn cancel_reply(edit workshop: Workshop, number: Int) -> Response {
   if not workshop.cancel_from(number) { fail error.not_found() }
   http.empty(204)
+}
+
+fn skip(caller: SignedIn<Text>, request: Request, number: Int) -> Response {
+  pace = passing_time.pace()
+  database.write(request, caller, (state, tx) => {
+    change_workshop(
+      edit state,
+      tx,
+      pace,
+      workshop => skip_reply(edit workshop, number, tx.now, pace.hour),
+    )
+  })
+}
+
+pub fn skip_reply(edit workshop: Workshop, number: Int, now: Moment, hour: Duration) -> Response {
+  workshop.skip(number, now, hour) catch why { fail refusals.skipping_error(why) }
+  http.json_of(200, Booked { jobs: workshop.queue.bookings })
 }
 
 fn start(caller: SignedIn<Text>, request: Request, name: Str) -> Response {

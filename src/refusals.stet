@@ -1,7 +1,7 @@
 // The replies for whatever a workshop won't do.
 import error
 import ./layout { Refusal, max_parts_in_workshop, rack_size }
-import ./queue { NotBooked, max_jobs, max_queued }
+import ./queue { NotBooked, NotSkipped, max_jobs, max_queued }
 import ./workshop { AttemptRefusal }
 
 pub fn to_error(refusal: Refusal) -> error.Error {
@@ -40,6 +40,18 @@ pub fn booking_error(failure: NotBooked) -> error.Error {
       code: "journal_full",
     )
     :over_budget => error.conflict("the attempt has too few hours left", code: "over_budget")
+  }
+}
+
+pub fn skipping_error(failure: NotSkipped) -> error.Error {
+  match failure {
+    :not_queued => error.not_found()
+    :needed_by(number) =>
+      error.conflict("job {number} couldn't be done without it", code: "needed_later")
+    :over_budget => error.conflict(
+      "without it, the other jobs would pass the attempt's hours",
+      code: "over_budget",
+    )
   }
 }
 
