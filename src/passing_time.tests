@@ -6,7 +6,9 @@ import ./generated_games { draw_conditions, draw_design, draw_jobs, draw_plan }
 import ./job { Job }
 import ./model { Design, Model }
 import ./plain_game { Done, Place, Plain }
-import ./samples { bin, faults, hood, kettle, kettle_design, loom_design, remove, run, whistle }
+import ./samples {
+  bin, faults, hood, kettle, kettle_design, loom_design, remove, run, scrap, whistle,
+}
 import ./views
 import ./workshop { Suspect, Tally }
 
@@ -30,6 +32,17 @@ test "a job whose time is up can't be canceled, even if the background task is l
   expect state.journal.size() == 3
 }
 
+test "a job whose time is up can't be skipped, even if the background task is late" {
+  var state = state_with_four_jobs()
+  tx = after(2h)
+  expect change_workshop(
+    edit state,
+    tx,
+    usual,
+    workshop => workshop.skip(3, tx.now, usual.hour),
+  ) fails :not_queued
+}
+
 // The library only saves a step that changes its row's time.
 test "a background step finishes one job, and any that end at the same moment" {
   var state = state_with_four_jobs()
@@ -41,6 +54,8 @@ data Planned { number: Int, job: Job, ends: Int }
 data Sent { number: Int, ends: Int, faults: List<(Int, Condition)> }
 
 data OpenAttempt { name: Text, hours: Int, lot: List<PlannedMachine> }
+
+type Skip = moved_up | changed_hours | needed_later
 
 // The stored game and a plain one, side by side. Times are in hours.
 type Match {
@@ -55,6 +70,7 @@ type Match {
   tried: List<Text> = [],
   booked_in: Map<Int, Text> = Map(),  // the exercise of each job that has one
   over_budget: Int = 0,
+  skips: List<Skip> = [],
 }
 
 fn hour_of(time: Moment) -> Int { (time - Moment.epoch()).seconds() / 3_600 }
@@ -195,6 +211,45 @@ fn Match.cancel(edit self, number: Int) {
   if is_queued { @queue.retain(each => each.number < number) }
 }
 
+fn Match.skip(edit self, number: Int) {
+  is_skipped = @request((workshop, now) => {
+    workshop.skip(number, now, usual.hour) catch _ { return false }
+    true
+  })
+
+  expect is_skipped == @skip_in_plain_game(number)
+}
+
+// Plays the queue as if that job had never been in it.
+fn Match.skip_in_plain_game(edit self, number: Int) -> Bool {
+  var rest = @queue.filter(each => each.number != number)
+  if rest.size == @queue.size { return false }
+
+  var with_it = copy @plain, old_hours = Map<Int, Int>()
+  for each in @queue {
+    old_hours[each.number] = with_it.work(each.job)?.hours else panic("it was accepted")
+  }
+
+  var without_it = copy @plain, ends = @now, total = 0
+  for edit each in rest {
+    done = without_it.work(each.job) else {
+      @skips.push(:needed_later)
+      return false
+    }
+
+    if each.number > number { each.ends = ends + done.hours }
+    ends = each.ends
+    total += done.hours
+  }
+
+  if @open is some(open) and @tally(open.name).bench_hours + total > open.hours { return false }
+
+  if rest.any(each => each.number > number) { @skips.push(:moved_up) }
+  if total != rest.sum(each => old_hours[each.number]) { @skips.push(:changed_hours) }
+  @queue = rest
+  true
+}
+
 // Lets time pass in the plain game. The stored one catches up at its next change.
 fn Match.wait(edit self, hours: Int) {
   @now += hours
@@ -314,9 +369,9 @@ fn Match.expect_same_history(self) {
   }
 }
 
-// Donations, bookings and cancellations come in any order, while the background tasks are often
-// late. A game has two models, so that parts of one are offered to the other.
-fn play(seed: u64, exercises: Int = 0) -> Match {
+// Donations, bookings, cancellations and skips come in any order, while the background tasks are
+// often late. A game has two models, so that parts of one are offered to the other.
+fn play(seed: u64, exercises: Int = 0, has_skips: Bool = false) -> Match {
   var rng = random.new(seed), game = Match {}
   first = match rng.below(6) {
     0 => kettle_design()
@@ -348,6 +403,7 @@ fn play(seed: u64, exercises: Int = 0) -> Match {
     }
 
     game.wait(0)  // Binning takes no time.
+    if has_skips { game.try_skips(edit rng) }
     if rng.below(3) == 0 {
       game.catch_up(settles_first: rng.below(2) == 0)
       game.expect_same_workshop()
@@ -369,6 +425,16 @@ fn Match.try_exercises(edit self, edit rng: random.Rng, plans: [Plan]) {
   if rng.below(8) > 0 { return }
   if rng.below(4) > 0 { @wait((@queue.last()?.ends else @now) - @now) }
   if rng.below(3) == 0 { @finish() } else { @start(plans[rng.below(plans.size)]) }
+}
+
+// Now and then skips a job. A teardown is sometimes queued first, since its hours depend on the
+// removals and fittings ahead of it.
+fn Match.try_skips(edit self, edit rng: random.Rng) {
+  if rng.below(2) > 0 { return }
+  if rng.below(6) == 0 and @planned().rack.keys().last() is some(tag) { @book([scrap(tag)]) }
+  @wait(0)
+  @skip(@last_number - rng.below(6))
+  @wait(0)
 }
 
 test "a whole game with generated models matches the plain version" (seed: u64) { _ = play(seed) }
@@ -397,4 +463,15 @@ test "generated games get as far as a second attempt, the end of a budget, and a
   expect games.count(game => game.tried.size > 1) >= 5
   expect games.count(game => game.over_budget > 0) >= 5
   expect games.count(game => game.tried.any(name => game.tally(name).shipped > 0)) >= 5
+}
+
+test "a whole game with skips matches the plain version" (seed: u64, has_exercises: Bool) {
+  _ = play(seed, exercises: if has_exercises { 3 } else { 0 }, has_skips: true)
+}
+
+test "generated games get as far as skips that move jobs, change their hours, or are refused" {
+  skips = List.filled_by(30, seed => play(u64(seed), has_skips: true)).flat_map(game => game.skips)
+  for kind in [Skip.moved_up, :changed_hours, :needed_later] {
+    expect skips.count(skip => skip == kind) >= 5
+  }
 }
