@@ -419,6 +419,7 @@ test "a volunteer has 5,000 jobs, finished or queued, and all else goes on at th
     expect ann.delete("/jobs/5001").status() == 204 and book(ann, [run(1)]).status() == 201
 
     expect ann.delete("/jobs/5002").status() == 204 and book(ann, [send(2)]).status() == 201
+    expect skip(ann, 5_003).status() == 200 and book(ann, [send(2)]).status() == 201
     wait(24m + 30s)
     expect ann.get("/shipments").text_at("items.0.status") == "in_use"
     wait(1m)
@@ -1146,6 +1147,39 @@ test "a job of no hours is done at once when the one in progress is skipped" wit
     wait(2h)
     expect skip(ann, 2).int_at("jobs.size") == 2
     wait(1s)
+    expect finished_since(ann, began) == [(3, 2h), (1, 1h)]
+  })
+}
+
+test "requests at the same time can't skip a job twice, or strand one that needs it"
+    with scenarios {
+  with_ann_and_kettle(ann => {
+    began = begin(ann, [run(1), run(1, :soak), remove(hood)])
+    statuses = simulate(only: [], () => tasks.map_index(4, i => match i {
+      0 | 1 => skip(ann, 2).status()
+      2 => skip(ann, 3).status()
+      else => book(ann, [probe(dew_pump)]).status()
+    }))
+
+    expect statuses[..2].sorted() == [200, 404]
+    wait(4h)
+    if statuses[2] == 200 {
+      expect statuses[3] == 409 and finished_since(ann, began) == [(1, 1h)]
+    } else {
+      expect statuses[2..] == [409, 201]
+        and finished_since(ann, began) == [(4, 3h), (3, 2h), (1, 1h)]
+    }
+  })
+}
+
+test "whatever fails, a job is skipped once and the rest are done once" with scenarios {
+  with_ann_and_kettle(ann => {
+    began = begin(ann, [run(1), run(1, :soak), send(1)])
+    retrying = ann.with_header("idempotency-key", "skip")
+    first = simulate(() => skip(retrying, 2))
+    if first.end is :status(200) { expect ann.get("/workshop").int_at("queue.size") == 2 }
+    expect skip_and_list(retrying, 2, began) == [(1, 1h), (3, 2h)]
+    wait(9h)
     expect finished_since(ann, began) == [(3, 2h), (1, 1h)]
   })
 }
