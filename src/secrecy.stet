@@ -88,6 +88,23 @@ pub fn canceling_shows_no_condition(
   )
 }
 
+// POST /jobs/:number/skip, likewise.
+pub fn skipping_shows_no_condition(
+  edit one: Workshop,
+  edit other: Workshop,
+  number: Int,
+  now: Moment,
+  hour: Duration,
+) -> ProofOnly<Bool> fails nothing {
+  claim result
+
+  first = outcome(() => bench.skip_reply(edit one, number, now, hour))
+  second = outcome(() => bench.skip_reply(edit other, number, now, hour))
+  proof_only(
+    if look_alike(old one, old other) { identical(first, second) and look_alike(one, other) }
+  )
+}
+
 // POST /exercises/:name/start, likewise, and for two exercises that differ only in their faults.
 pub fn starting_shows_no_condition(
   edit one: Workshop,

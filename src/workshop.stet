@@ -339,6 +339,12 @@ pub fn Workshop.book(edit self, jobs: [Job], now: Moment, hour: Duration, so_far
 pub fn Workshop.cancel_from(edit self, number: Int) -> Bool { @queue.cancel_from(number) }
 
 pub fn Workshop.skip(edit self, number: Int, now: Moment, hour: Duration) {
+  // Nothing but the queue changes, and the job is no longer there to be done or charged.
+  claim identical(self, Workshop { ..old self, queue: @queue })
+  claim if succeeds {
+    every booking in @queue.bookings { booking.number != number }
+  }
+
   @queue.skip(@layout, number, now, hour, @hours_left())
 }
 
