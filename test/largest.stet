@@ -1,5 +1,6 @@
 // Runs the built server with the largest model, the most parts and the longest queue, and kills it
-// in the middle of the work. It then sets all of that aside for the largest exercise.
+// in the middle of the work. It then sets all of that aside for the largest exercise, and ends by
+// skipping jobs.
 import exec
 import json { Json }
 import settings
@@ -16,28 +17,25 @@ data Plan is Json { name: Text, hours: Int, lot: List<Planned> }
 data Machine is Json { machine: Int }
 data Job is Json { do: Text, machine: Int }
 data Jobs is Json { jobs: List<Job> }
+data Booking is Json { number: Int }
+data Booked is Json { jobs: List<Booking> }
 data Tally is Json { bench_hours: Int, torn_down: Int, came_back: Int }
 data Outcome is Json { tally: Tally }
 data Shelf is Json { parts: List<json.RawJson> }
 
-data Workshop is Json {
-  machines: json.RawJson,
-  queue: List<json.RawJson>,
-  shelf: Shelf,
-  tally: Tally,
-}
+data Workshop is Json { machines: json.RawJson, queue: List<Booking>, shelf: Shelf, tally: Tally }
 
 const lead = Login { name: "lead", password: "a long password" }
 
 // Starts the server, and waits until it says that it's ready.
-fn start() -> exec.Child {
+fn start(hour: Str = "10ms") -> exec.Child {
   program = settings.program("PROGRAM") else panic("PROGRAM isn't set")
   options = exec.Start {
     output: :pipe,
     error: :inherit,
     overrides: exec.any_environment(),
     env: [
-      exec.Variable { name: "BENCH_HOUR", value: "10ms" },
+      exec.Variable { name: "BENCH_HOUR", value: hour },
       exec.Variable { name: "LEAD_NAME", value: lead.name },
       exec.Variable { name: "LEAD_PASSWORD", value: lead.password },
     ],
@@ -94,6 +92,16 @@ fn fill_workshop(api: web.Client) -> List<Int> {
   List.filled_by(4, _ => take_donation(api))
 }
 
+// Skips each job of a full queue from the front, so that all of the others move up each time.
+fn skip_whole_queue(api: web.Client, machine: Int) {
+  book(api, List.filled(100, Job { do: "run", machine }))
+  queue = api.get_json<Workshop>("/workshop").queue
+  for at in 0..100 {
+    left = api.post_json<Booked>("/jobs/{queue[at].number}/skip", "\{}").jobs
+    if left != queue[at + 1..] { panic("a skip lost or reordered the other jobs") }
+  }
+}
+
 fn main() {
   url = settings.url("URL") else panic("URL isn't set")
   var api = web.Client { site: web.site(url) }, server = start()
@@ -128,6 +136,13 @@ fn main() {
   back = api.get_json<Workshop>("/workshop")
   if json.encode(Workshop { ..back, tally: after.tally }) != json.encode(after) {
     panic("what was set aside has changed")
+  }
+
+  _ = exec.stop(server, :kill, 0s)
+  server = start("1h")
+  skip_whole_queue(api, rack[1])
+  if json.encode(api.get_json<Workshop>("/workshop")) != json.encode(back) {
+    panic("a skipped job has left its mark")
   }
 
   if exec.stop(server, :term, 10s) is not :exited(0) { panic("the server didn't stop cleanly") }
