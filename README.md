@@ -44,6 +44,8 @@ Each part is secretly `sound`, `worn` or `dead`. A donated machine has at least 
 
 `load` is `quick` unless you say `soak`. To probe, remove, fit or swap, take the covers off first: a part's `under` lists them in order. Your rack holds 4 machines, and your bench does one job at a time.
 
+You can skip any queued job, even the one in progress, and it costs nothing. The jobs behind it move up at the current `BENCH_HOUR`, and take the hours that they would have without it, so a swap or a teardown may get longer or shorter. If one of them couldn't then be done, such as a probe whose cover would still be on, the skip gets 409 `needed_later`, which names that job. Skip that one first.
+
 A machine's `suspects` are its parts that may still be faulty. Each has the faults that it `could_be`, whether it `is_certain` to be faulty, and how many `clues` point to it. Certain ones come first, and then those with the most clues, which aren't always the likeliest. A clue is a failed test, with the parts that could be to blame. What's known of a part follows it to the shelf or another machine.
 
 A shipped machine is `in_use` at first. It `came_back` after 24 bench hours if a part was dead, or after 72 if one was worn, and the report names its faults. Otherwise it has `held_up` after 96.
@@ -75,7 +77,7 @@ All three are broken and there are no spares, so one has to be sacrificed. Givin
 
 An attempt begins with an empty rack and shelf. Your own machines and parts are set aside, and count toward no limit. You play as usual, except:
 - `POST /machines` gives the lot's next machine of that model, or 409 `not_in_lot`.
-- A batch that would take the attempt's finished and queued jobs past its hours gets 409 `over_budget`. Canceling gives hours back.
+- A batch that would take the attempt's finished and queued jobs past its hours gets 409 `over_budget`. So does a skip that would, by making later jobs longer. Canceling or skipping a job gives its hours back.
 - `GET /workshop` has `attempt`, with the `exercise`, the `hours_left` after the queue, and `lot_left`, the models still to come. Journal entries and shipments carry the `exercise` too.
 
 Starting is refused with 409 `already_tried`, `in_attempt` or `bench_busy` (jobs are queued), and finishing with `no_attempt` or `bench_busy`. Finishing clears the leftovers away for good, and brings your own back. Numbering, your overall tally and the limit of 5,000 jobs carry on throughout.
@@ -91,6 +93,7 @@ A result has the volunteer's `id` and `name`, the attempt's `tally`, a `score` o
 | `GET /workshop`, `/machines/:tag` | Your machines, shelf, queue and tally, or one machine |
 | `POST /jobs` | Queueing `jobs`, all or none. A 409 names one that couldn't be done in its turn |
 | `DELETE /jobs/:number` | Canceling a job, and all of those behind it |
+| `POST /jobs/:number/skip` | Dropping just that job. It has no body, and returns the `jobs` that are left in your queue |
 | `GET /journal`, `/shipments` | Finished jobs with their results, and shipped machines |
 | `GET /exercises`, `/exercises/:name` | The names of the `exercises`, or one's `hours`, `lot` and your `result`, if any. Only a lead technician sees the lot's `faults` |
 | `POST /exercises/:name/start` | Beginning an attempt. It returns the `attempt`'s three fields |
@@ -113,21 +116,22 @@ Proved:
 - **Conditions (2).** No route or background task changes the condition of a part in a saved workshop, even one that's set aside, or brings back one that has left. A part is shipped in the condition that it had.
 - **Places (3, 8).** Within a workshop a part has one place, and no slot holds two. A job moves just the parts that it's meant to, and loses none but those that it bins or ships. A shipment has a part from every slot of its machine, and none of those is still in the workshop.
 - **Covers (4).** A model lists just the covers and needs that the lead described, direct or not, and a machine keeps its model. A part is removed, fitted, swapped or probed only when none of its covers is in that machine, and a teardown removes parts the same way.
-- **Secrets (5).** The replies to `GET /workshop`, `GET /machines/:tag`, `POST /jobs` and `DELETE /jobs/:number`, refusals included, are the same for two workshops that differ only in hidden conditions. That starts from the workshop that the handler passes in, once its overdue jobs are finished, and leaves out timing. A donation's evidence is just that its covers are sound, that something in it is dead, and that a quick run has the symptoms that are listed. The report of a machine in use has only its tag, model, date and exercise.
+- **Secrets (5).** The replies to `GET /workshop`, `GET /machines/:tag`, `POST /jobs`, `DELETE /jobs/:number` and `POST /jobs/:number/skip`, refusals included, are the same for two workshops that differ only in hidden conditions. That starts from the workshop that the handler passes in, once its overdue jobs are finished, and leaves out timing. A donation's evidence is just that its covers are sound, that something in it is dead, and that a quick run has the symptoms that are listed. The report of a machine in use has only its tag, model, date and exercise.
 - **The queue (6).** A batch is queued whole or not at all. Each job is given its hours after the one ahead of it, 1 for a quick test and 6 for a soak. Only the first job finishes, never before its time, and no number is used twice.
 - **The limit on jobs (10).** Given how many jobs a volunteer has, a batch is never queued past the 5,000, and is refused as `journal_full` only if it would pass them. Counting those jobs is only tested.
 - **Donations and fates (7).** A donation's covers are sound and one of its working parts is dead. A shipment is due after 24, 72 or 96 bench hours, by its worst part. Once settled, it's reported as back exactly if a part was faulty, and its faults are named.
 - **History (9).** No route or task edits a finished job, changes a shipment except to settle it, or changes or removes a model or an exercise.
 - **An attempt's hours (12).** It starts with its exercise's hours, and its finished and queued jobs never pass them.
 - **The lot (12, 13).** An attempt starts with no parts and its exercise's whole lot, and never holds a part from before it began. Taking a machine from the lot uses up the first of that model, whose parts have the listed faults and are otherwise sound. A refusal uses up nothing. That no other machine comes in is checked on every change.
-- **An exercise's secrets (13).** The four replies under Secrets don't depend on the faults in a lot, and nor do the reply to starting, or whether finishing is refused. Neither leaves anything for a later reply to give away. A machine from the lot goes through the same proved code as a donation.
+- **An exercise's secrets (13).** The five replies under Secrets don't depend on the faults in a lot, and nor do the reply to starting, or whether finishing is refused. Neither leaves anything for a later reply to give away. A machine from the lot goes through the same proved code as a donation.
 - **What's set aside (14).** Starting sets aside exactly the machines, parts, conditions, evidence and last runs that were there. Nothing that's done in the attempt changes them, and finishing brings back exactly those.
+- **Skipping (15, 16).** A skip takes just that job out of the queue, and changes nothing else in the workshop, such as its parts, evidence or tally. The jobs ahead are untouched. Those behind keep their numbers and order, and each starts as soon as the bench is free. A refused skip changes nothing. Which queued jobs may be skipped is only tested.
 
 The proofs about every route take the store library's word for what it does, and don't cover deleting a volunteer's rows.
 
 Checked on every change, and not proved for every route:
 - Newly finished jobs are done again on the saved workshop, and have to give the same journal entries, shipments, layout, evidence and tally. So unless an attempt starts or finishes, or a job's time is up, no part that was there moves or leaves, and nothing is learned of it. A new shipment's due time isn't compared.
-- A queued job stays as it was until it's done, or is canceled before its time is up. A machine's fate isn't settled before it's due, and is counted once.
+- A queued job stays as it was until it's done, or until it or one ahead of it is canceled or skipped before its time is up. A skip is done again, and has to give the same jobs, hours and times, at some one pace. A machine's fate isn't settled before it's due, and is counted once.
 - A change that queues a job leaves its volunteer with at most 5,000.
 - Starting an attempt, taking in a machine during one and finishing it are done again too, from the saved exercise, and have to give the same hours, lot, conditions and things set aside.
 - An exercise is started once by each volunteer. A result is open just while its attempt is, and counts just that attempt's jobs and fates.
@@ -138,6 +142,7 @@ The compiler also keeps the functions that reach a condition or a fate out of th
 
 Only tested:
 - That a valid model or job is accepted, that a test is refused when a part that it needs is missing, and the hours of jobs that aren't tests. Whole games with generated models and exercises are compared with a plain version, in their suspects, clues, times, journal, reports, tally and results.
+- That skipping a queued job is refused just when one behind it couldn't be done, or an attempt's hours would be passed, and that the jobs behind are charged as if it had never been queued.
 - That dropping an explained failure doesn't change the clues that are shown later, or their order, so long as no more than 100 have to be kept (NOTES.md).
 - That a new model needs two working parts, and that any other refusal is given in place of `too_few_parts` or `journal_full`.
 - Which exercises are refused, that a batch within an attempt's hours is accepted, the order of an attempt's refusals, and a result's score, status and place in the list.
