@@ -1172,6 +1172,18 @@ test "requests at the same time can't skip a job twice, or strand one that needs
   })
 }
 
+test "a skip and a booking that needs the skipped job are never both accepted" with scenarios {
+  skipper = each(0, 1)
+  with_ann_and_kettle(ann => {
+    expect book(ann, [remove(hood)]).status() == 201
+    statuses = simulate(only: [], () => tasks.map_index(2, i => {
+      if i == skipper { skip(ann, 1).status() } else { book(ann, [probe(dew_pump)]).status() }
+    }))
+
+    expect statuses.sorted() is [200, 409] | [201, 409]
+  })
+}
+
 test "whatever fails, a job is skipped once and the rest are done once" with scenarios {
   with_ann_and_kettle(ann => {
     began = begin(ann, [run(1), run(1, :soak), send(1)])
