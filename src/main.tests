@@ -1195,3 +1195,83 @@ test "whatever fails, a job is skipped once and the rest are done once" with sce
     expect finished_since(ann, began) == [(3, 2h), (1, 1h)]
   })
 }
+
+fn try_login(name: Str, password: Str, route: Str = "/login") -> Reply {
+  anonymous().post(route, json.object().put("name", name).put("password", password).finish())
+}
+
+fn change_password(client: TestClient, password: Str, new_password: Str) -> Reply {
+  body = json.object().put("password", password).put("new_password", new_password).finish()
+  client.post("/me/password", body)
+}
+
+fn remove_lead(client: TestClient, name: Str, password: Str) -> Reply {
+  body = json.object().put("password", password).finish()
+  client.call("DELETE", "/leads/{name.percent_encode()}", body)
+}
+
+fn is_wrong_password(reply: Reply) -> Bool {
+  reply.status() == 403 and reply.text_at("error") == "bad_password"
+}
+
+test "a new password ends every session, and a restart doesn't bring the old one back"
+    with scenarios {
+  with_lamps(lead => {
+    sessions = [lead, log_in("lead")]
+    expect is_wrong_password(change_password(lead, "a wrong guess", "a new secret"))
+    expect change_password(lead, "lead password", "short").status() == 400
+    for session in sessions { expect session.get("/workshop").status() == 200 }
+
+    changed = change_password(lead, "lead password", "a new secret")
+    expect changed.status() == 200
+    for session in sessions { expect session.get("/workshop").status() == 401 }
+    expect as_user("lead").with_login(changed).get("/exercises/lamps").body
+      == json.encode(lamps_plan())
+
+    start(lead_settings)
+    expect try_login("lead", "lead password").status() == 401
+    expect try_login("lead", "a new secret").status() == 200
+  })
+}
+
+test "a volunteer's new password doesn't stop their queued job" with scenarios {
+  with_ann_and_kettle(ann => {
+    expect book(ann, [run(1)]).status() == 201
+    changed = change_password(ann, "ann password", "a new secret")
+    expect changed.status() == 200 and ann.get("/journal").status() == 401
+    wait(61m)
+    expect as_user("ann").with_login(changed).get("/journal").int_at("items.size") == 1
+  })
+}
+
+// Restarts the server with this `LEAD_NAME`.
+fn restart_for(name: Str) { start(["LEAD_NAME={name}", "LEAD_PASSWORD={name} password"]) }
+
+test "a removed lead is a volunteer from their next request, and keeps their work" with scenarios {
+  with_lamps(lead => {
+    expect start_exercise(lead).status() == 201 and finish_attempt(lead).status() == 200
+    kettle = take_kettle(lead)
+    restart_for("second")
+    (second, ann) = (log_in("second"), sign_up("ann"))
+    expect remove_lead(ann, "lead", "ann password").status() == 403
+    expect is_wrong_password(remove_lead(second, "lead", "a wrong guess"))
+    for name in ["ann", "nobody"] {
+      expect remove_lead(second, name, "second password").status() == 404
+    }
+
+    expect conflict(remove_lead(second, "second", "second password")) == "own_account"
+    expect ranking(lead) == ["lead"]
+    expect remove_lead(second, "Lead", "second password").status() == 204
+    expect remove_lead(second, "lead", "second password").status() == 404
+
+    for is_restarted in [false, true] {
+      if is_restarted { restart_for("lead") }
+      expect lead.get("/machines/1").body == kettle.body
+      lamps = lead.get("/exercises/lamps")
+      expect lamps.int_at("lot.size") == 3 and not lamps.contains("faults")
+      expect lead.get("/exercises/lamps/results").status() == 403
+      expect lead.post("/models", doorbell).status() == 403
+      expect ranking(second) == ["lead"] and second.get("/models").int_at("models.size") == 2
+    }
+  })
+}
