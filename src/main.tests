@@ -1275,3 +1275,91 @@ test "a removed lead is a volunteer from their next request, and keeps their wor
     }
   })
 }
+
+type Person = lead | second | ann
+
+type AccessStep =
+  | log_in(Person)
+  | change_password(Person, knows_it: Bool)
+  | remove(by: Person, whom: Person, knows_it: Bool)
+  | restart(lead_name: Person)
+
+// What one person should have. The last of `passwords` is their own, and the others are old.
+data Rights {
+  is_lead: Bool,
+  passwords: List<Text>,
+  sessions: List<TestClient>,
+  ended: List<TestClient> = [],
+}
+
+fn Rights.new(session: TestClient, is_lead: Bool) -> Rights {
+  Rights { is_lead, passwords: ["{session.name} password"], sessions: [session] }
+}
+
+fn Rights.password(self, knows_it: Bool = true) -> Text {
+  if knows_it { @passwords[@passwords.size - 1] } else { "a wrong guess" }
+}
+
+fn AccessStep.carry_out(self, edit people: Map<Person, Rights>) {
+  match self {
+    :log_in(person) => {
+      reply = try_login(person.name, people[person].password())
+      people[person].sessions.push(as_user(person.name).with_login(reply))
+    }
+    :change_password(person, knows_it) => {
+      edit rights = people[person]
+      chosen = "secret number {rights.passwords.size}"
+      reply = change_password(rights.sessions[0], rights.password(knows_it), chosen)
+      expect reply.status() == if knows_it { 200 } else { 403 }
+      if not knows_it { return }
+      rights.passwords.push(chosen)
+      rights.ended.append(replace(edit rights.sessions, [as_user(person.name).with_login(reply)]))
+    }
+    :remove(by, whom, knows_it) => {
+      status =
+        remove_lead(people[by].sessions[0], whom.name, people[by].password(knows_it)).status()
+      if not people[by].is_lead or not knows_it {
+        expect status == 403
+      } else if not people[whom].is_lead {
+        expect status == 404
+      } else if by == whom {
+        expect status == 409
+      } else {
+        expect status == 204
+        people[whom].is_lead = false
+      }
+    }
+    :restart(person) => {
+      scenarios.power_loss()
+      restart_for(person.name)
+    }
+  }
+}
+
+test "whatever was taken away stays gone, and all other access is kept" (steps: [AccessStep; 10])
+    with scenarios {
+  set_time_limit(5m)
+  with_server(() => {
+    restart_for("second")
+    var people = Map<Person, Rights>()
+    people[:lead] = Rights(log_in("lead"), is_lead: true)
+    people[:second] = Rights(log_in("second"), is_lead: true)
+    people[:ann] = Rights(sign_up("ann"), is_lead: false)
+    for step in steps {
+      step.carry_out(edit people)
+      for _, rights in people {
+        for session in rights.ended { expect session.get("/workshop").status() == 401 }
+        for session in rights.sessions {
+          expect session.get("/volunteers").status() == if rights.is_lead { 200 } else { 403 }
+        }
+      }
+    }
+
+    for person, rights in people {
+      for password in rights.passwords {
+        expect try_login(person.name, password).status()
+          == if password == rights.password() { 200 } else { 401 }
+      }
+    }
+  })
+}
