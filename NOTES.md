@@ -28,6 +28,7 @@
 - Suspects are ordered by their clues, and not by their odds. A wide clue counts as much as a narrow one.
 - A shipment's report isn't evidence. If a failed test named two parts, and one was shipped and held up, the other is still a suspect but isn't called certain.
 - Anyone who can reach the server may join as a volunteer. To add another lead technician, start it with a `LEAD_NAME` that nobody has, and that no lead has had. The last lead may delete their own account.
+- A `new_password` that joining would refuse, such as the account's own name, gets its 400 even if `password` is wrong. A missing `password` gets 400 too.
 - Names of models and parts are 1 to 40 lower-case letters, digits or hyphens. A symptom has up to 200 characters, and a part takes 1 to 100 hours.
 - A model needs at least one symptom, and no part may need itself or be under itself. A working part may cover another.
 - A new model needs two working parts, or it's refused with 400 `too_few_parts`. Any other refusal comes first, even a taken name or a full catalog. A model that was saved with one stays in the catalog, and can be donated.

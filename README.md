@@ -88,6 +88,7 @@ A result has the volunteer's `id` and `name`, the attempt's `tally`, a `score` o
 | Route | For |
 |-|-|
 | `POST /join`, `/login`, `/logout`, `DELETE /me` | Accounts. The first two take `name` and `password`, and return a bearer `token` |
+| `POST /me/password` | Changing your `password` to a `new_password`, under the same rules as joining. It ends all of your sessions, and returns a new `token` |
 | `GET /models`, `/models/:name` | The catalog |
 | `POST /machines` | Taking in a donation of a `model` |
 | `GET /workshop`, `/machines/:tag` | Your machines, shelf, queue and tally, or one machine |
@@ -101,6 +102,8 @@ A result has the volunteer's `id` and `name`, the attempt's `tally`, a `score` o
 | `POST /models` | A lead technician describes a model |
 | `POST /exercises`, `GET /exercises/:name/results` | A lead technician sets an exercise, and sees its results |
 | `GET /volunteers`, `/volunteers/:id/journal`, `/volunteers/:id/shipments` | A lead technician sees tallies, what was done, and what came back |
+
+A wrong `password` from someone who is signed in gets 403 `bad_password`. A forgotten password can't be reset.
 
 The journal, shipments, volunteers and results come in pages: pass a page's `next` as `?from=`, and `?limit=` up to 200. A write that repeats an `idempotency-key` header is done once.
 

@@ -1,4 +1,6 @@
-// Signing up, logging in and leaving.
+// Signing up, logging in, taking access away and leaving.
+import error
+import unicode
 import server/account
 import server/http { Anyone, NoLimit, Request, Response, SignedIn }
 import server/members
@@ -12,6 +14,7 @@ pub fn add_routes(edit router: http.Router<Text>) {
   router.with(members.slow, group => {
     group.write("POST /join", join)
     group.write("POST /login", log_in)
+    group.write("POST /me/password", set_password)
     group.write("DELETE /me", leave)
   })
 
@@ -31,6 +34,34 @@ fn log_in(_: Anyone<NoLimit>, request: Request) -> Response {
 
 fn log_out(caller: SignedIn<Text>, request: Request) -> Response {
   members.log_out(request, caller, database)
+}
+
+fn set_password(caller: SignedIn<Text>, request: Request) -> Response {
+  current = account.password_in(request)
+  chosen = account.password_in(request, "new_password")
+
+  // The library applies joining's other rules to a new password, but not this one.
+  if has_chosen_name(request, error.found(database.members().get(caller.id)).name) {
+    fail error.bad_request(
+      "the password can't be the name that you sign in with",
+      code: "bad_password",
+    )
+  }
+
+  members.new_password(
+    request,
+    caller,
+    current,
+    chosen,
+    database,
+    (_, member) => member.to_response(),
+  )
+}
+
+fn has_chosen_name(request: Request, name: Str) -> Bool {
+  // This fails for a NUL, which a password may have and a name can't.
+  chosen = account.text_in(request, "new_password") catch _ { return false }
+  unicode.name_key(chosen) == unicode.name_key(name)
 }
 
 // Ten minutes after logging in, a member has to send their password to do this.

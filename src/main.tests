@@ -1244,6 +1244,69 @@ test "a volunteer's new password doesn't stop their queued job" with scenarios {
   })
 }
 
+test "a new password is refused just as it would be on joining" with scenarios {
+  cases: List<(Text, Text, Int)> = [
+    ("ann", "short", 400),
+    ("bo", "", 400),
+    ("cy", "iloveyou", 400),
+    ("dee", "x".repeat(4_097), 400),
+    ("eve", "x".repeat(4_096), 200),
+    ("fay", "fay", 400),
+    ("bartholomew", " Bartholomew\u{a0}", 400),
+    ("Zoë Straße", "ZOE\u{308} STRASSE", 400),
+    ("gwendolyn", "gwendolyn\u{0}", 200),
+    ("henrietta@example.com", "henrietta@", 200),
+  ]
+
+  with_server(() => {
+    for (name, password, status) in cases {
+      member = as_user("member").with_login(try_login(name, "the first secret", "/join"))
+      changed = change_password(member, "the first secret", password)
+      expect changed.status() == status
+      current = if status == 200 { member.with_login(changed) } else { member }
+      expect current.delete("/me").status() == 204
+
+      joined = try_login(name, password, "/join")
+      expect joined.status() == status and (status == 200 or joined.body == changed.body)
+    }
+  })
+}
+
+test "a login or a change that races with a new password keeps no access" with scenarios {
+  (owner, is_login) = (each(0, 1), each(true, false))
+  with_server(() => {
+    sessions = [log_in("lead"), log_in("lead")]
+    replies = simulate(only: [], () => tasks.map_index(2, i => {
+      if i != owner and is_login { return try_login("lead", "lead password") }
+      change_password(sessions[i], "lead password", "secret number {i}")
+    }))
+
+    winners = [0, 1].filter(i => {
+      replies[i].status() == 200
+        and as_user("lead").with_login(replies[i]).get("/workshop").status() == 200
+    })
+
+    expect winners.size == 1 and try_login("lead", "secret number {winners[0]}").status() == 200
+  })
+}
+
+test "whatever fails, a password and its sessions end together" with scenarios {
+  with_server(() => {
+    lead = log_in("lead")
+    reply = simulate(() => change_password(lead, "lead password", "a new secret"))
+    scenarios.power_loss()
+    start([])
+    statuses = [
+      lead.get("/workshop").status(),
+      try_login("lead", "lead password").status(),
+      try_login("lead", "a new secret").status(),
+    ]
+
+    expect statuses == [401, 401, 200]
+      or (statuses == [200, 200, 401] and reply.end is not :status(200))
+  })
+}
+
 // Restarts the server with this `LEAD_NAME`.
 fn restart_for(name: Str) { start(["LEAD_NAME={name}", "LEAD_PASSWORD={name} password"]) }
 
