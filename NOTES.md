@@ -20,6 +20,7 @@
 14. What I set aside comes back just as it was, with all that I knew about it.
 15. A skipped job has no effect on my workshop, and costs me nothing.
 16. Skipping leaves no idle time on my bench.
+17. Access that was taken away, by a new password or by removing a lead, is gone at once, and no restart brings it back.
 
 ## Other rules
 - A machine may have several faults, and its suspects include every real one.
@@ -28,6 +29,7 @@
 - Suspects are ordered by their clues, and not by their odds. A wide clue counts as much as a narrow one.
 - A shipment's report isn't evidence. If a failed test named two parts, and one was shipped and held up, the other is still a suspect but isn't called certain.
 - Anyone who can reach the server may join as a volunteer. To add another lead technician, start it with a `LEAD_NAME` that nobody has, and that no lead has had. The last lead may delete their own account.
+- A removed lead's account can't be made a lead again. If two leads remove each other at the same time, one of them stays.
 - A `new_password` that joining would refuse, such as the account's own name, gets its 400 even if `password` is wrong. A missing `password` gets 400 too.
 - Names of models and parts are 1 to 40 lower-case letters, digits or hyphens. A symptom has up to 200 characters, and a part takes 1 to 100 hours.
 - A model needs at least one symptom, and no part may need itself or be under itself. A working part may cover another.

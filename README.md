@@ -5,7 +5,7 @@ A repair bench game, served over HTTP. Volunteers take in broken imaginary machi
     stet build
     LEAD_NAME=lead LEAD_PASSWORD='a long password' BENCH_HOUR=1s tmp/main
 
-`LEAD_NAME` and `LEAD_PASSWORD` create a lead technician's account. `BENCH_HOUR` is how long a bench hour takes, from `1ms` to `24h`, and is a real hour by default. It listens on `HOST`:`PORT` (127.0.0.1:8080), and keeps its data in `DATA` (data/).
+`LEAD_NAME` and `LEAD_PASSWORD` create a lead technician's account, once for each name. So they never change a password or restore a lead who was removed. To shut out a lead who has left, start with a new name, and send `DELETE /leads/:name` as that lead. `BENCH_HOUR` is how long a bench hour takes, from `1ms` to `24h`, and is a real hour by default. It listens on `HOST`:`PORT` (127.0.0.1:8080), and keeps its data in `DATA` (data/).
 
 A volunteer may have 5,000 jobs in all, finished or queued, and a batch that would pass that is refused with 409 `journal_full`. Anyone who can reach the server may join, so this limit guards against accidents, and not against someone who opens many accounts.
 
@@ -99,6 +99,7 @@ A result has the volunteer's `id` and `name`, the attempt's `tally`, a `score` o
 | `GET /exercises`, `/exercises/:name` | The names of the `exercises`, or one's `hours`, `lot` and your `result`, if any. Only a lead technician sees the lot's `faults` |
 | `POST /exercises/:name/start` | Beginning an attempt. It returns the `attempt`'s three fields |
 | `POST /attempt/finish` | Ending it. It returns your result |
+| `DELETE /leads/:name` | A lead technician gives their own `password`, and makes another lead a volunteer, who keeps their workshop and results. Their models and exercises stay too. A name that isn't a lead's gets 404, and the caller's own gets 409 `own_account` |
 | `POST /models` | A lead technician describes a model |
 | `POST /exercises`, `GET /exercises/:name/results` | A lead technician sets an exercise, and sees its results |
 | `GET /volunteers`, `/volunteers/:id/journal`, `/volunteers/:id/shipments` | A lead technician sees tallies, what was done, and what came back |

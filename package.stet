@@ -7,6 +7,7 @@ limits src/main.stet
   // `including` lets an operator link a subfolder to another disk, which they name in MORE_DATA.
   may edit ($DATA or data) including $MORE_DATA
   nobody may use saved_state.Tx.skip_proof
+  only src/accounts may use members.allowed_by_app, members.set_role
 
   // These reach a hidden condition, or a machine's fate, so a route can't try them on a copy.
   only src/workshop may use src/stock.stet, src/exercise.Lot.take_next, src/shipment.Shipment.settle

@@ -2,10 +2,10 @@
 import error
 import unicode
 import server/account
-import server/http { Anyone, NoLimit, Request, Response, SignedIn }
+import server/http { Anyone, NoLimit, Request, Response, SignedIn, Staff }
 import server/members
 import server/verbs { Verbs }
-import ./state { database, State }
+import ./state { database, lead_role, State }
 
 pub fn add_routes(edit router: http.Router<Text>) {
   router.write("POST /logout", log_out)
@@ -16,6 +16,7 @@ pub fn add_routes(edit router: http.Router<Text>) {
     group.write("POST /login", log_in)
     group.write("POST /me/password", set_password)
     group.write("DELETE /me", leave)
+    group.write("DELETE /leads/:name", remove_lead)
   })
 
   database.background(edit router, operator => {
@@ -68,4 +69,21 @@ fn has_chosen_name(request: Request, name: Str) -> Bool {
 fn leave(caller: SignedIn<Text>, request: Request) -> Response {
   password = account.password_if_sent(request)
   members.delete_account(request, caller, password, database, password_grace: 600s)
+}
+
+// Makes another lead technician a volunteer.
+fn remove_lead(lead: Staff<Text>, request: Request, name: Str) -> Response {
+  password = account.password_in(request)
+  members.confirm_password(request, http.caller_of_staff(lead), password, database)
+  database.write(request, lead, (_, tx) => {
+    named = error.found(tx.members.by_name(name))
+    if named.role < lead_role { fail error.not_found() }
+    if named.id == tx.user_id {
+      fail error.conflict("only another lead can remove you", code: "own_account")
+    }
+
+    // `as_staff` doesn't cover a member whose role is the caller's own.
+    members.set_role(edit tx, named.id, 0, members.allowed_by_app(), database)
+    http.empty(204)
+  })
 }

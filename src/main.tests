@@ -452,12 +452,14 @@ const lead_routes: List<Text> = [
   "POST /exercises",
   "GET /exercises/:name/results",
   "/volunteers/*",
+  "DELETE /leads/:name",
 ]
 
 // A volunteer with a result, a shipment, a part on the shelf and a job in the queue. The next three
 // tests find each route by themselves.
 fn set_up_customer(name: Str) -> Customer {
-  (volunteer, spare, lead) = (sign_up(name), log_in(name), log_in("lead"))
+  expect change_password(sign_up(name), "{name} password", "{name} password").status() == 200
+  (volunteer, spare, lead) = (log_in(name), log_in(name), log_in("lead"))
   expect start_exercise(volunteer).status() == 201 and finish_attempt(volunteer).status() == 200
   expect take_kettle(volunteer).status() == 201 and take_kettle(volunteer).status() == 201
   expect book(volunteer, [send(2), remove(hood)]).status() == 201
@@ -1336,6 +1338,65 @@ test "a removed lead is a volunteer from their next request, and keeps their wor
       expect lead.post("/models", doorbell).status() == 403
       expect ranking(second) == ["lead"] and second.get("/models").int_at("models.size") == 2
     }
+  })
+}
+
+test "a lead is removed by just the names that they could log in with" with scenarios {
+  (name, typed, is_match) = each(
+    ("boss@example.com", "Boss@Example.com", true),
+    ("Zoë Q", " ZOE\u{308} q ", true),
+    ("Zoë Q", "Zoe Q", false),
+  )
+  with_server(() => {
+    restart_for(name)
+    expect try_login(typed, "{name} password").status() == if is_match { 200 } else { 401 }
+    expect remove_lead(log_in("lead"), typed, "lead password").status()
+      == if is_match { 204 } else { 404 }
+  })
+}
+
+// Passes a session of each of two leads, whose names are `lead` and `second`.
+fn with_two_leads(scenario: fn(TestClient, TestClient)) {
+  with_server(() => {
+    restart_for("second")
+    scenario(log_in("lead"), log_in("second"))
+  })
+}
+
+test "a removed lead can't get back in by deleting their account, or by joining again"
+    with scenarios {
+  with_two_leads((lead, second) => {
+    expect remove_lead(second, "lead", "second password").status() == 204
+    expect lead.delete("/me").status() == 204
+    restart_for("lead")
+    expect try_login("lead", "lead password").status() == 401
+    joined = sign_up("lead")
+    restart_for("lead")
+    expect joined.get("/volunteers").status() == 403
+  })
+}
+
+test "of two leads who remove each other at the same time, one stays" with scenarios {
+  with_two_leads((lead, second) => {
+    both = [lead, second]
+    statuses = simulate(only: [], () => tasks.map_index(2, i => {
+      remove_lead(both[i], both[1 - i].name, "{both[i].name} password").status()
+    }))
+
+    expect statuses.sorted() == [204, 403]
+    for i, client in both {
+      expect client.get("/volunteers").status() == if statuses[i] == 204 { 200 } else { 403 }
+    }
+  })
+}
+
+test "whatever fails, a removal that was confirmed holds" with scenarios {
+  with_two_leads((lead, second) => {
+    reply = simulate(() => remove_lead(second, "lead", "second password"))
+    scenarios.power_loss()
+    restart_for("lead")
+    status = lead.get("/volunteers").status()
+    expect status == 403 or (status == 200 and reply.end is not :status(204))
   })
 }
 
