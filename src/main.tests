@@ -10,6 +10,7 @@ import ./exercise { Plan }
 import ./job { Job }
 import ./model { Design, Model }
 import ./queue { Booking }
+import ./scorecard { ResultView }
 import ./views
 import ./workshop { Entry }
 import ./evidence { Condition }
@@ -881,11 +882,11 @@ test "a machine counts for the attempt that shipped it, even during another" wit
   })
 }
 
-// Returns the names in an exercise's results, which it reads two to a page.
-fn ranking(lead: TestClient, name: Str = "lamps") -> List<Text> {
+// Returns the names in an exercise's results, which it reads `limit` to a page.
+fn ranking(lead: TestClient, name: Str = "lamps", limit: Int = 2) -> List<Text> {
   var names = List<Text>(), from = ""
   loop {
-    page = json.parse(lead.get("/exercises/{name}/results?limit=2&from={from}").body)
+    page = json.parse(lead.get("/exercises/{name}/results?limit={limit}&from={from}").body)
     for item in page.at("items").items() { names.push(item.at("name").text()) }
     from = page.at("next").opt_text() else return names
   }
@@ -927,6 +928,32 @@ test "a lead technician reads the results, and how a volunteer got there" with s
     expect lead.get("/exercises/bells/results").status() == 404
     expect cy.call("DELETE", "/me", `{"password":"cy password"}`).status() == 204
     expect ranking(lead) == ["ann", "dee", "bob", "abe"]
+  })
+}
+
+test "the best score comes first, and then the most mended, finished or not" with scenarios {
+  with_lamps(lead => {
+    (abe, bea) = (sign_up("abe"), sign_up("bea"))
+    expect start_exercise(abe).status() == 201
+    expect start_exercise(bea).status() == 201 and finish_attempt(bea).status() == 200
+    _ = play_lamps("cy", [send(1)])
+    _ = play_lamps("dee", [trade(4, 13), send(1), send(3)])
+    expect book(join_lamps("eve"), [trade(4, 13), send(1), trade(21, 12), send(3)]).status() == 201
+    wait(107h)
+
+    for is_restarted in [false, true] {
+      if is_restarted { start([]) }
+      expect ranking(lead, limit: 1) == ["eve", "dee", "abe", "bea", "cy"]
+      results = lead.get("/exercises/lamps/results")
+      shown = json.decode<List<ResultView>>(results.json_at("items"))
+      expect shown.map(it => (it.score, it.tally.held_up, it.tally.bench_hours, it.status)) == [
+        (2, 2, 10, :open),
+        (0, 1, 6, :done),
+        (0, 0, 0, :open),
+        (0, 0, 0, :done),
+        (-1, 0, 1, :done),
+      ]
+    }
   })
 }
 
