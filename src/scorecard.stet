@@ -32,3 +32,18 @@ pub data ResultView is Json { id: Text, name: Text, tally: Tally, score: Int, st
 pub fn Scorecard.view(self, id: Str) -> ResultView {
   ResultView { id, name: @name, tally: @tally, score: @score(), status: @status() }
 }
+
+// Goes by the results as they're shown, whatever their statuses and names.
+pub proof fn better_results_come_first(one: Scorecard, other: Scorecard, exercise: Str, id: Str) {
+  spec first = one.view(id)
+  spec second = other.view(id)
+  spec is_ahead = one.rank(exercise) < other.rank(exercise)
+
+  // A higher score is never listed below a lower one.
+  claim if first.score > second.score { is_ahead }
+
+  claim if first.score == second.score and first.tally.held_up > second.tally.held_up { is_ahead }
+  claim if first.score == second.score and first.tally.held_up == second.tally.held_up {
+    if first.tally.bench_hours < second.tally.bench_hours { is_ahead }
+  }
+}
