@@ -21,6 +21,7 @@
 15. A skipped job has no effect on my workshop, and costs me nothing.
 16. Skipping leaves no idle time on my bench.
 17. Access that was taken away, by a new password or by removing a lead, is gone at once, and no restart brings it back.
+18. A higher score is never listed below a lower one.
 
 ## Other rules
 - A machine may have several faults, and its suspects include every real one.
@@ -52,6 +53,6 @@
 - An exercise that isn't valid gets its 400 even if its name is taken, and `taken` comes before the limit of 1,000.
 - In an attempt, a model that isn't in the catalog, a full rack or a full shelf is refused as it always is, ahead of `not_in_lot`. A job of no hours can be queued with none left.
 - An attempt stays open until its volunteer finishes it, even with no hours or machines left.
-- Results are ordered by name without regard to case. A result that becomes `done` while a lead is paging may move to a page that was already read.
+- Tied results are ordered by name without regard to case. A result whose score or hours change while a lead is paging may be missed, or listed twice.
 - A lead technician may attempt an exercise, and is then in its results like anyone else.
 - Deleting an account deletes its workshop, journal, shipments and attempts.

@@ -82,7 +82,7 @@ An attempt begins with an empty rack and shelf. Your own machines and parts are 
 
 Starting is refused with 409 `already_tried`, `in_attempt` or `bench_busy` (jobs are queued), and finishing with `no_attempt` or `bench_busy`. Finishing clears the leftovers away for good, and brings your own back. Numbering, your overall tally and the limit of 5,000 jobs carry on throughout.
 
-A result has the volunteer's `id` and `name`, the attempt's `tally`, a `score` of machines that held up less those that came back, and a `status`. That's `open`, then `waiting` while one of its machines is in use, then `done`. Those that are done are listed first, by highest score, fewest hours and name, and the rest follow by name.
+A result has the volunteer's `id` and `name`, the attempt's `tally`, a `score` of machines that held up less those that came back, and a `status`. That's `open`, then `waiting` while one of its machines is in use, then `done`. Whatever their status, results are listed by highest score so far, then most machines that held up, then fewest hours, then name.
 
 ## Routes
 | Route | For |

@@ -908,13 +908,13 @@ test "a lead technician reads the results, and how a volunteer got there" with s
     _ = play_lamps("dee", [])
     expect start_exercise(sign_up("abe")).status() == 201
     wait(96h)
-    expect ranking(lead) == ["ann", "cy", "dee", "bob", "abe"]
+    expect ranking(lead) == ["ann", "cy", "abe", "dee", "bob"]
     results = lead.get("/exercises/lamps/results")
-    expect List.filled_by(5, at => results.int_at("items.{at}.score")) == [1, 1, 0, -1, 0]
+    expect List.filled_by(5, at => results.int_at("items.{at}.score")) == [1, 1, 0, 0, -1]
     expect results.json_at("items.0") == ann.get("/exercises/lamps").json_at("result")
     expect results.json_at("items.1.tally")
       == `{"bench_hours":6,"torn_down":0,"shipped":1,"came_back":0,"held_up":1}`
-    expect results.text_at("items.4.status") == "open"
+    expect results.text_at("items.2.status") == "open"
 
     journal = lead.get("/volunteers/{results.text_at("items.0.id")}/journal")
     expect journal.int_at("items.size") == 2
@@ -927,7 +927,7 @@ test "a lead technician reads the results, and how a volunteer got there" with s
     expect ann.get("/volunteers/{results.text_at("items.3.id")}/journal").status() == 403
     expect lead.get("/exercises/bells/results").status() == 404
     expect cy.call("DELETE", "/me", `{"password":"cy password"}`).status() == 204
-    expect ranking(lead) == ["ann", "dee", "bob", "abe"]
+    expect ranking(lead) == ["ann", "abe", "dee", "bob"]
   })
 }
 
@@ -957,7 +957,7 @@ test "the best score comes first, and then the most mended, finished or not" wit
   })
 }
 
-test "ties go by name, as do results that aren't done, and exercises are kept apart"
+test "ties go by hours and then name, whatever their status, and exercises are kept apart"
     with scenarios {
   with_lamps(lead => {
     expect set_lamps(lead, "lamps-2").status() == 201
@@ -968,7 +968,7 @@ test "ties go by name, as do results that aren't done, and exercises are kept ap
     _ = play_lamps("cal", [send(1)])
     _ = join_lamps("bea")
     _ = play_lamps("abe", [run(1), send(1)])
-    expect ranking(lead) == ["yan", "Zed", "eve", "abe", "bea", "cal"]
+    expect ranking(lead) == ["bea", "yan", "Zed", "cal", "eve", "abe"]
     expect ranking(lead, "lamps-2") == ["lead"]
   })
 }

@@ -19,12 +19,7 @@ fn Scorecard.score(self) -> Int { @tally.held_up - @tally.came_back }
 pub type Rank = (Text, Int, Int, Int, Text)
 
 pub fn Scorecard.rank(self, exercise: Str) -> Rank {
-  name = unicode.name_key(@name)
-  if @status() is :done {
-    (exercise, 0, -@score(), @tally.bench_hours, name)
-  } else {
-    (exercise, 1, 0, 0, name)
-  }
+  (exercise, -@score(), -@tally.held_up, @tally.bench_hours, unicode.name_key(@name))
 }
 
 pub data ResultView is Json { id: Text, name: Text, tally: Tally, score: Int, status: Progress }
