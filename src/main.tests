@@ -6,9 +6,9 @@ import server/request_search
 import server/scenarios { Reply, TestClient, anonymous, as_user, kill, start, wait }
 import server/two_worlds
 import server/verbs { Verbs }
-import ./exercise { Plan }
+import ./exercise { Fault, Plan, PlannedMachine }
 import ./job { Job }
-import ./model { Design, Model }
+import ./model { Design, Model, PartDesign }
 import ./queue { Booking }
 import ./scorecard { ResultView }
 import ./views
@@ -1512,5 +1512,68 @@ test "whatever was taken away stays gone, and all other access is kept" (steps: 
           == if password == rights.password() { 200 } else { 401 }
       }
     }
+  })
+}
+
+// A core and 10 relays, and then 29 lamps that each need all of those.
+fn panel_design() -> Design {
+  var parts: List<PartDesign> = [PartDesign { name: "core" }]
+  for n in 1..=10 { parts.push(PartDesign { name: "relay-{n}" }) }
+  needs = parts.map(part => part.name)
+  for n in 1..=29 {
+    parts.push(PartDesign { name: "lamp-{n}", needs, symptom: "Lamp {n} is dark." })
+  }
+
+  Design { name: "panel", parts }
+}
+
+// Bo has two panels whose cores are dead, and has run them with many different relays.
+fn with_too_many_clues(scenario: fn(TestClient)) {
+  with_server(() => {
+    (lead, bo) = (log_in("lead"), sign_up("bo"))
+    expect lead.post("/models", json.encode(panel_design())).status() == 201
+    panel = PlannedMachine { model: "panel", faults: [Fault { part: "core", condition: :dead }] }
+    plan = Plan { name: "panels", hours: 1_000, lot: [panel, panel] }
+    expect lead.post("/exercises", json.encode(plan)).status() == 201
+    expect start_exercise(bo, "panels").status() == 201
+    for _ in 0..2 {
+      expect bo.post("/machines", `{"model":"panel"}`).status() == 201
+    }
+
+    for relay in [1, 2, 1, 3, 1, 2, 1, 4, 1, 2, 1, 3, 1, 2, 1, 5, 1] {
+      expect book(bo, [trade(1 + relay, 41 + relay), run(1), run(2)]).status() == 201
+      wait(6h + 1m, jumps: 4)
+    }
+
+    shown = json.decode<views.WorkshopView>(bo.get("/workshop").body)
+    expect Set.of(shown.machines.flat_map(machine => machine.clues)).size == 1_046
+    expect shown.attempt?.hours_left == 898
+    scenario(bo)
+  })
+}
+
+test "with too many clues, a part can still be probed alone, and that explains them"
+    with scenarios {
+  set_time_limit(2m)
+  with_too_many_clues(bo => {
+    refused = book(bo, [run(1)])
+    expect conflict(refused) == "too_many_clues"
+    expect conflict(book(bo, [probe(12)])) == "too_many_clues"
+    expect conflict(book(bo, [probe(1), run(1)])) == "too_many_clues"
+
+    expect book(bo, [remove(12), probe(12), fit(12, 1)]).status() == 201
+    wait(4h)
+    expect bo.get("/journal").json_at("items.1.reading") == `{"parts":[12],"passed":true}`
+    expect conflict(book(bo, [remove(12), fit(12, 1), probe(12)])) == "too_many_clues"
+    expect conflict(book(bo, [run(1)])) == "too_many_clues"
+    expect refused.text_at("message").contains("probe a part on the shelf")
+
+    expect book(bo, [probe(1)]).status() == 201
+    wait(2h)
+    expect bo.get("/journal").json_at("items.0.reading") == `{"parts":[1],"passed":false}`
+    expect bo.get("/machines/1").json_at("suspects.0")
+      == `{"serial":1,"name":"core","could_be":["dead"],"is_certain":true,"clues":1}`
+    expect book(bo, [run(1)]).status() == 201
+    expect bo.get("/workshop").int_at("attempt.hours_left") == 893
   })
 }
