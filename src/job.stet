@@ -216,6 +216,11 @@ fn probed_parts(layout: Layout, serial: Serial) -> List<Serial> {
   parts_in(layout, layout.fitted(tag), tag, slots)
 }
 
+// Whether this is a probe that can be done, and whose reading would name one part.
+pub spec fn Job.tests_one_part(self, layout: Layout) -> Bool {
+  self is :probe(probe) and probed_parts(layout, probe.part) returns parts and parts.size == 1
+}
+
 // `fitted` is passed in so that a run doesn't work it out again for each symptom.
 fn parts_in(layout: Layout, fitted: Map<Size, Serial>, tag: Tag, slots: [Size]) -> List<Serial> {
   proved require layout.has_fitted(tag, fitted)

@@ -330,6 +330,11 @@ pub fn Workshop.book(edit self, jobs: [Job], now: Moment, hour: Duration, so_far
     == (known.clues.keys().count(clue => not known.explains(clue)) >= max_clues
       and jobs.any(job => job is :run(_) | :probe(_)))
 
+  // However many clues there are, they never stop an idle bench from testing parts one at a time.
+  claim if (old @queue).bookings.is_empty() and jobs.all(job => job.tests_one_part(old @layout)) {
+    never (fails NotBooked.too_many_clues)
+  }
+
   has_test = jobs.any(job => job is :run(_) | :probe(_))
   if has_test and @stock.evidence.count_unexplained() >= max_clues { fail NotBooked.too_many_clues }
 

@@ -1,5 +1,7 @@
 import random
 import ./exercise { Fault, Plan, PlannedMachine }
+import ./generated_games { draw_conditions, draw_design, draw_jobs }
+import ./plain_game
 import ./queue { max_queued }
 import ./views
 import ./model { Design, PartDesign }
@@ -241,6 +243,55 @@ test "a workshop that was saved with too many explained failures can test again"
   expect workshop.work([run(1)]).size == 1
   expect workshop.stock.evidence.telling_clues() == shown
   expect workshop.stock.evidence.clues.size <= shown.size + max_unseen
+}
+
+fn Workshop.try_booking(edit self, jobs: [Job]) -> NotBooked? {
+  @book(jobs, noon, 1h) catch why { return why }
+  none
+}
+
+// Two workshops are alike, but for one's 1,000 clues. The plain game says what each job would test.
+test "clues stop just the batches that test more than one part at once" (seed: u64) {
+  var rng = random.new(seed), plain = plain_game.Plain(), unhindered = Workshop()
+  fuses = List.filled_by(11, at => PartDesign { name: "fuse-{at}", symptom: "Dark." })
+  drawn = draw_design(edit rng, "drawn")
+  for design in [Design { name: "fuse-box", parts: fuses }, drawn, drawn, drawn] {
+    conditions = if design == drawn {
+      draw_conditions(edit rng, drawn)
+    } else {
+      List.filled(11, Condition.dead)
+    }
+
+    expect plain.donate(design, conditions)
+    _ = unhindered.receive(Model(design), conditions)
+  }
+
+  var swamped = copy unhindered
+  for n in 1..=1_000 {
+    others = List.filled_by(10, bit => bit + 2).filter(serial => (n >> (serial - 2)) % 2 == 1)
+    _ = swamped.stock.passes(:quick, [1] + others)
+  }
+
+  for _ in 0..30 {
+    jobs = List
+      .filled_by(1 + rng.below(2), _ => draw_jobs(edit rng, plain))
+      .flat_map(some_jobs => some_jobs)
+    var planned = copy plain, trial = copy unhindered
+    done = jobs.filter_map(job => planned.work(job))
+    usual = trial.try_booking(jobs)
+    refusal = swamped.try_booking(jobs)
+    if jobs.any(job => job is :run(_)) {
+      expect refusal == :too_many_clues
+    } else if done.size == jobs.size {
+      is_wide = done.any(each => each.reading is some((parts, _)) and parts.size > 1)
+      expect refusal == if is_wide { some(:too_many_clues) } else { usual }
+    } else {
+      expect refusal is not none
+    }
+
+    if refusal is none { (plain, unhindered) = (planned, trial) }
+    expect swamped.queue == unhindered.queue
+  }
 }
 
 test "what's set aside is absent during an attempt, and comes back as it was" {
