@@ -22,6 +22,7 @@
 16. Skipping leaves no idle time on my bench.
 17. Access that was taken away, by a new password or by removing a lead, is gone at once, and no restart brings it back.
 18. A higher score is never listed below a lower one.
+19. However many clues I have, they never stop me from testing one part alone.
 
 ## Other rules
 - A machine may have several faults, and its suspects include every real one.
@@ -48,7 +49,9 @@
 - The times at which machines come back are fixed, so one that's still in use after 24 bench hours had no dead part.
 - Changing `BENCH_HOUR` doesn't move the times of jobs that are queued, or of machines that are out. A machine that was to leave while the server was down is timed at the new pace. So is every job behind one that's skipped, even if that one took no hours.
 - The journal and a volunteer's shipments list the highest number first.
-- Quotas, each refused with 409: 1,000 models, 1,000 exercises, and for each volunteer 500 parts and 100 queued jobs. With 1,000 clues that no known fault explains, no test can be queued until some suspect parts have left.
+- Quotas, each refused with 409: 1,000 models, 1,000 exercises, and for each volunteer 500 parts and 100 queued jobs.
+- `too_many_clues` comes ahead of a batch's other 409s, even for a probe of a part that isn't there. But a probe doesn't cause it if the batch fails to remove or swap that part first, so the volunteer is told what's in the way.
+- Clues are counted only when a batch is queued. So a removal can be skipped at the limit, and the probe behind it then tests all that its part needs.
 - A volunteer's 5,000 jobs are those finished and those queued, and not those canceled. A batch that would pass the limit is refused whole, with 409 `journal_full`, unless a refusal other than `over_budget` applies. One who was past 5,000 before there was a limit keeps them all, and those queued are still done.
 - An exercise that isn't valid gets its 400 even if its name is taken, and `taken` comes before the limit of 1,000.
 - In an attempt, a model that isn't in the catalog, a full rack or a full shelf is refused as it always is, ahead of `not_in_lot`. A job of no hours can be queued with none left.

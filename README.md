@@ -48,6 +48,8 @@ You can skip any queued job, even the one in progress, and it costs nothing. The
 
 A machine's `suspects` are its parts that may still be faulty. Each has the faults that it `could_be`, whether it `is_certain` to be faulty, and how many `clues` point to it. Certain ones come first, and then those with the most clues, which aren't always the likeliest. A clue is a failed test, with the parts that could be to blame. What's known of a part follows it to the shelf or another machine.
 
+With 1,000 clues that no known fault explains, you can still probe a part alone: one that needs nothing, or that's on the shelf when its turn comes. A batch with any other test gets 409 `too_many_clues`. Finding the faulty part explains its clues, so that they no longer count.
+
 A shipped machine is `in_use` at first. It `came_back` after 24 bench hours if a part was dead, or after 72 if one was worn, and the report names its faults. Otherwise it has `held_up` after 96.
 
 ## An exercise

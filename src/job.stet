@@ -202,7 +202,7 @@ pub spec fn are_probed_with(parts: [Serial], layout: Layout, serial: Serial) -> 
     }
 }
 
-fn probed_parts(layout: Layout, serial: Serial) -> List<Serial> {
+pub fn probed_parts(layout: Layout, serial: Serial) -> List<Serial> {
   claim if succeeds {
     layout.parts.get(serial) is some(part) and layout.is_exposed(part)
   }
@@ -216,9 +216,13 @@ fn probed_parts(layout: Layout, serial: Serial) -> List<Serial> {
   parts_in(layout, layout.fitted(tag), tag, slots)
 }
 
-// Whether this is a probe that can be done, and whose reading would name one part.
-pub spec fn Job.tests_one_part(self, layout: Layout) -> Bool {
-  self is :probe(probe) and probed_parts(layout, probe.part) returns parts and parts.size == 1
+// Whether its part is on the shelf, or needs nothing.
+pub fn Probe.is_alone(self, layout: Layout) -> Bool {
+  claim if probed_parts(layout, @part) returns parts { result == (parts.size == 1) }
+
+  part = layout.parts.get(@part) else return false
+  tag = part.machine else return true
+  layout.machines[tag].slots[part.slot].needs.is_empty()
 }
 
 // `fitted` is passed in so that a run doesn't work it out again for each symptom.

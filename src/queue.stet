@@ -1,6 +1,7 @@
 // The jobs that are waiting for a bench, which does one at a time.
 import json { Json }
 import server/store
+import ./evidence { Serial }
 import ./job { Job }
 import ./layout { Layout, Refusal }
 
@@ -41,6 +42,47 @@ spec fn Booking.follows(self, ahead: Booking?, now: Moment, hour: Duration) -> B
   @job.may_take(@hours) and @finishes_at == max(now, ahead?.finishes_at else now) + hour * @hours
 }
 
+fn layout_after(layout: Layout, bookings: [Booking]) -> Layout {
+  claim if bookings.is_empty() { identical(result, layout) }
+
+  var planned = copy layout
+  for booking in bookings {
+    _ = booking.job.carry_out(edit planned) catch _ { panic("a queued job can be done") }
+  }
+
+  planned
+}
+
+// Whether these jobs have any test but a probe of one part alone, each judged in its turn.
+pub fn Queue.would_test_widely(self, layout: Layout, jobs: [Job]) -> Bool {
+  claim if jobs.any(job => job is :run(_)) { result }
+  claim if result { jobs.any(job => job is :run(_) | :probe(_)) }
+  claim if @bookings.is_empty() and jobs.all(job => job is :probe(_)) {
+    result == jobs.any(job => job is :probe(probe) and not probe.is_alone(layout))
+  }
+
+  var planned = layout_after(layout, @bookings), stuck = Set<Serial>()
+  for at, job in jobs {
+    invariant if @bookings.is_empty() and jobs.all(each => each is :probe(_)) {
+      identical(planned, layout)
+        and stuck.is_empty()
+        and jobs[..at].all(each => each is :probe(probe) and probe.is_alone(layout))
+    }
+
+    match job {
+      :run(_) => return true
+      :probe(probe) => if not probe.is_alone(planned) and not stuck.has(probe.part) { return true }
+      else => _ = job.carry_out(edit planned) catch _ {
+        // If a part can't be taken out to be probed, the volunteer should be told that instead.
+        if job is :remove(one) { stuck.add(one.part) }
+        if job is :swap(both) { stuck.extend([both.part, both.other]) }
+      }
+    }
+  }
+
+  false
+}
+
 data Blocked { at: Size, why: Refusal }
 
 // Works out the hours and times of jobs that are to go behind `ahead`. Each is tried on the layout
@@ -61,11 +103,7 @@ fn schedule(
     }
   }
 
-  var planned = copy layout
-  for booking in ahead {
-    _ = booking.job.carry_out(edit planned) catch _ { panic("a queued job can be done") }
-  }
-
+  var planned = layout_after(layout, ahead)
   var added = List<Booking>(), free_at = max(now, ahead.last()?.finishes_at else now)
   for at, job in jobs {
     invariant added.size == at

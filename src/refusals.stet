@@ -32,9 +32,10 @@ pub fn booking_error(failure: NotBooked) -> error.Error {
   match failure {
     :refused(at, why) => error.with_field(to_error(why), "jobs[{at}]")
     :queue_full => error.conflict("the queue holds {max_queued} jobs", code: "queue_full")
-    :too_many_clues => {
-      error.conflict("bin or ship some suspect parts before more tests", code: "too_many_clues")
-    }
+    :too_many_clues => error.conflict(
+      "probe a part on the shelf, or bin or ship some suspect parts before more tests",
+      code: "too_many_clues",
+    )
     :journal_full => error.conflict(
       "a volunteer may have {max_jobs} jobs in all, finished or queued",
       code: "journal_full",

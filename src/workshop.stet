@@ -7,14 +7,14 @@ import ./evidence {
   Clue, Condition, Conditions, Load, Serial, condition_in, max_unseen, would_pass,
 }
 import ./exercise { Budget, Exercise, Lot }
-import ./job { Job, Sign, are_probed_with, are_signs_of }
+import ./job { Job, Sign, are_probed_with, are_signs_of, probed_parts }
 import ./layout { Layout, Refusal, Tag }
 import ./model { Model, Name, Symptom }
 import ./queue { Booking, NotBooked, Queue }
 import ./shipment { Shipment, ShippedPart }
 import ./stock { Stock }
 
-// With this many clues that no known fault explains, a workshop takes no more tests.
+// With this many clues that no known fault explains, a workshop takes no test of several parts.
 pub const max_clues = 1_000
 
 // What was seen when a machine was switched on.
@@ -324,19 +324,23 @@ fn watch(edit stock: Stock, load: Load, signs: [Sign]) -> Seen {
 }
 
 pub fn Workshop.book(edit self, jobs: [Job], now: Moment, hour: Duration, so_far: Int = 0) {
-  // Only tests are refused over clues, and a failure that a known fault explains isn't counted.
+  // Only wide tests are refused over clues. A failure that a known fault explains isn't counted.
   spec known = (old @stock).evidence
   claim (fails NotBooked.too_many_clues)
     == (known.clues.keys().count(clue => not known.explains(clue)) >= max_clues
-      and jobs.any(job => job is :run(_) | :probe(_)))
+      and (old @queue).would_test_widely(old @layout, jobs))
 
   // However many clues there are, they never stop an idle bench from testing parts one at a time.
-  claim if (old @queue).bookings.is_empty() and jobs.all(job => job.tests_one_part(old @layout)) {
+  claim if (old @queue).bookings.is_empty()
+      and (every job in jobs {
+        job is :probe(probe) and probed_parts(old @layout, probe.part) returns [_]
+      }) {
     never (fails NotBooked.too_many_clues)
   }
 
-  has_test = jobs.any(job => job is :run(_) | :probe(_))
-  if has_test and @stock.evidence.count_unexplained() >= max_clues { fail NotBooked.too_many_clues }
+  if @stock.evidence.count_unexplained() >= max_clues and @queue.would_test_widely(@layout, jobs) {
+    fail NotBooked.too_many_clues
+  }
 
   @queue.book(@layout, jobs, now, hour, so_far, @hours_left())
 }

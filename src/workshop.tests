@@ -187,7 +187,7 @@ test "explained failures of any kind neither stop the tests nor pile up" {
   expect workshop.stock.evidence.telling_clues().map(clue => clue.parts) == [[1], [41]]
 }
 
-test "a workshop with 1,000 clues takes no test until some are gone" {
+test "a workshop with 1,000 clues takes no run until some are gone" {
   var workshop = workshop_with(List.filled(2, faults([spark_cell])))
   for n in 0..1_000 {
     others = List.filled_by(10, bit => bit + 4).filter(serial => (n >> (serial - 4)) % 2 == 1)
@@ -211,11 +211,40 @@ fn chains_with_clues(count: Int) -> Workshop {
   workshop
 }
 
-test "the 1,000th unexplained clue stops tests, and no other job" {
+test "the 1,000th unexplained clue stops tests of several parts, and no other job" {
   expect chains_with_clues(999).work([run(1)]).size == 1
   var workshop = chains_with_clues(1_000)
-  expect workshop.book([each(run(1), probe(1))], noon, 1h) fails :too_many_clues
-  expect workshop.work([scrap(2)]).size == 1
+  expect workshop.book([each(run(1), probe(2))], noon, 1h) fails :too_many_clues
+  expect workshop.work([each(scrap(2), probe(1), probe(1, :soak))]).size == 1
+}
+
+test "at 1,000 clues, a batch that only probes parts alone gets its usual refusal" {
+  var workshop = chains_with_clues(1_000)
+  expect workshop.book([probe(1)], noon, 1h, so_far: 5_000) fails :journal_full
+  expect workshop.book(List.filled(101, probe(1)), noon, 1h) fails :queue_full
+  expect workshop.book([bin(3), remove(2), probe(2)], noon, 1h) fails :refused(0, :in_machine(3))
+
+  expect workshop.book(List.filled(101, probe(1)) + [probe(2)], noon, 1h) fails :too_many_clues
+  expect workshop.book([bin(3), probe(2)], noon, 1h) fails :too_many_clues
+  expect workshop.book([probe(99)], noon, 1h) fails :too_many_clues
+}
+
+test "at 1,000 clues, a volunteer is told why a part can't be taken out to be probed" {
+  var workshop = chains_with_clues(1_000)
+  for _ in 0..2 { _ = workshop.receive(kettle(), faults([whistle])) }
+  pump = 80 + dew_pump
+  workshop.book([scrap(4)], noon, 1h)
+  shelving = each(remove(pump), trade(pump, pump + next_kettle), trade(pump + next_kettle, pump))
+  expect workshop.book([shelving, probe(pump)], noon, 1h) fails :refused(0, :covered_by(81))
+  workshop.book([remove(81), shelving, probe(pump)], noon, 1h)
+}
+
+test "at 1,000 clues, a removal can be skipped though it widens the probe behind it" {
+  var workshop = chains_with_clues(1_000)
+  workshop.book([remove(2), probe(2)], noon, 1h)
+  workshop.skip(1, noon, 1h)
+  expect workshop.finish_job(noon + 1h, 1h)?.entry.reading
+    == Reading { parts: [1, 2], passed: false }
 }
 
 test "any other refusal is given in place of a full journal" {
