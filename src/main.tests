@@ -1577,3 +1577,46 @@ test "with too many clues, a part can still be probed alone, and that explains t
     expect bo.get("/workshop").int_at("attempt.hours_left") == 893
   })
 }
+
+// Signs up a volunteer, who takes in a kettle and runs it this many times, at a minute each.
+fn veteran(name: Str, count: Int) -> TestClient {
+  volunteer = sign_up(name)
+  expect take_kettle(volunteer).status() == 201
+  for done in 0..count by 100 {
+    expect book(volunteer, List.filled(min(100, count - done), run(1))).status() == 201
+    wait(101m, jumps: 1)
+  }
+
+  volunteer
+}
+
+test "an exercise can't be started with fewer jobs left than it has hours" with scenarios {
+  set_time_limit(5m)
+  with_quick_kettles(() => {
+    (ann, lead) = (veteran("ann", 4_991), log_in("lead"))
+    before = ann.get("/workshop").body
+    expect conflict(start_exercise(ann)) == "journal_full"
+    expect ann.get("/workshop").body == before
+    expect not ann.get("/exercises/lamps").contains("result") and ranking(lead) == []
+
+    expect book(ann, [run(1)]).status() == 201
+    expect conflict(start_exercise(ann)) == "bench_busy"
+    expect ann.delete("/jobs/4992").status() == 204
+    shorter = Plan { ..lamps_plan(), name: "shorter", hours: 9 }
+    expect lead.post("/exercises", json.encode(shorter)).status() == 201
+    expect start_exercise(ann, "shorter").status() == 201
+    expect conflict(start_exercise(ann)) == "in_attempt"
+  })
+}
+
+test "with just a job left for each hour, an exercise can be played to its end" with scenarios {
+  set_time_limit(5m)
+  with_quick_kettles(() => {
+    bob = veteran("bob", 4_990)
+    expect start_exercise(bob).status() == 201 and take_kettle(bob).status() == 201
+    expect book(bob, List.filled(10, run(2))).status() == 201
+    wait(11m)
+    expect finish_attempt(bob).status() == 200
+    expect conflict(start_exercise(bob)) == "already_tried"
+  })
+}
