@@ -191,6 +191,11 @@ fn guard_work(before: State, after: State, viewer: access.Viewer, edit tx: Tx) {
   is_within_limit = not replay.has_new_jobs(saved) or access.count_jobs(after, viewer) <= max_jobs
   tx.guard_rule("no job is accepted past a volunteer's limit", is_within_limit)
 
+  if saved.attempt is some(open) and access.scorecard(before, viewer, open.exercise) is none {
+    has_room = access.count_jobs(after, viewer) + open.hours <= max_jobs
+    tx.guard_rule("an attempt starts with a job left for each of its hours", has_room)
+  }
+
   in_time = after.shipments.all_old_rows(before.shipments, stored => {
     viewer.open(stored).settles_at() is some(due) and due <= tx.now
   })

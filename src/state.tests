@@ -2,7 +2,7 @@
 // would notice if a rule were weakened.
 import server/members
 import ./bench
-import ./exercise { Plan }
+import ./exercise { Budget, Plan }
 import ./job { Job }
 import ./model { Design, PartDesign }
 import ./passing_time { Pace, change_workshop }
@@ -496,4 +496,35 @@ test "an exercise can't be tried again" {
     state.scorecards.remove(("ann", "lamps"))
     start(edit state, lamps())
   }) == true_scorecard
+}
+
+type SpareJobs = Int where -1_100 <= it <= 100
+
+test "an attempt can be started just if each of its hours could be spent" (
+  hours: Budget,
+  spare: SpareJobs,
+) {
+  exercise = Exercise(Plan { ..lamps_plan(), hours }, [kettle()])
+  var before = game_with_jobs(5_000 - hours - spare)
+  before.exercises.put("lamps", exercise)
+
+  // A route that didn't count the jobs would be stopped.
+  expect broken_from(before, 9, state => {
+    visit(edit state, 9, workshop => {
+      workshop.start_attempt(exercise, was_tried: false) catch _ { panic("the bench is free") }
+    })
+
+    put_scorecard(edit state, "lamps", Scorecard { name: "ann" })
+  })
+    == if spare >= 0 {
+      none
+    } else {
+      some("an attempt starts with a job left for each of its hours")
+    }
+
+  if spare >= 0 {
+    start(edit before, exercise)
+  } else {
+    expect bench.start_attempt(edit before, at_hour(9), Pace { hour: 1h }, exercise, "ann") fails _
+  }
 }
