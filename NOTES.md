@@ -23,6 +23,7 @@
 17. Access that was taken away, by a new password or by removing a lead, is gone at once, and no restart brings it back.
 18. A higher score is never listed below a lower one.
 19. However many clues I have, they never stop me from testing one part alone.
+20. I can't start an attempt with fewer jobs left than it has hours.
 
 ## Other rules
 - A machine may have several faults, and its suspects include every real one.
@@ -55,6 +56,7 @@
 - A volunteer's 5,000 jobs are those finished and those queued, and not those canceled. A batch that would pass the limit is refused whole, with 409 `journal_full`, unless a refusal other than `over_budget` applies. One who was past 5,000 before there was a limit keeps them all, and those queued are still done.
 - An exercise that isn't valid gets its 400 even if its name is taken, and `taken` comes before the limit of 1,000.
 - In an attempt, a model that isn't in the catalog, a full rack or a full shelf is refused as it always is, ahead of `not_in_lot`. A job of no hours can be queued with none left.
+- No jobs are reserved for an attempt. Binning takes a job but no hours, so a volunteer who starts with few to spare can still run out.
 - An attempt stays open until its volunteer finishes it, even with no hours or machines left.
 - Tied results are ordered by name without regard to case. A result whose score or hours change while a lead is paging may be missed, or listed twice.
 - A lead technician may attempt an exercise, and is then in its results like anyone else.

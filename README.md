@@ -82,7 +82,7 @@ An attempt begins with an empty rack and shelf. Your own machines and parts are 
 - A batch that would take the attempt's finished and queued jobs past its hours gets 409 `over_budget`. So does a skip that would, by making later jobs longer. Canceling or skipping a job gives its hours back.
 - `GET /workshop` has `attempt`, with the `exercise`, the `hours_left` after the queue, and `lot_left`, the models still to come. Journal entries and shipments carry the `exercise` too.
 
-Starting is refused with 409 `already_tried`, `in_attempt` or `bench_busy` (jobs are queued), and finishing with `no_attempt` or `bench_busy`. Finishing clears the leftovers away for good, and brings your own back. Numbering, your overall tally and the limit of 5,000 jobs carry on throughout.
+Starting is refused with 409 `already_tried`, `in_attempt`, `bench_busy` (jobs are queued) or `journal_full` (fewer of your 5,000 jobs are left than the exercise has hours), in that order, and finishing with `no_attempt` or `bench_busy`. Finishing clears the leftovers away for good, and brings your own back. Numbering, your overall tally and the limit of 5,000 jobs carry on throughout.
 
 A result has the volunteer's `id` and `name`, the attempt's `tally`, a `score` of machines that held up less those that came back, and a `status`. That's `open`, then `waiting` while one of its machines is in use, then `done`. Whatever their status, results are listed by highest score so far, then most machines that held up, then fewest hours, then name.
 

@@ -12,7 +12,7 @@ pub data Attempt {
   set_aside: Belongings,
 }
 
-pub type AttemptRefusal = already_tried | in_attempt | no_attempt | bench_busy
+pub type AttemptRefusal = already_tried | in_attempt | no_attempt | bench_busy | journal_full
 
 // Returns the exercise that's being attempted, if any.
 pub fn Workshop.exercise(self) -> Name? { @attempt?.exercise }
@@ -32,9 +32,14 @@ spec fn Workshop.has_just(self, own: Belongings) -> Bool {
     and identical(@last_runs, own.last_runs)
 }
 
-// `was_tried` says whether the volunteer has ever started this exercise.
-pub fn Workshop.start_attempt(edit self, exercise: Exercise, was_tried: Bool) {
-  claim succeeds == (not was_tried and old @attempt is none and (old @queue).bookings.is_empty())
+// `was_tried` says whether the volunteer has ever started this exercise, and `so_far` is how many
+// jobs they have.
+pub fn Workshop.start_attempt(edit self, exercise: Exercise, was_tried: Bool, so_far: Int = 0) {
+  claim succeeds
+    == (not was_tried
+      and old @attempt is none
+      and (old @queue).bookings.is_empty()
+      and so_far + exercise.hours <= max_jobs)
   claim if fails { identical(self, old self) }
   claim if succeeds { @layout.machines.is_empty() and @layout.parts.is_empty() }
   claim if succeeds {
@@ -47,6 +52,7 @@ pub fn Workshop.start_attempt(edit self, exercise: Exercise, was_tried: Bool) {
   if was_tried { fail AttemptRefusal.already_tried }
   if @attempt is not none { fail AttemptRefusal.in_attempt }
   if not @queue.bookings.is_empty() { fail AttemptRefusal.bench_busy }
+  if so_far > max_jobs - exercise.hours { fail AttemptRefusal.journal_full }
   set_aside = Belongings {
     layout: replace(edit @layout, Layout()),
     stock: replace(edit @stock, Stock()),

@@ -140,18 +140,24 @@ pub fn start_attempt(
 ) -> AttemptView {
   key: (Text, Text) = (tx.user_id, exercise.name)
   was_tried = state.scorecards.has(key)
+  so_far = access.count_jobs(state, access.writer_for(tx))
   reply = change_workshop(
     edit state,
     tx,
     pace,
-    workshop => start_reply(edit workshop, exercise, was_tried),
+    workshop => start_reply(edit workshop, exercise, was_tried, so_far),
   )
   state.scorecards.insert(key, Private(tx.user_id, Scorecard { name: volunteer }))
   reply
 }
 
-pub fn start_reply(edit workshop: Workshop, exercise: Exercise, was_tried: Bool) -> AttemptView {
-  workshop.start_attempt(exercise, was_tried) catch why { fail refusals.attempt_error(why) }
+pub fn start_reply(
+  edit workshop: Workshop,
+  exercise: Exercise,
+  was_tried: Bool,
+  so_far: Int,
+) -> AttemptView {
+  workshop.start_attempt(exercise, was_tried, so_far) catch why { fail refusals.attempt_error(why) }
   views.attempt(workshop) else panic("an attempt has just begun")
 }
 

@@ -62,5 +62,9 @@ pub fn attempt_error(refusal: AttemptRefusal) -> error.Error {
     :in_attempt => error.conflict("finish the open attempt first", code: "in_attempt")
     :no_attempt => error.conflict("no attempt is open", code: "no_attempt")
     :bench_busy => error.conflict("wait for the queued jobs, or cancel them", code: "bench_busy")
+    :journal_full => error.conflict(
+      "fewer of your {max_jobs} jobs are left than the exercise has hours",
+      code: "journal_full",
+    )
   }
 }

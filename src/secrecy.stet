@@ -112,11 +112,12 @@ pub fn starting_shows_no_condition(
   exercise: Exercise,
   twin: Exercise,
   was_tried: Bool,
+  so_far: Int,
 ) -> ProofOnly<Bool> fails nothing {
   claim result
 
-  first = outcome(() => bench.start_reply(edit one, exercise, was_tried))
-  second = outcome(() => bench.start_reply(edit other, twin, was_tried))
+  first = outcome(() => bench.start_reply(edit one, exercise, was_tried, so_far))
+  second = outcome(() => bench.start_reply(edit other, twin, was_tried, so_far))
   proof_only(
     if look_alike(old one, old other)
         and (exercise.name, exercise.hours) == (twin.name, twin.hours)

@@ -10,7 +10,7 @@ import ./exercise { Budget, Exercise, Lot }
 import ./job { Job, Sign, are_probed_with, are_signs_of, probed_parts }
 import ./layout { Layout, Refusal, Tag }
 import ./model { Model, Name, Symptom }
-import ./queue { Booking, NotBooked, Queue }
+import ./queue { Booking, NotBooked, Queue, max_jobs }
 import ./shipment { Shipment, ShippedPart }
 import ./stock { Stock }
 
