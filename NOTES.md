@@ -1,7 +1,7 @@
 # Notes
 
 ## Open questions about the spec
-- What should a skip do when the jobs behind it count on the skipped one? The ticket says that they're kept and done, but a probe can't be done once the removal of its cover is skipped (rules 4 and 6), and a swap or a teardown may take longer, and pass an attempt's hours (rule 12). Such a skip is refused, and changes nothing. It gets 409 `needed_later`, which names the first job that couldn't be done, or else 409 `over_budget`. Dropping those jobs as well would be the other choice.
+None.
 
 ## Rules that must always hold
 1. The list of suspects always includes the real fault, and lists nothing that the tests have ruled out.
@@ -31,7 +31,7 @@
 - A machine that came back doesn't return to the bench.
 - Suspects are ordered by their clues, and not by their odds. A wide clue counts as much as a narrow one.
 - A shipment's report isn't evidence. If a failed test named two parts, and one was shipped and held up, the other is still a suspect but isn't called certain.
-- Anyone who can reach the server may join as a volunteer. To add another lead technician, start it with a `LEAD_NAME` that nobody has, and that no lead has had. The last lead may delete their own account.
+- Anyone who can reach the server may join as a volunteer. To add another lead technician, start it with a `LEAD_NAME` that nobody has, and that no lead has had. A deleted lead's name counts as new if an accented letter's case differs. The last lead may delete their own account.
 - A removed lead's account can't be made a lead again. If two leads remove each other at the same time, one of them stays.
 - A `new_password` that joining would refuse, such as the account's own name, gets its 400 even if `password` is wrong. A missing `password` gets 400 too.
 - Names of models and parts are 1 to 40 lower-case letters, digits or hyphens. A symptom has up to 200 characters, and a part takes 1 to 100 hours.
@@ -42,11 +42,11 @@
 - A donation takes no bench time, and comes with the symptoms of a quick run. About one in three has a worn part, and one in seven has a second dead one, or fewer if the model has only a few working parts.
 - A cover is in the way of everything beneath it, even if the covers between were left off.
 - A job has no effect until it finishes. So a machine holds its place on the rack until then, and a canceled job costs no bench hours.
-- A skipped job counts as canceled. The jobs behind it take the hours that they would have without it, which may be more or fewer. One that can still be done is kept, even if it now ships a machine that wasn't mended.
+- A skipped job counts as canceled. The jobs behind it take the hours that they would have without it, which may be more or fewer.
+- A skip that the jobs behind it count on changes nothing, and gets `needed_later`, or else `over_budget`. That goes for a cover's removal and refitting too, which can't be skipped as a pair.
 - A probe in a machine is refused if something that the part needs has been removed.
 - A failure that a known fault explains isn't shown as a clue against other parts, and isn't counted. A failed soak of a dead part alone is shown, but isn't counted either.
 - An explained failure is shown once its other parts are cleared, and the latest 100 that could still come to be shown are kept. Past that, a part that's already certain may get one clue fewer, or its clue may be lower in the list. What each part could be is never affected. An attempt has 100 of its own.
-- When a part is binned or shipped, the clues that name it are dropped.
 - The times at which machines come back are fixed, so one that's still in use after 24 bench hours had no dead part.
 - Changing `BENCH_HOUR` doesn't move the times of jobs that are queued, or of machines that are out. A machine that was to leave while the server was down is timed at the new pace. So is every job behind one that's skipped, even if that one took no hours.
 - The journal and a volunteer's shipments list the highest number first.
