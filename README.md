@@ -1,5 +1,5 @@
 # The Donated Machines
-A repair bench game, served over HTTP. Volunteers take in broken imaginary machines, find their faults through slow tests, and mend them. There are no new parts, so some machines have to be torn down for the others. The aim is to ship machines that hold up, for as few bench hours as you can.
+A repair bench game, served over HTTP. Volunteers take in broken imaginary machines, find their faults through slow tests, and mend them. There are no new parts, so some machines have to be torn down for the others. The aim is to ship machines that hold up, for as few bench hours as you can. Each volunteer has a workshop of their own, and only the models and exercises are shared.
 
 ## Running it
     stet build
@@ -120,21 +120,21 @@ The numbers are those of the rules in NOTES.md.
 Proved:
 - **Suspects (1).** Every part in a workshop has a hidden condition, and nothing else has one. The suspects shown for a machine or the shelf include every real fault there. A list of suspects has just the faults that the workshop's evidence leaves open. A sound part is never called certainly faulty.
 - **Tests (1, 5).** A probe tests its part and the fitted parts that it needs, or its part alone on the shelf. A run lists a symptom, once, if any part that has it would fail such a probe. A finished test has its true result, and rules out just the conditions that would have given another. No other job rules anything out, or changes what a remaining part could be.
-- **The limit on clues (11, 19).** A batch is refused for too many clues only if it has a test, and the workshop has 1,000 or more clues that no known fault explains. One with a run is then always refused. With an empty queue, a batch of probes that each test one part never is. Judging a probe behind other jobs is only tested. After each job, at most 100 clues are kept without being shown. Dropping the other unshown ones changes neither what a part could be nor the clues on show at that moment.
+- **The limit on clues (11).** A batch is refused for too many clues only if it has a test, and the workshop has 1,000 or more clues that no known fault explains. One with a run is then always refused. With an empty queue, a batch of probes that each test one part never is. Judging a probe behind other jobs is only tested. After each job, at most 100 clues are kept without being shown. Dropping the other unshown ones changes neither what a part could be nor the clues on show at that moment.
 - **Conditions (2).** No route or background task changes the condition of a part in a saved workshop, even one that's set aside, or brings back one that has left. A part is shipped in the condition that it had.
-- **Places (3, 8).** Within a workshop a part has one place, and no slot holds two. A job moves just the parts that it's meant to, and loses none but those that it bins or ships. A shipment has a part from every slot of its machine, and none of those is still in the workshop.
+- **Places (3).** Within a workshop a part has one place, and no slot holds two. A job moves just the parts that it's meant to, and loses none but those that it bins or ships. A shipment has a part from every slot of its machine, and none of those is still in the workshop.
 - **Covers (4).** The game goes by just the covers and needs that the lead described, direct or not, and a machine keeps its model. A part is removed, fitted, swapped or probed only when none of its covers is in that machine, and a teardown removes parts the same way. The `under` and `needs` lists in replies are only tested.
 - **Secrets (5).** The replies to `GET /workshop`, `GET /machines/:tag`, `POST /jobs`, `DELETE /jobs/:number` and `POST /jobs/:number/skip`, refusals included, are the same for two workshops that differ only in hidden conditions. That leaves out how long a reply takes, and what's learned from overdue jobs that a request finishes first. All that's known of a new donation is that its covers are sound, that something in it is dead, and the symptoms of a quick run. The report of a machine in use has only its tag, model, date and exercise.
 - **The queue (6).** A batch is queued whole or not at all. Each job is given its hours after the one ahead of it, 1 for a quick test and 6 for a soak. Only the first job finishes, never before its time, and no number is used twice.
-- **The limit on jobs (10, 20).** Given how many jobs a volunteer has, a batch is never queued past the 5,000, and is refused as `journal_full` only if it would pass them. An attempt is never started with fewer jobs left than it has hours. Counting those jobs is only tested.
-- **Donations and fates (7).** A donation's covers are sound and one of its working parts is dead. A shipped machine's fate is due after 24, 72 or 96 bench hours, by its worst part. Once settled, it's reported as back exactly if a part was faulty, and its faults are named.
+- **The limit on jobs (10).** Given how many jobs a volunteer has, a batch is never queued past the 5,000, and is refused as `journal_full` only if it would pass them. An attempt is never started with fewer jobs left than it has hours. Counting those jobs is only tested.
+- **Donations and fates (8).** A donation's covers are sound and one of its working parts is dead. A shipped machine's fate is due after 24, 72 or 96 bench hours, by its worst part. Once settled, it's reported as back exactly if a part was faulty, and its faults are named.
 - **History (9).** No route or task edits a finished job, changes a shipment except to settle it, or changes or removes a model or an exercise.
 - **An attempt's hours (12).** It starts with its exercise's hours, and the hours charged for its finished and queued jobs never pass them. The `hours_left` that's shown is only tested.
-- **The lot (12, 13).** An attempt starts with no parts and its exercise's whole lot, and never holds a part from before it began. Taking a machine from the lot uses up the first of that model, whose parts have the listed faults and are otherwise sound. A refusal uses up nothing. That no other machine comes in is checked on every change.
-- **An exercise's secrets (13).** The five replies under Secrets don't depend on the faults in a lot, and nor do the reply to starting, or whether finishing is refused. That stays true after starting or finishing. A machine from the lot shows no more than a donation does, so long as it has a dead part and sound covers. That other exercises are refused is only tested.
-- **What's set aside (14).** Starting sets aside exactly the machines, parts, conditions, evidence and last runs that were there. Nothing that's done in the attempt changes them, and finishing brings back exactly those.
-- **Skipping (15, 16).** A skip takes just that job out of the queue, and changes nothing else in the workshop, such as its parts, evidence or tally. The jobs ahead are untouched. Those behind keep their numbers and order, and each starts as soon as the bench is free. A refused skip changes nothing. Which queued jobs may be skipped is only tested, and so is charging those behind as if it had never been queued.
-- **The order of results (18).** Of two results at one exercise, the one with the higher score ranks first, then the one with more machines that held up, then the one with fewer hours. Ties by name are only tested, and so is that the pages follow that ranking.
+- **The lot (5, 12).** An attempt starts with no parts and its exercise's whole lot, and never holds a part from before it began. Taking a machine from the lot uses up the first of that model, whose parts have the listed faults and are otherwise sound. A refusal uses up nothing. That no other machine comes in is checked on every change.
+- **An exercise's secrets (5).** The five replies under Secrets don't depend on the faults in a lot, and nor do the reply to starting, or whether finishing is refused. That stays true after starting or finishing. A machine from the lot shows no more than a donation does, so long as it has a dead part and sound covers. That other exercises are refused is only tested.
+- **What's set aside (13).** Starting sets aside exactly the machines, parts, conditions, evidence and last runs that were there. Nothing that's done in the attempt changes them, and finishing brings back exactly those.
+- **Skipping (7).** A skip takes just that job out of the queue, and changes nothing else in the workshop, such as its parts, evidence or tally. The jobs ahead are untouched. Those behind keep their numbers and order, and each starts as soon as the bench is free. A refused skip changes nothing. Which queued jobs may be skipped is only tested, and so is charging those behind as if it had never been queued.
+- **The order of results (14).** Of two results at one exercise, the one with the higher score ranks first, then the one with more machines that held up, then the one with fewer hours. Ties by name are only tested, and so is that the pages follow that ranking.
 
 Those proofs share three gaps:
 - Only Conditions and History are proved of what every route and task saves. They take the store library's word for what it does, and don't cover deleting a volunteer's rows. The rest are proved of the game's own steps, such as queueing a batch or skipping a job. That a request takes the right step and saves its outcome is checked or tested, as below.
@@ -153,7 +153,7 @@ Checked on every change, and not proved for every route:
 The compiler also keeps the functions that reach a condition or a fate out of the routes' modules (package.stet). There are two exceptions: syllabus.stet lists an exercise's faults for a lead, and bench.stet takes in machines, for which it draws a donation's faults.
 
 Only tested:
-- That a new password or a lead's removal takes access away at once and for good (17). Drawn sequences of logins, new passwords, removals and power failures try every session after each step, and simulations add races and disk faults. The searches for a request that breaks a rule note that they don't cover these two routes in full.
+- That a new password or a lead's removal takes access away at once and for good (15). Drawn sequences of logins, new passwords, removals and power failures try every session after each step, and simulations add races and disk faults. The searches for a request that breaks a rule note that they don't cover these two routes in full.
 - That a valid model or job is accepted, that a test is refused when a part that it needs is missing, and the hours of jobs that aren't tests. Whole games with generated models and exercises are compared with a plain version, in their suspects, clues, times, journal, reports, tally and results.
 - That skipping a queued job is refused just when one behind it couldn't be done, or an attempt's hours would be passed, and that the jobs behind are charged as if it had never been queued.
 - That dropping an explained failure doesn't change the clues that are shown later, or their order, so long as no more than 100 have to be kept (NOTES.md).
