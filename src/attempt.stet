@@ -21,7 +21,7 @@ pub fn Workshop.exercise(self) -> Name? { @attempt?.exercise }
 pub fn Workshop.hours_left(self) -> Int? {
   open = try @attempt
   used = @tally.bench_hours - open.hours_before
-  open.hours - used - @queue.bookings.sum(booking => booking.hours)
+  open.hours - used - @queue.hours()
 }
 
 // Whether just these are on the rack and the shelf. The numbering may have moved on.
@@ -32,14 +32,14 @@ spec fn Workshop.has_just(self, own: Belongings) -> Bool {
     and identical(@last_runs, own.last_runs)
 }
 
-// `was_tried` says whether the volunteer has ever started this exercise, and `so_far` is how many
-// jobs they have.
-pub fn Workshop.start_attempt(edit self, exercise: Exercise, was_tried: Bool, so_far: Int = 0) {
+// `was_tried` says whether the volunteer has ever started this exercise, and `job_count` is how
+// many jobs they have, finished or queued.
+pub fn Workshop.start_attempt(edit self, exercise: Exercise, was_tried: Bool, job_count: Int) {
   claim succeeds
     == (not was_tried
       and old @attempt is none
       and (old @queue).bookings.is_empty()
-      and so_far + exercise.hours <= max_jobs)
+      and job_count + exercise.hours <= max_jobs)
   claim if fails { identical(self, old self) }
   claim if succeeds { @layout.machines.is_empty() and @layout.parts.is_empty() }
   claim if succeeds {
@@ -52,7 +52,7 @@ pub fn Workshop.start_attempt(edit self, exercise: Exercise, was_tried: Bool, so
   if was_tried { fail AttemptRefusal.already_tried }
   if @attempt is not none { fail AttemptRefusal.in_attempt }
   if not @queue.bookings.is_empty() { fail AttemptRefusal.bench_busy }
-  if so_far > max_jobs - exercise.hours { fail AttemptRefusal.journal_full }
+  if job_count > max_jobs - exercise.hours { fail AttemptRefusal.journal_full }
   set_aside = Belongings {
     layout: replace(edit @layout, Layout()),
     stock: replace(edit @stock, Stock()),

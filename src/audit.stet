@@ -49,7 +49,10 @@ pub fn Replay.follow_attempt(edit self, before: State, saved: Workshop) -> Bool 
   if @workshop.attempt is none {
     name = saved.exercise() else return true
     exercise = before.exercises.get(name) else return false
-    @workshop.start_attempt(exercise, was_tried: false) catch _ { return false }
+
+    // A second try and too few jobs left each have a rule of their own, which doesn't take
+    // `start_attempt`'s word for it. So neither is refused here.
+    @workshop.start_attempt(exercise, was_tried: false, job_count: 0) catch _ { return false }
   }
 
   if saved.attempt is none {

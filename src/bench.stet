@@ -72,12 +72,12 @@ data Booked is Json { jobs: List<Booking> }
 fn book(caller: SignedIn<Text>, request: Request, new: NewJobs) -> Response {
   pace = passing_time.pace()
   database.write(request, caller, (state, tx) => {
-    so_far = access.count_jobs(state, access.writer_for(tx))
+    job_count = access.count_jobs(state, access.writer_for(tx))
     change_workshop(
       edit state,
       tx,
       pace,
-      workshop => book_reply(edit workshop, new.jobs, tx.now, pace.hour, so_far),
+      workshop => book_reply(edit workshop, new.jobs, tx.now, pace.hour, job_count),
     )
   })
 }
@@ -87,9 +87,9 @@ pub fn book_reply(
   jobs: [Job],
   now: Moment,
   hour: Duration,
-  so_far: Int,
+  job_count: Int,
 ) -> Response {
-  workshop.book(jobs, now, hour, so_far) catch why { fail refusals.booking_error(why) }
+  workshop.book(jobs, now, hour, job_count) catch why { fail refusals.booking_error(why) }
   Created(Booked { jobs: workshop.queue.bookings.last_items(jobs.size) }).respond()
 }
 
@@ -140,12 +140,12 @@ pub fn start_attempt(
 ) -> AttemptView {
   key: (Text, Text) = (tx.user_id, exercise.name)
   was_tried = state.scorecards.has(key)
-  so_far = access.count_jobs(state, access.writer_for(tx))
+  job_count = access.count_jobs(state, access.writer_for(tx))
   reply = change_workshop(
     edit state,
     tx,
     pace,
-    workshop => start_reply(edit workshop, exercise, was_tried, so_far),
+    workshop => start_reply(edit workshop, exercise, was_tried, job_count),
   )
   state.scorecards.insert(key, Private(tx.user_id, Scorecard { name: volunteer }))
   reply
@@ -155,9 +155,12 @@ pub fn start_reply(
   edit workshop: Workshop,
   exercise: Exercise,
   was_tried: Bool,
-  so_far: Int,
+  job_count: Int,
 ) -> AttemptView {
-  workshop.start_attempt(exercise, was_tried, so_far) catch why { fail refusals.attempt_error(why) }
+  workshop.start_attempt(exercise, was_tried, job_count) catch why {
+    fail refusals.attempt_error(why)
+  }
+
   views.attempt(workshop) else panic("an attempt has just begun")
 }
 

@@ -20,7 +20,12 @@ fn state_with_four_jobs() -> State {
   var state = State {}
   change_workshop(edit state, after(0h), usual, workshop => {
     _ = workshop.receive(kettle(), faults([whistle]))
-    workshop.book([remove(hood), bin(hood), run(1), run(1)], Moment.epoch(), usual.hour)
+    workshop.book(
+      [remove(hood), bin(hood), run(1), run(1)],
+      Moment.epoch(),
+      usual.hour,
+      job_count: 0,
+    )
   })
 
   state
@@ -193,8 +198,9 @@ fn Match.book(edit self, jobs: [Job]) {
   is_over = @hours_left() is some(left) and ends - (@queue.last()?.ends else @now) > left
   if is_over { @over_budget += 1 }
   is_allowed = added.size == jobs.size and @queue.size + jobs.size <= 100 and not is_over
+  job_count = @journal.size + @queue.size
   expect is_allowed == @request((workshop, now) => {
-    workshop.book(jobs, now, usual.hour) catch _ { return false }
+    workshop.book(jobs, now, usual.hour, job_count) catch _ { return false }
     true
   })
 

@@ -1,14 +1,9 @@
-// The jobs that are waiting for a bench, which does one at a time.
+// The jobs that are waiting for a bench, which does one at a time. The limits on a batch are in
+// workshop/booking.stet.
 import json { Json }
 import server/store
-import ./evidence { Serial }
 import ./job { Job }
 import ./layout { Layout, Refusal }
-
-pub const max_queued = 100
-
-// How many jobs a volunteer may have in all, finished or queued.
-pub const max_jobs = 5_000
 
 pub data Booking is Json { number: Int, job: Job, hours: Int, finishes_at: Moment }
 
@@ -30,19 +25,12 @@ pub Queue is store.Row
 
 pub fn Queue.new() -> Queue { Queue {} }
 
-// `at` is the job's position among those that were to be added.
-pub type NotBooked =
-  | refused(at: Size, why: Refusal)
-  | queue_full
-  | too_many_clues
-  | journal_full
-  | over_budget
-
 spec fn Booking.follows(self, ahead: Booking?, now: Moment, hour: Duration) -> Bool {
   @job.may_take(@hours) and @finishes_at == max(now, ahead?.finishes_at else now) + hour * @hours
 }
 
-fn layout_after(layout: Layout, bookings: [Booking]) -> Layout {
+// Returns the layout as it will be once these jobs are done.
+pub fn layout_after(layout: Layout, bookings: [Booking]) -> Layout {
   claim if bookings.is_empty() { identical(result, layout) }
 
   var planned = copy layout
@@ -53,37 +41,8 @@ fn layout_after(layout: Layout, bookings: [Booking]) -> Layout {
   planned
 }
 
-// Whether these jobs have any test but a probe of one part alone, each judged in its turn.
-pub fn Queue.would_test_widely(self, layout: Layout, jobs: [Job]) -> Bool {
-  claim if jobs.any(job => job is :run(_)) { result }
-  claim if result { jobs.any(job => job is :run(_) | :probe(_)) }
-  claim if @bookings.is_empty() and jobs.all(job => job is :probe(_)) {
-    result == jobs.any(job => job is :probe(probe) and not probe.is_alone(layout))
-  }
-
-  var planned = layout_after(layout, @bookings), stuck = Set<Serial>()
-  for at, job in jobs {
-    invariant if @bookings.is_empty() and jobs.all(each => each is :probe(_)) {
-      identical(planned, layout)
-        and stuck.is_empty()
-        and jobs[..at].all(each => each is :probe(probe) and probe.is_alone(layout))
-    }
-
-    match job {
-      :run(_) => return true
-      :probe(probe) => if not probe.is_alone(planned) and not stuck.has(probe.part) { return true }
-      else => _ = job.carry_out(edit planned) catch _ {
-        // If a part can't be taken out to be probed, the volunteer should be told that instead.
-        if job is :remove(one) { stuck.add(one.part) }
-        if job is :swap(both) { stuck.extend([both.part, both.other]) }
-      }
-    }
-  }
-
-  false
-}
-
-data Blocked { at: Size, why: Refusal }
+// `at` is the position of the first job that couldn't be done in its turn.
+pub data Blocked { at: Size, why: Refusal }
 
 // Works out the hours and times of jobs that are to go behind `ahead`. Each is tried on the layout
 // as it will be when its turn comes, so one that's accepted can't fail later.
@@ -123,51 +82,31 @@ fn schedule(
   added
 }
 
-// Adds all of the jobs or none. `hour` is how long a bench hour takes, and `so_far` is how many
-// jobs the volunteer has, finished or queued. Only an attempt has `hours_left`.
-pub fn Queue.book(
-  edit self,
-  layout: Layout,
+// Whether this is `earlier` with just these jobs behind it. Each has all of its hours, from now or
+// from when the one before it finishes.
+pub spec fn Queue.has_added(
+  self,
+  earlier: Queue,
   jobs: [Job],
   now: Moment,
   hour: Duration,
-  so_far: Int = 0,
-  hours_left: Int? = none,
-) {
+) -> Bool {
+  earlier.bookings.is_prefix_of(@bookings)
+    and @bookings.size == earlier.bookings.size + jobs.size
+    and (every at, job in jobs { @bookings[earlier.bookings.size + at].job == job })
+    and every at in earlier.bookings.size..@bookings.size {
+      @bookings[at].follows(@bookings.get(at - 1), now, hour)
+    }
+}
+
+// Adds all of the jobs or none. `hour` is how long a bench hour takes.
+pub fn Queue.book(edit self, layout: Layout, jobs: [Job], now: Moment, hour: Duration) {
   require hour >= 0s
   claim if fails { identical(self, old self) }
-  claim if succeeds {
-    (old @bookings).is_prefix_of(@bookings)
-      and @bookings.size == old @bookings.size + jobs.size
-      and every at, job in jobs { @bookings[old @bookings.size + at].job == job }
-  }
+  claim if succeeds { @has_added(old self, jobs, now, hour) }
 
-  claim if succeeds { so_far + jobs.size <= max_jobs }
-  claim if fails NotBooked.journal_full { so_far + jobs.size > max_jobs }
-
-  claim if succeeds and hours_left is some(left) {
-    @bookings.sum(booking => booking.hours) <= (old @bookings).sum(booking => booking.hours) + left
-  }
-
-  claim if fails NotBooked.over_budget { hours_left is not none }
-
-  // Each job has all of its hours, from now or from when the one before it finishes.
-  claim every at in old @bookings.size..@bookings.size {
-    @bookings[at].follows(@bookings.get(at - 1), now, hour)
-  }
-
-  if @bookings.size + jobs.size > max_queued { fail NotBooked.queue_full }
   numbers = List.filled_by(jobs.size, at => @last_number + at + 1)
-  added = schedule(layout, @bookings, jobs, numbers, now, hour) catch blocked {
-    fail NotBooked.refused(blocked.at, blocked.why)
-  }
-
-  // These come last, since any other refusal is given in their place.
-  if so_far + jobs.size > max_jobs { fail NotBooked.journal_full }
-  if hours_left is some(left) and added.sum(booking => booking.hours) > left {
-    fail NotBooked.over_budget
-  }
-
+  added = schedule(layout, @bookings, jobs, numbers, now, hour)
   @last_number += added.size
   @bookings.append(added)
 }
@@ -229,6 +168,8 @@ pub fn Queue.skip(
   @bookings.truncate(gap)
   @bookings.append(moved)
 }
+
+pub fn Queue.hours(self) -> Int { @bookings.sum(booking => booking.hours) }
 
 pub fn Queue.next_finish(self) -> Moment? { @bookings.first()?.finishes_at }
 

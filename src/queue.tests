@@ -24,10 +24,11 @@ test "idle hours aren't saved up" {
 
 test "if one job couldn't be done in its turn, none is added" {
   var queue = Queue()
-  expect queue.book(kettles(1), [run(1), scrap(1), run(1)], noon, 1h) fails :refused(
-    2,
-    :no_such_machine(1),
-  )
+  expect queue.book(kettles(1), [run(1), scrap(1), run(1)], noon, 1h) fails Blocked {
+    at: 2,
+    why: :no_such_machine(1),
+  }
+
   expect queue.bookings == []
 }
 
@@ -35,24 +36,14 @@ test "canceling a job cancels those behind it, and their numbers aren't used aga
   var queue = Queue()
   queue.book(kettles(1), [run(1), remove(hood), remove(dew_pump)], noon, 1h)
   expect queue.cancel_from(2) and not queue.cancel_from(3)
-  expect queue.book(kettles(1), [remove(dew_pump)], noon, 1h) fails :refused(0, :covered_by(1))
+  expect queue.book(kettles(1), [remove(dew_pump)], noon, 1h) fails Blocked {
+    at: 0,
+    why: :covered_by(1),
+  }
+
   queue.book(kettles(1), [run(1)], noon, 1h)
   expect queue.bookings.map(booking => booking.number) == [1, 4]
   expect queue.hours_from_noon() == [1h, 2h]
-}
-
-test "a queue holds 100 jobs" {
-  var queue = Queue()
-  queue.book(kettles(1), List.filled(100, run(1)), noon, 1h)
-  expect queue.book(kettles(1), [run(1)], noon, 1h) fails :queue_full
-}
-
-test "a batch that would pass a volunteer's 5,000 jobs is refused whole" {
-  var queue = Queue()
-  expect queue.book(kettles(1), [run(1), run(1)], noon, 1h, so_far: 4_999) fails :journal_full
-  expect queue.book(kettles(1), [run(1)], noon, 1h, so_far: each(5_000, 6_000)) fails :journal_full
-  expect queue.bookings == [] and queue.last_number == 0
-  queue.book(kettles(1), [run(1), run(1)], noon, 1h, so_far: 4_998)
 }
 
 fn queue_of(jobs: [Job]) -> Queue {

@@ -1,8 +1,8 @@
 // The replies for whatever a workshop won't do.
 import error
 import ./layout { Refusal, max_parts_in_workshop, rack_size }
-import ./queue { NotBooked, NotSkipped, max_jobs, max_queued }
-import ./workshop { AttemptRefusal }
+import ./queue { NotSkipped }
+import ./workshop { AttemptRefusal, NotBooked, max_jobs, max_queued }
 
 pub fn to_error(refusal: Refusal) -> error.Error {
   match refusal {
@@ -30,12 +30,12 @@ pub fn to_error(refusal: Refusal) -> error.Error {
 
 pub fn booking_error(failure: NotBooked) -> error.Error {
   match failure {
-    :refused(at, why) => error.with_field(to_error(why), "jobs[{at}]")
-    :queue_full => error.conflict("the queue holds {max_queued} jobs", code: "queue_full")
     :too_many_clues => error.conflict(
       "probe a part on the shelf, or bin or ship some suspect parts before more tests",
       code: "too_many_clues",
     )
+    :queue_full => error.conflict("the queue holds {max_queued} jobs", code: "queue_full")
+    :refused(at, why) => error.with_field(to_error(why), "jobs[{at}]")
     :journal_full => error.conflict(
       "a volunteer may have {max_jobs} jobs in all, finished or queued",
       code: "journal_full",

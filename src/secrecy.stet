@@ -62,12 +62,12 @@ pub fn booking_shows_no_condition(
   jobs: [Job],
   now: Moment,
   hour: Duration,
-  so_far: Int,
+  job_count: Int,
 ) -> ProofOnly<Bool> fails nothing {
   claim result
 
-  first = outcome(() => bench.book_reply(edit one, jobs, now, hour, so_far))
-  second = outcome(() => bench.book_reply(edit other, jobs, now, hour, so_far))
+  first = outcome(() => bench.book_reply(edit one, jobs, now, hour, job_count))
+  second = outcome(() => bench.book_reply(edit other, jobs, now, hour, job_count))
   proof_only(
     if look_alike(old one, old other) { identical(first, second) and look_alike(one, other) }
   )
@@ -112,12 +112,12 @@ pub fn starting_shows_no_condition(
   exercise: Exercise,
   twin: Exercise,
   was_tried: Bool,
-  so_far: Int,
+  job_count: Int,
 ) -> ProofOnly<Bool> fails nothing {
   claim result
 
-  first = outcome(() => bench.start_reply(edit one, exercise, was_tried, so_far))
-  second = outcome(() => bench.start_reply(edit other, twin, was_tried, so_far))
+  first = outcome(() => bench.start_reply(edit one, exercise, was_tried, job_count))
+  second = outcome(() => bench.start_reply(edit other, twin, was_tried, job_count))
   proof_only(
     if look_alike(old one, old other)
         and (exercise.name, exercise.hours) == (twin.name, twin.hours)

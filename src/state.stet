@@ -7,10 +7,9 @@ import ./audit { Replay }
 import ./exercise { Exercise }
 import ./layout { Tag }
 import ./model { Model }
-import ./queue { max_jobs }
 import ./scorecard { Rank, Scorecard }
 import ./shipment { Shipment }
-import ./workshop { Entry, Workshop }
+import ./workshop { Entry, Workshop, max_jobs }
 
 // The role of a lead technician. Volunteers have role 0.
 pub const lead_role = 1

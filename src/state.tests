@@ -101,8 +101,11 @@ fn visit(edit state: State, hours: Int, change: fn(edit Workshop)) {
   change_workshop(edit state, at_hour(hours), Pace { hour: 1h }, change)
 }
 
+// This doesn't count the jobs, so that only the rule can stop one past the limit.
 fn book(edit workshop: Workshop, jobs: [Job], hours: Int) {
-  workshop.book(jobs, Moment.epoch() + 1h * hours, 1h) catch _ { panic("the jobs can be done") }
+  workshop.book(jobs, Moment.epoch() + 1h * hours, 1h, job_count: 0) catch _ {
+    panic("the jobs can be done")
+  }
 }
 
 fn take_kettle(edit workshop: Workshop, dead: Int) {
@@ -511,7 +514,9 @@ test "an attempt can be started just if each of its hours could be spent" (
   // A route that didn't count the jobs would be stopped.
   expect broken_from(before, 9, state => {
     visit(edit state, 9, workshop => {
-      workshop.start_attempt(exercise, was_tried: false) catch _ { panic("the bench is free") }
+      workshop.start_attempt(exercise, was_tried: false, job_count: 0) catch _ {
+        panic("the bench is free")
+      }
     })
 
     put_scorecard(edit state, "lamps", Scorecard { name: "ann" })

@@ -1,5 +1,5 @@
 // One volunteer's workshop: where the parts are, what state they're in, and the work on the bench.
-part attempt
+part attempt, workshop/booking
 
 import json { Json }
 import server/store
@@ -10,12 +10,9 @@ import ./exercise { Budget, Exercise, Lot }
 import ./job { Job, Sign, are_probed_with, are_signs_of, probed_parts }
 import ./layout { Layout, Refusal, Tag }
 import ./model { Model, Name, Symptom }
-import ./queue { Booking, NotBooked, Queue, max_jobs }
+import ./queue { Booking, Queue, layout_after }
 import ./shipment { Shipment, ShippedPart }
 import ./stock { Stock }
-
-// With this many clues that no known fault explains, a workshop takes no test of several parts.
-pub const max_clues = 1_000
 
 // What was seen when a machine was switched on.
 pub data Seen is Json { load: Load, symptoms: List<Symptom> }
@@ -321,40 +318,6 @@ fn watch(edit stock: Stock, load: Load, signs: [Sign]) -> Seen {
   }
 
   Seen { load, symptoms }
-}
-
-pub fn Workshop.book(edit self, jobs: [Job], now: Moment, hour: Duration, so_far: Int = 0) {
-  // Only wide tests are refused over clues. A failure that a known fault explains isn't counted.
-  spec known = (old @stock).evidence
-  claim (fails NotBooked.too_many_clues)
-    == (known.clues.keys().count(clue => not known.explains(clue)) >= max_clues
-      and (old @queue).would_test_widely(old @layout, jobs))
-
-  // However many clues there are, they never stop an idle bench from testing parts one at a time.
-  claim if (old @queue).bookings.is_empty()
-      and (every job in jobs {
-        job is :probe(probe) and probed_parts(old @layout, probe.part) returns [_]
-      }) {
-    never (fails NotBooked.too_many_clues)
-  }
-
-  if @stock.evidence.count_unexplained() >= max_clues and @queue.would_test_widely(@layout, jobs) {
-    fail NotBooked.too_many_clues
-  }
-
-  @queue.book(@layout, jobs, now, hour, so_far, @hours_left())
-}
-
-pub fn Workshop.cancel_from(edit self, number: Int) -> Bool { @queue.cancel_from(number) }
-
-pub fn Workshop.skip(edit self, number: Int, now: Moment, hour: Duration) {
-  // Nothing but the queue changes, and the job is no longer there to be done or charged.
-  claim identical(self, Workshop { ..old self, queue: @queue })
-  claim if succeeds {
-    every booking in @queue.bookings { booking.number != number }
-  }
-
-  @queue.skip(@layout, number, now, hour, @hours_left())
 }
 
 pub data Reading { parts: List<Serial>, passed: Bool }

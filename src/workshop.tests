@@ -2,7 +2,6 @@ import random
 import ./exercise { Fault, Plan, PlannedMachine }
 import ./generated_games { draw_conditions, draw_design, draw_jobs }
 import ./plain_game
-import ./queue { max_queued }
 import ./views
 import ./model { Design, PartDesign }
 import ./samples {
@@ -45,9 +44,13 @@ test "a machine with no symptoms has its dead part where it doesn't show" {
   }
 }
 
+fn Workshop.book_at_noon(edit self, jobs: [Job], job_count: Int = 0) {
+  @book(jobs, noon, 1h, job_count)
+}
+
 // Books some jobs and waits for them all.
 fn Workshop.work(edit self, jobs: [Job]) -> List<Finished> {
-  @book(jobs, noon, 1h)
+  @book_at_noon(jobs)
   var done = List<Finished>()
   while @finish_job(noon + 10_000h, 1h) is some(finished) { done.push(finished) }
   done
@@ -56,7 +59,7 @@ fn Workshop.work(edit self, jobs: [Job]) -> List<Finished> {
 test "a test tells nothing until its hours have passed" {
   var workshop = workshop_with([faults([mood_lamp])])
   before = workshop.suspects(1)
-  workshop.book([run(1, :soak)], noon, 1h)
+  workshop.book_at_noon([run(1, :soak)])
   expect workshop.finish_job(noon + 6h - 1ms, 1h) is none and workshop.suspects(1) == before
   expect workshop.finish_job(noon + 6h, 1h)?.entry.symptoms == some(["The lamp stays dark."])
   expect workshop.suspects(1).map(suspect => suspect.serial) == [mood_lamp, sigh_valve]
@@ -187,6 +190,20 @@ test "explained failures of any kind neither stop the tests nor pile up" {
   expect workshop.stock.evidence.telling_clues().map(clue => clue.parts) == [[1], [41]]
 }
 
+test "a queue holds 100 jobs" {
+  var workshop = workshop_with([faults([mood_lamp])])
+  workshop.book_at_noon(List.filled(100, run(1)))
+  expect workshop.book_at_noon([run(1)]) fails :queue_full
+}
+
+test "a batch that would pass a volunteer's 5,000 jobs is refused whole" {
+  var workshop = workshop_with([faults([mood_lamp])])
+  expect workshop.book_at_noon([run(1), run(1)], job_count: 4_999) fails :journal_full
+  expect workshop.book_at_noon([run(1)], job_count: each(5_000, 6_000)) fails :journal_full
+  expect workshop.queue.bookings == [] and workshop.queue.last_number == 0
+  workshop.book_at_noon([run(1), run(1)], job_count: 4_998)
+}
+
 test "a workshop with 1,000 clues takes no run until some are gone" {
   var workshop = workshop_with(List.filled(2, faults([spark_cell])))
   for n in 0..1_000 {
@@ -195,7 +212,7 @@ test "a workshop with 1,000 clues takes no run until some are gone" {
     _ = workshop.stock.passes(:quick, [spark_cell] + others + [14 + n / 200])
   }
 
-  expect workshop.book([run(2)], noon, 1h) fails :too_many_clues
+  expect workshop.book_at_noon([run(2)]) fails :too_many_clues
   expect workshop.work([remove(spark_cell), bin(spark_cell)]).size == 2
   expect workshop.work([run(2)]).size == 1
 }
@@ -214,34 +231,34 @@ fn chains_with_clues(count: Int) -> Workshop {
 test "the 1,000th unexplained clue stops tests of several parts, and no other job" {
   expect chains_with_clues(999).work([run(1)]).size == 1
   var workshop = chains_with_clues(1_000)
-  expect workshop.book([each(run(1), probe(2))], noon, 1h) fails :too_many_clues
+  expect workshop.book_at_noon([each(run(1), probe(2))]) fails :too_many_clues
   expect workshop.work([each(scrap(2), probe(1), probe(1, :soak))]).size == 1
 }
 
 test "at 1,000 clues, a batch that only probes parts alone gets its usual refusal" {
   var workshop = chains_with_clues(1_000)
-  expect workshop.book([probe(1)], noon, 1h, so_far: 5_000) fails :journal_full
-  expect workshop.book(List.filled(101, probe(1)), noon, 1h) fails :queue_full
-  expect workshop.book([bin(3), remove(2), probe(2)], noon, 1h) fails :refused(0, :in_machine(3))
+  expect workshop.book_at_noon([probe(1)], job_count: 5_000) fails :journal_full
+  expect workshop.book_at_noon(List.filled(101, probe(1))) fails :queue_full
+  expect workshop.book_at_noon([bin(3), remove(2), probe(2)]) fails :refused(0, :in_machine(3))
 
-  expect workshop.book(List.filled(101, probe(1)) + [probe(2)], noon, 1h) fails :too_many_clues
-  expect workshop.book([bin(3), probe(2)], noon, 1h) fails :too_many_clues
-  expect workshop.book([probe(99)], noon, 1h) fails :too_many_clues
+  expect workshop.book_at_noon(List.filled(101, probe(1)) + [probe(2)]) fails :too_many_clues
+  expect workshop.book_at_noon([bin(3), probe(2)]) fails :too_many_clues
+  expect workshop.book_at_noon([probe(99)]) fails :too_many_clues
 }
 
 test "at 1,000 clues, a volunteer is told why a part can't be taken out to be probed" {
   var workshop = chains_with_clues(1_000)
   for _ in 0..2 { _ = workshop.receive(kettle(), faults([whistle])) }
   pump = 80 + dew_pump
-  workshop.book([scrap(4)], noon, 1h)
+  workshop.book_at_noon([scrap(4)])
   shelving = each(remove(pump), trade(pump, pump + next_kettle), trade(pump + next_kettle, pump))
-  expect workshop.book([shelving, probe(pump)], noon, 1h) fails :refused(0, :covered_by(81))
-  workshop.book([remove(81), shelving, probe(pump)], noon, 1h)
+  expect workshop.book_at_noon([shelving, probe(pump)]) fails :refused(0, :covered_by(81))
+  workshop.book_at_noon([remove(81), shelving, probe(pump)])
 }
 
 test "at 1,000 clues, a removal can be skipped though it widens the probe behind it" {
   var workshop = chains_with_clues(1_000)
-  workshop.book([remove(2), probe(2)], noon, 1h)
+  workshop.book_at_noon([remove(2), probe(2)])
   workshop.skip(1, noon, 1h)
   expect workshop.finish_job(noon + 1h, 1h)?.entry.reading
     == Reading { parts: [1, 2], passed: false }
@@ -249,13 +266,13 @@ test "at 1,000 clues, a removal can be skipped though it widens the probe behind
 
 test "any other refusal is given in place of a full journal" {
   var workshop = chains_with_clues(1_000)
-  expect workshop.book([run(1)], noon, 1h, so_far: 5_000) fails :too_many_clues
-  expect workshop.book(List.filled(101, trade(2, 42)), noon, 1h, so_far: 5_000) fails :queue_full
-  expect workshop.book([scrap(1), scrap(1)], noon, 1h, so_far: 5_000) fails :refused(
+  expect workshop.book_at_noon([run(1)], job_count: 5_000) fails :too_many_clues
+  expect workshop.book_at_noon(List.filled(101, trade(2, 42)), job_count: 5_000) fails :queue_full
+  expect workshop.book_at_noon([scrap(1), scrap(1)], job_count: 5_000) fails :refused(
     1,
     :no_such_machine(1),
   )
-  expect workshop.book([scrap(1)], noon, 1h, so_far: 5_000) fails :journal_full
+  expect workshop.book_at_noon([scrap(1)], job_count: 5_000) fails :journal_full
 }
 
 test "a soak of a part that's known to be dead is shown, but isn't the 1,000th clue" {
@@ -275,7 +292,7 @@ test "a workshop that was saved with too many explained failures can test again"
 }
 
 fn Workshop.try_booking(edit self, jobs: [Job]) -> NotBooked? {
-  @book(jobs, noon, 1h) catch why { return why }
+  @book_at_noon(jobs) catch why { return why }
   none
 }
 
@@ -328,10 +345,10 @@ test "what's set aside is absent during an attempt, and comes back as it was" {
   _ = workshop.work([remove(hood), probe(dew_pump, :soak), run(2, :soak)])
   before = views.whole(workshop)
 
-  workshop.start_attempt(lamps(), was_tried: false)
+  workshop.start_attempt(lamps(), was_tried: false, job_count: 0)
   expect views.whole(workshop).machines == [] and views.whole(workshop).shelf.parts == []
-  expect workshop.book([run(1)], noon, 1h) fails :refused(0, :no_such_machine(1))
-  expect workshop.book([bin(hood)], noon, 1h) fails :refused(0, :no_such_part(hood))
+  expect workshop.book_at_noon([run(1)]) fails :refused(0, :no_such_machine(1))
+  expect workshop.book_at_noon([bin(hood)]) fails :refused(0, :no_such_part(hood))
 
   expect workshop.finish_attempt() == "lamps"
   expect views.whole(workshop) == before
@@ -339,19 +356,19 @@ test "what's set aside is absent during an attempt, and comes back as it was" {
 
 test "starting and finishing are refused by the first reason that applies" {
   var workshop = workshop_with([faults([mood_lamp])])
-  workshop.book([run(1)], noon, 1h)
-  expect workshop.start_attempt(lamps(), was_tried: true) fails :already_tried
-  expect workshop.start_attempt(lamps(), was_tried: false) fails :bench_busy
+  workshop.book_at_noon([run(1)])
+  expect workshop.start_attempt(lamps(), was_tried: true, job_count: 0) fails :already_tried
+  expect workshop.start_attempt(lamps(), was_tried: false, job_count: 0) fails :bench_busy
   expect workshop.finish_attempt() fails :no_attempt
 
   expect workshop.cancel_from(1)
-  workshop.start_attempt(lamps(), was_tried: false)
-  expect workshop.start_attempt(lamps(), was_tried: true) fails :already_tried
-  expect workshop.start_attempt(lamps(), was_tried: false) fails :in_attempt
+  workshop.start_attempt(lamps(), was_tried: false, job_count: 0)
+  expect workshop.start_attempt(lamps(), was_tried: true, job_count: 0) fails :already_tried
+  expect workshop.start_attempt(lamps(), was_tried: false, job_count: 0) fails :in_attempt
 }
 
 fn Workshop.take_all_lamps(edit self) {
-  @start_attempt(lamps(), was_tried: false)
+  @start_attempt(lamps(), was_tried: false, job_count: 0)
   for _ in 0..3 { _ = @receive_from_lot(kettle()) }
 }
 
@@ -373,6 +390,7 @@ fn attempt_at(count: Int, model: Model) -> Workshop {
   workshop.start_attempt(
     Exercise(Plan { name: "many", hours: 1_000, lot }, [model]),
     was_tried: false,
+    job_count: 0,
   )
   workshop
 }
@@ -427,12 +445,12 @@ test "an attempt's finished and queued jobs share its hours, and earlier ones do
   _ = workshop.work([run(1, :soak), run(1, :soak)])
   workshop.take_all_lamps()
   _ = workshop.work([run(2, :soak)])
-  expect workshop.book(List.filled(5, run(2)), noon, 1h) fails :over_budget
+  expect workshop.book_at_noon(List.filled(5, run(2))) fails :over_budget
   expect workshop.hours_left() == 4
 
-  workshop.book([run(2), run(2), run(2), remove(10)], noon, 1h)
-  expect workshop.book([run(2)], noon, 1h) fails :over_budget
-  workshop.book([bin(10)], noon, 1h)
+  workshop.book_at_noon([run(2), run(2), run(2), remove(10)])
+  expect workshop.book_at_noon([run(2)]) fails :over_budget
+  workshop.book_at_noon([bin(10)])
   expect workshop.hours_left() == 0
   expect workshop.finish_attempt() fails :bench_busy
 
@@ -445,15 +463,15 @@ test "any other refusal is given in place of too few hours" {
   var workshop = Workshop()
   workshop.take_all_lamps()
   soaks = List.filled(2, run(1, :soak))
-  expect workshop.book(soaks + [run(9)], noon, 1h) fails :refused(2, :no_such_machine(9))
-  expect workshop.book(List.filled(101, run(1)), noon, 1h) fails :queue_full
-  expect workshop.book(soaks, noon, 1h, so_far: 4_999) fails :journal_full
+  expect workshop.book_at_noon(soaks + [run(9)]) fails :refused(2, :no_such_machine(9))
+  expect workshop.book_at_noon(List.filled(101, run(1))) fails :queue_full
+  expect workshop.book_at_noon(soaks, job_count: 4_999) fails :journal_full
 }
 
 test "a skip that makes a swap longer may use an attempt's last hour, but no more" {
   var workshop = Workshop()
   workshop.take_all_lamps()
-  workshop.book([remove(4), trade(4, 13), run(3, :soak), run(3)], noon, 1h)
+  workshop.book_at_noon([remove(4), trade(4, 13), run(3, :soak), run(3)])
   before = workshop.queue
   expect workshop.hours_left() == 0
   expect workshop.skip(1, noon, 1h) fails :over_budget
@@ -468,7 +486,7 @@ test "a skip that makes a swap longer may use an attempt's last hour, but no mor
 test "a skip is refused as needed later ahead of too few hours" {
   var workshop = Workshop()
   workshop.take_all_lamps()
-  workshop.book([remove(4), trade(4, 13), run(3, :soak), run(3), bin(13)], noon, 1h)
+  workshop.book_at_noon([remove(4), trade(4, 13), run(3, :soak), run(3), bin(13)])
   expect workshop.skip(1, noon, 1h) fails :needed_by(5)
 }
 
@@ -650,7 +668,7 @@ test "matches a plain version of the game" (
   var expected = List<(Bool, Plain)>()
   for move in script {
     is_booked = {
-      workshop.book([move.job()], noon, 1h)
+      workshop.book_at_noon([move.job()])
       true
     } catch _ {
       false
