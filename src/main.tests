@@ -14,22 +14,15 @@ import ./scorecard { ResultView }
 import ./views
 import ./workshop { Entry }
 import ./evidence { Condition }
+import ./scenes/helpers {
+  add_model, begin, book, change_password, conflict, core, design_of, doorbell, fast_pace,
+  finish_attempt, is_wrong_password, join_lamps, join_with_finished_jobs, join_with_kettles,
+  lead_settings, lid, log_in, ranking, read_pages, remove_lead, restart_for, set_lamps, sign_up,
+  skip, standing, start_exercise, take_kettle, try_login, with_samples, with_server,
+}
 import ./samples {
   ember_coil, faults, mood_lamp, next_kettle, sigh_valve, spark_cell, whistle, bin, dew_pump, fit,
   hood, kettle_json, lamps_plan, loom_design, probe, remove, run, scrap, send, trade,
-}
-
-const lead_settings: List<Text> = ["LEAD_NAME=lead", "LEAD_PASSWORD=lead password"]
-
-fn with_server(scenario: fn()) { scenarios.run(main, settings: lead_settings, scenario) }
-
-fn sign_up(name: Str) -> TestClient {
-  as_user(name).with_login(anonymous().post("/join", "name={name}&password={name}+password", :form))
-}
-
-fn log_in(name: Str) -> TestClient {
-  as_user(name)
-    .with_login(anonymous().post("/login", "name={name}&password={name}+password", :form))
 }
 
 test "only a lead technician describes a model, and its name stays taken" with scenarios {
@@ -41,7 +34,7 @@ test "only a lead technician describes a model, and its name stays taken" with s
 
     kill()
     start([])
-    expect lead.post("/models", kettle_json()).status() == 409
+    expect conflict(lead.post("/models", kettle_json())) == "taken"
   })
 }
 
@@ -52,13 +45,6 @@ test "a bad design is refused with the part that's at fault" with scenarios {
     expect reply.status() == 400
     expect reply.text_at("error") == "under_itself" and reply.text_at("field") == "parts[1]"
   })
-}
-
-const lid = `{"name":"lid","is_cover":true}`
-const core = `{"name":"core","under":["lid"],"symptom":"Silent."}`
-
-fn design_of(name: Str, parts: [Str]) -> Text {
-  `{"name":"` + name + `","parts":[` + parts.join(",") + "]}"
 }
 
 test "a new model needs two working parts" with scenarios {
@@ -73,22 +59,23 @@ test "a new model needs two working parts" with scenarios {
 
 test "any other refusal is given in place of too few parts" with scenarios {
   set_time_limit(2m)
-  with_kettles(() => {
+  with_server(() => {
     lead = log_in("lead")
+    add_model(lead, kettle_json())
     expect lead.post("/models", design_of("box", [lid])).text_at("error") == "no_symptom"
     expect lead.post("/models", design_of("box", [core])).text_at("error") == "unknown_name"
-    expect lead.post("/models", design_of("fog-kettle", [lid, core])).text_at("error") == "taken"
+    expect conflict(lead.post("/models", design_of("fog-kettle", [lid, core]))) == "taken"
 
     for number in 1..1_000 {
       if number == 999 {
         expect lead.post("/models", design_of("box", [lid, core])).status() == 400
       }
 
-      expect lead.post("/models", doorbell.replace("doorbell", "{number}")).status() == 201
+      add_model(lead, doorbell.replace("doorbell", "{number}"))
     }
 
     reply = lead.post("/models", design_of("box", [lid, core]))
-    expect reply.status() == 409 and reply.contains("The catalog is full.")
+    expect conflict(reply) == "conflict" and reply.contains("The catalog is full.")
   })
 }
 
@@ -140,7 +127,7 @@ test "a model that was saved with one working part is still listed, and can be d
 
 test "a volunteer reads the catalog" with scenarios {
   with_server(() => {
-    expect log_in("lead").post("/models", kettle_json()).status() == 201
+    add_model(log_in("lead"), kettle_json())
     ann = sign_up("ann")
     expect ann.get("/models").json_at("models") == `["fog-kettle"]`
     expect ann.get("/models/fog-kettle").json_at("parts.5.under") == `["hood","drip-shield"]`
@@ -148,18 +135,8 @@ test "a volunteer reads the catalog" with scenarios {
   })
 }
 
-// Runs a server whose catalog has the fog kettle.
-fn with_kettles(scenario: fn()) {
-  with_server(() => {
-    expect log_in("lead").post("/models", kettle_json()).status() == 201
-    scenario()
-  })
-}
-
-fn take_kettle(client: TestClient) -> Reply { client.post("/machines", `{"model":"fog-kettle"}`) }
-
 test "a donated machine is shown only to its volunteer, and outlasts a crash" with scenarios {
-  with_kettles(() => {
+  with_samples(() => {
     (ann, bo) = (sign_up("ann"), sign_up("bo"))
     expect ann.post("/machines", `{"model":"toaster"}`).status() == 400
     donated = take_kettle(ann)
@@ -177,28 +154,16 @@ test "a donated machine is shown only to its volunteer, and outlasts a crash" wi
 }
 
 test "requests at the same time can't overfill the rack" with scenarios {
-  with_kettles(() => {
-    ann = sign_up("ann")
-    for _ in 0..3 { expect take_kettle(ann).status() == 201 }
+  with_samples(() => {
+    ann = join_with_kettles("ann", 3)
     statuses = simulate(only: [], () => tasks.map_index(3, _ => take_kettle(ann).status()))
     expect statuses.sorted() == [201, 409, 409]
   })
 }
 
-fn book(client: TestClient, jobs: List<Job>) -> Reply {
-  client.post("/jobs", json.object().put("jobs", jobs).finish())
-}
-
-fn with_ann_and_kettle(scenario: fn(TestClient)) {
-  with_kettles(() => {
-    ann = sign_up("ann")
-    expect take_kettle(ann).status() == 201
-    scenario(ann)
-  })
-}
-
 test "jobs finish between visits, even across a restart" with scenarios {
-  with_ann_and_kettle(ann => {
+  with_samples(() => {
+    ann = join_with_kettles("ann", 1)
     jobs = `{"jobs":[{"do":"remove","part":1},{"do":"probe","part":5,"load":"soak"}]}`
     expect ann.post("/jobs", jobs).int_at("jobs.1.hours") == 6
     wait(59m)
@@ -219,9 +184,10 @@ test "jobs finish between visits, even across a restart" with scenarios {
 }
 
 test "a job that can't be done is named, and none of its batch is queued" with scenarios {
-  with_ann_and_kettle(ann => {
+  with_samples(() => {
+    ann = join_with_kettles("ann", 1)
     reply = book(ann, [run(1), probe(dew_pump)])
-    expect reply.status() == 409 and reply.text_at("error") == "covered"
+    expect conflict(reply) == "covered"
     expect reply.text_at("field") == "jobs[1]"
     expect book(ann, []).status() == 400
     expect ann.get("/workshop").int_at("queue.size") == 0
@@ -229,7 +195,8 @@ test "a job that can't be done is named, and none of its batch is queued" with s
 }
 
 test "a job can be canceled until it has finished" with scenarios {
-  with_ann_and_kettle(ann => {
+  with_samples(() => {
+    ann = join_with_kettles("ann", 1)
     expect book(ann, [run(1), remove(hood), remove(dew_pump)]).status() == 201
     wait(90m)
     expect ann.delete("/jobs/1").status() == 404 and ann.delete("/jobs/2").status() == 204
@@ -240,9 +207,9 @@ test "a job can be canceled until it has finished" with scenarios {
 }
 
 test "BENCH_HOUR sets the pace" with scenarios {
-  scenarios.run(main, settings: lead_settings + ["BENCH_HOUR=10s"], () => {
+  with_samples(["BENCH_HOUR=10s"], () => {
     lead = log_in("lead")
-    expect lead.post("/models", kettle_json()).status() == 201 and take_kettle(lead).status() == 201
+    expect take_kettle(lead).status() == 201
     expect book(lead, [run(1, :soak), run(1)]).status() == 201
     wait(65s)
     expect lead.get("/journal").int_at("items.size") == 1
@@ -251,8 +218,9 @@ test "BENCH_HOUR sets the pace" with scenarios {
 
 test "a machine that's shipped as it came is back a day later, with its fault named"
     with scenarios {
-  with_ann_and_kettle(ann => {
-    expect take_kettle(ann).status() == 201 and book(ann, [send(1), scrap(2)]).status() == 201
+  with_samples(() => {
+    ann = join_with_kettles("ann", 2)
+    expect book(ann, [send(1), scrap(2)]).status() == 201
     wait(24h + 59m)
     early = ann.get("/shipments")
     expect early.text_at("items.0.status") == "in_use" and early.int_at("items.0.faults.size") == 0
@@ -266,9 +234,6 @@ test "a machine that's shipped as it came is back a day later, with its fault na
       == `{"bench_hours":7,"torn_down":1,"shipped":1,"came_back":1,"held_up":0}`
   })
 }
-
-// In this model the bell needs the cell, and neither is covered.
-const doorbell = `{"name":"doorbell","parts":[{"name":"cell"},{"name":"bell","needs":["cell"],"symptom":"Silent."}]}`
 
 // Tears down doorbells and soaks their parts, until the shelf has a cleared one of this name.
 fn salvage(client: TestClient, name: Str) -> Int {
@@ -289,7 +254,7 @@ fn salvage(client: TestClient, name: Str) -> Int {
 
 test "a machine that's rebuilt from cleared parts has no suspects, and holds up" with scenarios {
   with_server(() => {
-    expect log_in("lead").post("/models", doorbell).status() == 201
+    add_model(log_in("lead"), doorbell)
     ann = sign_up("ann")
     expect ann.post("/machines", `{"model":"doorbell"}`).status() == 201
     expect book(ann, [trade(1, salvage(ann, "cell")), trade(2, salvage(ann, "bell"))]).status()
@@ -307,7 +272,8 @@ test "a machine that's rebuilt from cleared parts has no suspects, and holds up"
 }
 
 test "a lead technician sees whose machines came back, until the volunteer leaves" with scenarios {
-  with_ann_and_kettle(ann => {
+  with_samples(() => {
+    ann = join_with_kettles("ann", 1)
     lead = log_in("lead")
     expect book(ann, [send(1)]).status() == 201
     wait(26h)
@@ -326,7 +292,8 @@ test "a lead technician sees whose machines came back, until the volunteer leave
 }
 
 test "only a lead technician reads another's journal" with scenarios {
-  with_ann_and_kettle(ann => {
+  with_samples(() => {
+    ann = join_with_kettles("ann", 1)
     lead = log_in("lead")
     expect book(ann, [run(1), send(1)]).status() == 201
     wait(3h)
@@ -339,8 +306,8 @@ test "only a lead technician reads another's journal" with scenarios {
 }
 
 test "two requests at the same time can't put one part in two machines" with scenarios {
-  with_ann_and_kettle(ann => {
-    expect take_kettle(ann).status() == 201 and take_kettle(ann).status() == 201
+  with_samples(() => {
+    ann = join_with_kettles("ann", 3)
     expect book(ann, [remove(3), remove(12), remove(21)]).status() == 201
     statuses =
       simulate(only: [], () => tasks.map_index(2, i => book(ann, [fit(3, i + 2)]).status()))
@@ -353,7 +320,8 @@ test "two requests at the same time can't put one part in two machines" with sce
 }
 
 test "whatever fails, a job is queued once and done once" with scenarios {
-  with_ann_and_kettle(ann => {
+  with_samples(() => {
+    ann = join_with_kettles("ann", 1)
     retrying = ann.with_header("idempotency-key", "morning")
     jobs: List<Job> = [run(1), send(1)]
     first = simulate(() => book(retrying, jobs))
@@ -365,7 +333,8 @@ test "whatever fails, a job is queued once and done once" with scenarios {
 }
 
 test "whatever fails between visits, a machine ships once and comes back once" with scenarios {
-  with_ann_and_kettle(ann => {
+  with_samples(() => {
+    ann = join_with_kettles("ann", 1)
     expect book(ann, [run(1), send(1)]).status() == 201
 
     // The faults come as the run finishes, as the machine ships, or as it comes back.
@@ -379,44 +348,22 @@ test "whatever fails between visits, a machine ships once and comes back once" w
   })
 }
 
-// Ann has two kettles and 4,999 finished jobs, and has canceled one more.
-fn with_room_for_one_job(scenario: fn(TestClient)) {
-  with_quick_kettles(() => {
-    ann = sign_up("ann")
-    expect take_kettle(ann).status() == 201 and take_kettle(ann).status() == 201
-    for _ in 0..50 {
-      wait(101m, jumps: 1)
-      expect book(ann, List.filled(100, run(1))).status() == 201
-    }
-
-    expect ann.delete("/jobs/5000").status() == 204
-    wait(101m, jumps: 1)
-    expect ann.get("/workshop").int_at("tally.bench_hours") == 4_999
-    scenario(ann)
-  })
-}
-
-fn journal_size(client: TestClient) -> Int {
-  var size = 0, from = ""
-  loop {
-    page = json.parse(client.get("/journal?limit=200&from={from}").body)
-    size += page.at("items").items().count()
-    from = page.at("next").opt_text() else return size
-  }
-}
-
 test "a volunteer has 5,000 jobs, finished or queued, and all else goes on at the limit"
     with scenarios {
   set_time_limit(5m)
-  with_room_for_one_job(ann => {
+  with_samples(fast_pace, () => {
+    ann = join_with_finished_jobs("ann", 4_999)
+    expect take_kettle(ann).status() == 201
+    expect book(ann, [run(1)]).status() == 201 and ann.delete("/jobs/5000").status() == 204
+
     refused = book(ann, [run(1), run(1)])
-    expect refused.status() == 409 and refused.text_at("error") == "journal_full"
+    expect conflict(refused) == "journal_full"
     expect refused.text_at("message").contains("5000")
     expect ann.get("/workshop").int_at("queue.size") == 0
 
     // Of three at the same time, one is accepted.
     expect tasks.map_index(3, _ => book(ann, [run(1)]).status()).sorted() == [201, 409, 409]
-    expect book(ann, [run(1)]).text_at("error") == "journal_full"
+    expect conflict(book(ann, [run(1)])) == "journal_full"
     expect ann.delete("/jobs/5001").status() == 204 and book(ann, [run(1)]).status() == 201
 
     expect ann.delete("/jobs/5002").status() == 204 and book(ann, [send(2)]).status() == 201
@@ -428,25 +375,17 @@ test "a volunteer has 5,000 jobs, finished or queued, and all else goes on at th
 
     kill()
     start([])
-    expect journal_size(ann) == 5_000
-    expect book(ann, [run(1)]).text_at("error") == "journal_full"
-    expect book(ann, [send(2)]).text_at("error") == "no_such_machine"
+    expect read_pages<Entry>(ann, "/journal", limit: 200).size == 5_000
+    expect conflict(book(ann, [run(1)])) == "journal_full"
+    expect conflict(book(ann, [send(2)])) == "no_such_machine"
     expect take_kettle(ann).status() == 201
 
-    bo = sign_up("bo")
-    expect take_kettle(bo).status() == 201 and book(bo, [run(1)]).status() == 201
+    bo = join_with_kettles("bo", 1)
+    expect book(bo, [run(1)]).status() == 201
   })
 }
 
-// At this pace the set-up's sessions are still fresh when it ends, as `DELETE /me` needs.
-fn with_quick_kettles(scenario: fn()) {
-  scenarios.run(main, settings: lead_settings + ["BENCH_HOUR=1m"], () => {
-    lead = log_in("lead")
-    expect lead.post("/models", kettle_json()).status() == 201
-    expect set_lamps(lead).status() == 201
-    scenario()
-  })
-}
+fn with_fast_samples(scene: fn()) { with_samples(fast_pace, scene) }
 
 const lead_routes: List<Text> = [
   "POST /models",
@@ -456,8 +395,7 @@ const lead_routes: List<Text> = [
   "DELETE /leads/:name",
 ]
 
-// A volunteer with a result, a shipment, a part on the shelf and a job in the queue. The next three
-// tests find each route by themselves.
+// A volunteer with a result, a shipment, a part on the shelf and a job in the queue.
 fn set_up_customer(name: Str) -> Customer {
   expect change_password(sign_up(name), "{name} password", "{name} password").status() == 200
   (volunteer, spare, lead) = (log_in(name), log_in(name), log_in("lead"))
@@ -485,7 +423,7 @@ fn set_up_customer(name: Str) -> Customer {
 
 test "each route keeps volunteers apart" with scenarios {
   set_time_limit(5m)
-  access_test.run(with_quick_kettles, set_up_customer, [
+  access_test.run(with_fast_samples, set_up_customer, [
     :shared("GET /models/:name"),
     :shared_input("/exercises/*", "name"),
   ])
@@ -505,7 +443,7 @@ test "each kind of job works, and only in its volunteer's own workshop" with sce
     bin(hood),
     send(2),
   )
-  with_kettles(() => {
+  with_samples(() => {
     (ann, bo, cy) = (sign_up("ann"), sign_up("bo"), sign_up("cy"))
     for volunteer in [ann, bo] {
       expect take_kettle(volunteer).status() == 201 and take_kettle(volunteer).status() == 201
@@ -517,7 +455,7 @@ test "each kind of job works, and only in its volunteer's own workshop" with sce
     before = paths.map(path => ann.get(path).body)
 
     // Bo has parts with the same numbers as Ann's, and Cy has none.
-    expect book(cy, [job]).text_at("error") is "no_such_machine" | "no_such_part"
+    expect conflict(book(cy, [job])) is "no_such_machine" | "no_such_part"
     expect book(bo, [job]).status() == 201
     wait(8h, jumps: 4)
     expect bo.get("/journal").json_at("items.0.job") == json.encode(job)
@@ -529,12 +467,12 @@ test "each kind of job works, and only in its volunteer's own workshop" with sce
 test "no sequence of requests breaks a rule or causes a panic" (seed: request_search.Seed)
     with scenarios {
   set_time_limit(5m)
-  request_search.run(with_quick_kettles, seed, set_up_customer)
+  request_search.run(with_fast_samples, seed, set_up_customer)
 }
 
 test "no other volunteer can tell what Ann has queued" with scenarios {
   set_time_limit(2m)
-  two_worlds.run(with_quick_kettles, worlds => {
+  two_worlds.run(with_fast_samples, worlds => {
     (ann, bo) = (set_up_customer("ann").people[0], set_up_customer("bo").people[0])
     _ = worlds.secretly(owner: ann, outsiders: [bo, anonymous()], () => book(ann, [scrap(1)]))
   })
@@ -573,10 +511,10 @@ fn load_dice(conditions: [Condition]) {
   }
 }
 
-fn with_loaded_dice(scenario: fn()) {
+fn with_loaded_dice(scene: fn()) {
   scenarios.run(() => with Random = LoadedDice {} { main() }, settings: lead_settings, () => {
-    expect log_in("lead").post("/models", kettle_json()).status() == 201
-    scenario()
+    add_model(log_in("lead"), kettle_json())
+    scene()
   })
 }
 
@@ -631,7 +569,7 @@ test "no reply tells what no finished test has shown" with scenarios, Rolls = Ro
       run(1, :soak),
     ]
     expect book(ann, jobs).status() == 201
-    expect book(ann, [probe(sigh_valve)]).status() == 409
+    expect conflict(book(ann, [probe(sigh_valve)])) == "covered"
     wait(10h)
     expect ann.get("/workshop").json_at("queue.0.job") == json.encode(run(1, :soak))
   })
@@ -670,29 +608,15 @@ test "in those two worlds, the machine does meet different fates"
   })
 }
 
-fn set_lamps(client: TestClient, name: Str = "lamps") -> Reply {
-  client.post("/exercises", json.encode(Plan { ..lamps_plan(), name }))
-}
-
-// Runs a server that has both sample models and the sample exercise, and passes its lead.
-fn with_lamps(scenario: fn(TestClient)) {
-  with_kettles(() => {
-    lead = log_in("lead")
-    expect lead.post("/models", json.encode(loom_design())).status() == 201
-    expect set_lamps(lead).status() == 201
-    scenario(lead)
-  })
-}
-
 test "only a lead technician sets an exercise, or sees its faults" with scenarios {
-  with_lamps(lead => {
+  with_samples(() => {
+    lead = log_in("lead")
     ann = sign_up("ann")
     expect set_lamps(ann, "mine").status() == 403
 
     kill()
     start([])
-    again = set_lamps(lead)
-    expect again.status() == 409 and again.text_at("error") == "taken"
+    expect conflict(set_lamps(lead)) == "taken"
     expect ann.get("/exercises").json_at("exercises") == `["lamps"]`
     expect ann.get("/exercises/lamps").body
       == `{"name":"lamps","hours":10,"lot":[{"model":"fog-kettle"},{"model":"fog-kettle"},{"model":"fog-kettle"}]}`
@@ -719,7 +643,8 @@ test "a bad exercise is refused with the field that's at fault" with scenarios {
     (`worn`, `bent`, "lot[1].faults[1].condition"),
   ]
 
-  with_lamps(lead => {
+  with_samples(() => {
+    lead = log_in("lead")
     plan = json.encode(lamps_plan())
     for (good, bad, field) in edits {
       reply = lead.post("/exercises", plan.replace(good, bad))
@@ -735,47 +660,19 @@ test "a bad exercise is refused with the field that's at fault" with scenarios {
 
 test "a 1,001st exercise is refused" with scenarios {
   set_time_limit(2m)
-  with_lamps(lead => {
+  with_samples(() => {
+    lead = log_in("lead")
     for number in 2..=1_000 { expect set_lamps(lead, "{number}").status() == 201 }
-    expect set_lamps(lead, "more").status() == 409
-    expect set_lamps(lead).text_at("error") == "taken"
+    expect conflict(set_lamps(lead, "more")) == "conflict"
+    expect conflict(set_lamps(lead)) == "taken"
     expect lead.get("/exercises").int_at("exercises.size") == 1_000
   })
 }
 
-fn start_exercise(client: TestClient, name: Str = "lamps") -> Reply {
-  client.post("/exercises/{name}/start", "")
-}
-
-fn finish_attempt(client: TestClient) -> Reply { client.post("/attempt/finish", "") }
-
-fn conflict(reply: Reply) -> Text {
-  expect reply.status() == 409
-  reply.text_at("error")
-}
-
-// Returns the status, the score and the hours of the client's own result.
-fn standing(client: TestClient, name: Str = "lamps") -> (Text, Int, Int) {
-  reply = client.get("/exercises/{name}")
-  (
-    reply.text_at("result.status"),
-    reply.int_at("result.score"),
-    reply.int_at("result.tally.bench_hours"),
-  )
-}
-
 const lamp_is_dark = `["The lamp stays dark."]`
 
-// Signs up a volunteer, who starts `lamps` and takes in its three kettles.
-fn join_lamps(name: Str) -> TestClient {
-  volunteer = sign_up(name)
-  expect start_exercise(volunteer).status() == 201
-  for _ in 0..3 { expect take_kettle(volunteer).status() == 201 }
-  volunteer
-}
-
 test "the lot's machines come in order, with the lead's faults" with scenarios {
-  with_lamps(_ => {
+  with_samples(() => {
     ann = join_lamps("ann")
     first = ann.get("/machines/1")
     expect first.json_at("last_run.symptoms") == lamp_is_dark
@@ -794,7 +691,7 @@ test "the lot's machines come in order, with the lead's faults" with scenarios {
 }
 
 test "an attempt keeps to its hours, and its result waits for its machines" with scenarios {
-  with_lamps(_ => {
+  with_samples(() => {
     ann = join_lamps("ann")
     expect book(ann, [trade(4, 13), send(1)]).status() == 201
     wait(5h + 1m)
@@ -826,9 +723,8 @@ test "an attempt keeps to its hours, and its result waits for its machines" with
 }
 
 test "a volunteer's own machines are set aside, and come back after a restart" with scenarios {
-  with_lamps(_ => {
-    bob = sign_up("bob")
-    for _ in 0..4 { expect take_kettle(bob).status() == 201 }
+  with_samples(() => {
+    bob = join_with_kettles("bob", 4)
     expect book(bob, [send(1), remove(10)]).status() == 201
     expect conflict(start_exercise(bob)) == "bench_busy"
     wait(3h)
@@ -868,7 +764,8 @@ test "a volunteer's own machines are set aside, and come back after a restart" w
 }
 
 test "a machine counts for the attempt that shipped it, even during another" with scenarios {
-  with_lamps(lead => {
+  with_samples(() => {
+    lead = log_in("lead")
     expect set_lamps(lead, "more-lamps").status() == 201
     ann = join_lamps("ann")
     expect book(ann, [send(1)]).status() == 201
@@ -882,16 +779,6 @@ test "a machine counts for the attempt that shipped it, even during another" wit
   })
 }
 
-// Returns the names in an exercise's results, which it reads `limit` to a page.
-fn ranking(lead: TestClient, name: Str = "lamps", limit: Int = 2) -> List<Text> {
-  var names = List<Text>(), from = ""
-  loop {
-    page = json.parse(lead.get("/exercises/{name}/results?limit={limit}&from={from}").body)
-    for item in page.at("items").items() { names.push(item.at("name").text()) }
-    from = page.at("next").opt_text() else return names
-  }
-}
-
 fn play_lamps(name: Str, jobs: List<Job>) -> TestClient {
   volunteer = join_lamps(name)
   for job in jobs { expect book(volunteer, [job]).status() == 201 }
@@ -901,7 +788,8 @@ fn play_lamps(name: Str, jobs: List<Job>) -> TestClient {
 }
 
 test "a lead technician reads the results, and how a volunteer got there" with scenarios {
-  with_lamps(lead => {
+  with_samples(() => {
+    lead = log_in("lead")
     ann = play_lamps("ann", [trade(4, 13), send(1)])
     _ = play_lamps("bob", [send(1)])
     cy = play_lamps("cy", [trade(4, 13), run(1), send(1)])
@@ -932,7 +820,8 @@ test "a lead technician reads the results, and how a volunteer got there" with s
 }
 
 test "the best score comes first, and then the most mended, finished or not" with scenarios {
-  with_lamps(lead => {
+  with_samples(() => {
+    lead = log_in("lead")
     (abe, bea) = (sign_up("abe"), sign_up("bea"))
     expect start_exercise(abe).status() == 201
     expect start_exercise(bea).status() == 201 and finish_attempt(bea).status() == 200
@@ -959,7 +848,8 @@ test "the best score comes first, and then the most mended, finished or not" wit
 
 test "ties go by hours and then name, whatever their status, and exercises are kept apart"
     with scenarios {
-  with_lamps(lead => {
+  with_samples(() => {
+    lead = log_in("lead")
     expect set_lamps(lead, "lamps-2").status() == 201
     expect start_exercise(lead, "lamps-2").status() == 201
     _ = play_lamps("eve", [run(1)])
@@ -974,7 +864,8 @@ test "ties go by hours and then name, whatever their status, and exercises are k
 }
 
 test "requests at the same time share one attempt, one lot and one budget" with scenarios {
-  with_lamps(lead => {
+  with_samples(() => {
+    lead = log_in("lead")
     expect set_lamps(lead, "more-lamps").status() == 201
     ann = sign_up("ann")
     names: List<Text> = ["lamps", "lamps", "more-lamps"]
@@ -991,9 +882,8 @@ test "requests at the same time share one attempt, one lot and one budget" with 
 
 test "whatever fails, an attempt starts once and finishes once" with scenarios {
   fails_at_start = each(true, false)
-  with_lamps(_ => {
-    ann = sign_up("ann")
-    expect take_kettle(ann).status() == 201
+  with_samples(() => {
+    ann = join_with_kettles("ann", 1)
     before = ann.get("/workshop").body
 
     starting = ann.with_header("idempotency-key", "start")
@@ -1021,7 +911,7 @@ test "no sequence of requests in an attempt breaks a rule or causes a panic" (
   seed: request_search.Seed,
 ) with scenarios {
   set_time_limit(5m)
-  request_search.run(with_quick_kettles, seed, set_up_attempt)
+  request_search.run(with_fast_samples, seed, set_up_attempt)
 }
 
 test "a volunteer can't tell the faults that no test has shown, in an attempt or after it"
@@ -1037,29 +927,25 @@ test "a volunteer can't tell the faults that no test has shown, in an attempt or
       `{"part":"spark-cell"`,
       `{"part":"ember-coil","condition":"dead"},{"part":"spark-cell"`,
     )
-  two_worlds.run(with_kettles, worlds => {
-    (ann, lead) = (sign_up("ann"), log_in("lead"))
-    _ = worlds.secretly_either(
-      owner: lead,
-      outsiders: [ann],
-      () => lead.post("/exercises", one),
-      () => lead.post("/exercises", other),
-    )
+  two_worlds.run(
+    scene => with_server(scene),
+    worlds => {
+      (ann, lead) = (sign_up("ann"), log_in("lead"))
+      add_model(lead, kettle_json())
+      _ = worlds.secretly_either(
+        owner: lead,
+        outsiders: [ann],
+        () => lead.post("/exercises", one),
+        () => lead.post("/exercises", other),
+      )
 
-    expect start_exercise(ann).status() == 201
-    expect take_kettle(ann).status() == 201 and take_kettle(ann).status() == 201
-    expect book(ann, [run(2), send(2)]).status() == 201
-    wait(3h)
-    if is_finished { expect finish_attempt(ann).status() == 200 }
-  })
-}
-
-fn skip(client: TestClient, number: Int) -> Reply { client.post("/jobs/{number}/skip", "") }
-
-// Queues a first batch, and returns when its work begins.
-fn begin(client: TestClient, jobs: List<Job>) -> Moment {
-  first = json.decode<Booking>(book(client, jobs).json_at("jobs.0"))
-  first.finishes_at - 1h * first.hours
+      expect start_exercise(ann).status() == 201
+      expect take_kettle(ann).status() == 201 and take_kettle(ann).status() == 201
+      expect book(ann, [run(2), send(2)]).status() == 201
+      wait(3h)
+      if is_finished { expect finish_attempt(ann).status() == 200 }
+    },
+  )
 }
 
 // This drops the moments that the requests themselves took.
@@ -1080,7 +966,7 @@ fn finished_since(client: TestClient, began: Moment) -> List<(Int, Duration)> {
 }
 
 test "a skipped job costs an attempt nothing, and the rest are done sooner" with scenarios {
-  with_lamps(_ => {
+  with_samples(() => {
     (ann, bob) = (join_lamps("ann"), sign_up("bob"))
     began = begin(ann, [run(3), run(2, :soak), probe(21), run(1)])
     expect ann.get("/workshop").int_at("attempt.hours_left") == 1
@@ -1118,7 +1004,8 @@ test "a skipped job costs an attempt nothing, and the rest are done sooner" with
 
 test "the last, a middle or the only job can be skipped, and canceling still takes the rest"
     with scenarios {
-  with_ann_and_kettle(ann => {
+  with_samples(() => {
+    ann = join_with_kettles("ann", 1)
     began = begin(ann, List.filled(5, run(1)))
     wait(30m)
     expect skip_and_list(ann, 5, began) == [(1, 1h), (2, 2h), (3, 3h), (4, 4h)]
@@ -1133,7 +1020,8 @@ test "the last, a middle or the only job can be skipped, and canceling still tak
 }
 
 test "a skip makes room in a full queue" with scenarios {
-  with_ann_and_kettle(ann => {
+  with_samples(() => {
+    ann = join_with_kettles("ann", 1)
     began = begin(ann, List.filled(100, run(1)))
     expect conflict(book(ann, [run(1)])) == "queue_full"
     expect skip(ann, 50).status() == 200
@@ -1144,7 +1032,7 @@ test "a skip makes room in a full queue" with scenarios {
 
 test "a skip is refused if the jobs behind couldn't be done, or not in the hours left"
     with scenarios {
-  with_lamps(_ => {
+  with_samples(() => {
     ann = join_lamps("ann")
     jobs: List<Job> = [remove(hood), remove(4), probe(dew_pump, :soak), trade(4, 13)]
     expect book(ann, jobs).status() == 201
@@ -1159,7 +1047,8 @@ test "a skip is refused if the jobs behind couldn't be done, or not in the hours
 }
 
 test "the jobs that move up take the server's current pace" with scenarios {
-  with_ann_and_kettle(ann => {
+  with_samples(() => {
+    ann = join_with_kettles("ann", 1)
     began = begin(ann, [run(1), run(1), run(1, :soak)])
     start(["BENCH_HOUR=1m"])
     expect skip_and_list(ann, 2, began) == [(1, 1h), (3, 1h + 6m)]
@@ -1171,7 +1060,8 @@ test "the jobs that move up take the server's current pace" with scenarios {
 }
 
 test "a job of no hours is done at once when the one in progress is skipped" with scenarios {
-  with_ann_and_kettle(ann => {
+  with_samples(() => {
+    ann = join_with_kettles("ann", 1)
     began = begin(ann, [remove(hood), run(1, :soak), bin(hood), run(1)])
     wait(2h)
     expect skip(ann, 2).int_at("jobs.size") == 2
@@ -1182,7 +1072,8 @@ test "a job of no hours is done at once when the one in progress is skipped" wit
 
 test "requests at the same time can't skip a job twice, or strand one that needs it"
     with scenarios {
-  with_ann_and_kettle(ann => {
+  with_samples(() => {
+    ann = join_with_kettles("ann", 1)
     began = begin(ann, [run(1), run(1, :soak), remove(hood)])
     statuses = simulate(only: [], () => tasks.map_index(4, i => match i {
       0 | 1 => skip(ann, 2).status()
@@ -1203,7 +1094,8 @@ test "requests at the same time can't skip a job twice, or strand one that needs
 
 test "a skip and a booking that needs the skipped job are never both accepted" with scenarios {
   skipper = each(0, 1)
-  with_ann_and_kettle(ann => {
+  with_samples(() => {
+    ann = join_with_kettles("ann", 1)
     expect book(ann, [remove(hood)]).status() == 201
     statuses = simulate(only: [], () => tasks.map_index(2, i => {
       if i == skipper { skip(ann, 1).status() } else { book(ann, [probe(dew_pump)]).status() }
@@ -1214,7 +1106,8 @@ test "a skip and a booking that needs the skipped job are never both accepted" w
 }
 
 test "whatever fails, a job is skipped once and the rest are done once" with scenarios {
-  with_ann_and_kettle(ann => {
+  with_samples(() => {
+    ann = join_with_kettles("ann", 1)
     began = begin(ann, [run(1), run(1, :soak), send(1)])
     retrying = ann.with_header("idempotency-key", "skip")
     first = simulate(() => skip(retrying, 2))
@@ -1225,27 +1118,10 @@ test "whatever fails, a job is skipped once and the rest are done once" with sce
   })
 }
 
-fn try_login(name: Str, password: Str, route: Str = "/login") -> Reply {
-  anonymous().post(route, json.object().put("name", name).put("password", password).finish())
-}
-
-fn change_password(client: TestClient, password: Str, new_password: Str) -> Reply {
-  body = json.object().put("password", password).put("new_password", new_password).finish()
-  client.post("/me/password", body)
-}
-
-fn remove_lead(client: TestClient, name: Str, password: Str) -> Reply {
-  body = json.object().put("password", password).finish()
-  client.call("DELETE", "/leads/{name.percent_encode()}", body)
-}
-
-fn is_wrong_password(reply: Reply) -> Bool {
-  reply.status() == 403 and reply.text_at("error") == "bad_password"
-}
-
 test "a new password ends every session, and a restart doesn't bring the old one back"
     with scenarios {
-  with_lamps(lead => {
+  with_samples(() => {
+    lead = log_in("lead")
     sessions = [lead, log_in("lead")]
     expect is_wrong_password(change_password(lead, "a wrong guess", "a new secret"))
     expect change_password(lead, "lead password", "short").status() == 400
@@ -1264,7 +1140,8 @@ test "a new password ends every session, and a restart doesn't bring the old one
 }
 
 test "a volunteer's new password doesn't stop their queued job" with scenarios {
-  with_ann_and_kettle(ann => {
+  with_samples(() => {
+    ann = join_with_kettles("ann", 1)
     expect book(ann, [run(1)]).status() == 201
     changed = change_password(ann, "ann password", "a new secret")
     expect changed.status() == 200 and ann.get("/journal").status() == 401
@@ -1336,11 +1213,9 @@ test "whatever fails, a password and its sessions end together" with scenarios {
   })
 }
 
-// Restarts the server with this `LEAD_NAME`.
-fn restart_for(name: Str) { start(["LEAD_NAME={name}", "LEAD_PASSWORD={name} password"]) }
-
 test "a removed lead is a volunteer from their next request, and keeps their work" with scenarios {
-  with_lamps(lead => {
+  with_samples(() => {
+    lead = log_in("lead")
     expect start_exercise(lead).status() == 201 and finish_attempt(lead).status() == 200
     kettle = take_kettle(lead)
     restart_for("second")
@@ -1382,17 +1257,16 @@ test "a lead is removed by just the names that they could log in with" with scen
   })
 }
 
-// Passes a session of each of two leads, whose names are `lead` and `second`.
-fn with_two_leads(scenario: fn(TestClient, TestClient)) {
-  with_server(() => {
-    restart_for("second")
-    scenario(log_in("lead"), log_in("second"))
-  })
+// Adds a second lead, and returns a session of each.
+fn two_leads() -> (TestClient, TestClient) {
+  restart_for("second")
+  (log_in("lead"), log_in("second"))
 }
 
 test "a removed lead can't get back in by deleting their account, or by joining again"
     with scenarios {
-  with_two_leads((lead, second) => {
+  with_server(() => {
+    (lead, second) = two_leads()
     expect remove_lead(second, "lead", "second password").status() == 204
     expect lead.delete("/me").status() == 204
     restart_for("lead")
@@ -1404,7 +1278,8 @@ test "a removed lead can't get back in by deleting their account, or by joining 
 }
 
 test "of two leads who remove each other at the same time, one stays" with scenarios {
-  with_two_leads((lead, second) => {
+  with_server(() => {
+    (lead, second) = two_leads()
     both = [lead, second]
     statuses = simulate(only: [], () => tasks.map_index(2, i => {
       remove_lead(both[i], both[1 - i].name, "{both[i].name} password").status()
@@ -1418,7 +1293,8 @@ test "of two leads who remove each other at the same time, one stays" with scena
 }
 
 test "whatever fails, a removal that was confirmed holds" with scenarios {
-  with_two_leads((lead, second) => {
+  with_server(() => {
+    (lead, second) = two_leads()
     reply = simulate(() => remove_lead(second, "lead", "second password"))
     scenarios.power_loss()
     restart_for("lead")
@@ -1527,35 +1403,34 @@ fn panel_design() -> Design {
   Design { name: "panel", parts }
 }
 
-// Bo has two panels whose cores are dead, and has run them with many different relays.
-fn with_too_many_clues(scenario: fn(TestClient)) {
-  with_server(() => {
-    (lead, bo) = (log_in("lead"), sign_up("bo"))
-    expect lead.post("/models", json.encode(panel_design())).status() == 201
-    panel = PlannedMachine { model: "panel", faults: [Fault { part: "core", condition: :dead }] }
-    plan = Plan { name: "panels", hours: 1_000, lot: [panel, panel] }
-    expect lead.post("/exercises", json.encode(plan)).status() == 201
-    expect start_exercise(bo, "panels").status() == 201
-    for _ in 0..2 {
-      expect bo.post("/machines", `{"model":"panel"}`).status() == 201
-    }
+// Signs up Bo, who runs two panels whose cores are dead, with many different relays.
+fn join_with_too_many_clues() -> TestClient {
+  (lead, bo) = (log_in("lead"), sign_up("bo"))
+  add_model(lead, json.encode(panel_design()))
+  panel = PlannedMachine { model: "panel", faults: [Fault { part: "core", condition: :dead }] }
+  plan = Plan { name: "panels", hours: 1_000, lot: [panel, panel] }
+  expect lead.post("/exercises", json.encode(plan)).status() == 201
+  expect start_exercise(bo, "panels").status() == 201
+  for _ in 0..2 {
+    expect bo.post("/machines", `{"model":"panel"}`).status() == 201
+  }
 
-    for relay in [1, 2, 1, 3, 1, 2, 1, 4, 1, 2, 1, 3, 1, 2, 1, 5, 1] {
-      expect book(bo, [trade(1 + relay, 41 + relay), run(1), run(2)]).status() == 201
-      wait(6h + 1m, jumps: 4)
-    }
+  for relay in [1, 2, 1, 3, 1, 2, 1, 4, 1, 2, 1, 3, 1, 2, 1, 5, 1] {
+    expect book(bo, [trade(1 + relay, 41 + relay), run(1), run(2)]).status() == 201
+    wait(6h + 1m, jumps: 4)
+  }
 
-    shown = json.decode<views.WorkshopView>(bo.get("/workshop").body)
-    expect Set.of(shown.machines.flat_map(machine => machine.clues)).size == 1_046
-    expect shown.attempt?.hours_left == 898
-    scenario(bo)
-  })
+  shown = json.decode<views.WorkshopView>(bo.get("/workshop").body)
+  expect Set.of(shown.machines.flat_map(machine => machine.clues)).size == 1_046
+  expect shown.attempt?.hours_left == 898
+  bo
 }
 
 test "with too many clues, a part can still be probed alone, and that explains them"
     with scenarios {
   set_time_limit(2m)
-  with_too_many_clues(bo => {
+  with_server(() => {
+    bo = join_with_too_many_clues()
     refused = book(bo, [run(1)])
     expect conflict(refused) == "too_many_clues"
     expect conflict(book(bo, [probe(12)])) == "too_many_clues"
@@ -1578,22 +1453,10 @@ test "with too many clues, a part can still be probed alone, and that explains t
   })
 }
 
-// Signs up a volunteer, who takes in a kettle and runs it this many times, at a minute each.
-fn veteran(name: Str, count: Int) -> TestClient {
-  volunteer = sign_up(name)
-  expect take_kettle(volunteer).status() == 201
-  for done in 0..count by 100 {
-    expect book(volunteer, List.filled(min(100, count - done), run(1))).status() == 201
-    wait(101m, jumps: 1)
-  }
-
-  volunteer
-}
-
 test "an exercise can't be started with fewer jobs left than it has hours" with scenarios {
   set_time_limit(5m)
-  with_quick_kettles(() => {
-    (ann, lead) = (veteran("ann", 4_991), log_in("lead"))
+  with_samples(fast_pace, () => {
+    (ann, lead) = (join_with_finished_jobs("ann", 4_991), log_in("lead"))
     before = ann.get("/workshop").body
     expect conflict(start_exercise(ann)) == "journal_full"
     expect ann.get("/workshop").body == before
@@ -1611,8 +1474,8 @@ test "an exercise can't be started with fewer jobs left than it has hours" with 
 
 test "with just a job left for each hour, an exercise can be played to its end" with scenarios {
   set_time_limit(5m)
-  with_quick_kettles(() => {
-    bob = veteran("bob", 4_990)
+  with_samples(fast_pace, () => {
+    bob = join_with_finished_jobs("bob", 4_990)
     expect start_exercise(bob).status() == 201 and take_kettle(bob).status() == 201
     expect book(bob, List.filled(10, run(2))).status() == 201
     wait(11m)
