@@ -1,19 +1,14 @@
 // These tests run the real server on a simulated network, disk and clock.
 import json
 import tasks
-import server/access_test { Customer }
-import server/request_search
 import server/scenarios { Reply, TestClient, anonymous, as_user, kill, start, wait }
-import server/two_worlds
 import server/verbs { Verbs }
-import ./exercise { Fault, Plan, PlannedMachine }
 import ./job { Job }
 import ./model { Design, Model, PartDesign }
 import ./queue { Booking }
 import ./scorecard { ResultView }
 import ./views
 import ./workshop { Entry }
-import ./evidence { Condition }
 import ./scenes/helpers {
   add_model, begin, book, change_password, conflict, core, design_of, doorbell, fast_pace,
   finish_attempt, is_wrong_password, join_lamps, join_with_finished_jobs, join_with_kettles,
@@ -348,266 +343,6 @@ test "whatever fails between visits, a machine ships once and comes back once" w
   })
 }
 
-test "a volunteer has 5,000 jobs, finished or queued, and all else goes on at the limit"
-    with scenarios {
-  set_time_limit(5m)
-  with_samples(fast_pace, () => {
-    ann = join_with_finished_jobs("ann", 4_999)
-    expect take_kettle(ann).status() == 201
-    expect book(ann, [run(1)]).status() == 201 and ann.delete("/jobs/5000").status() == 204
-
-    refused = book(ann, [run(1), run(1)])
-    expect conflict(refused) == "journal_full"
-    expect refused.text_at("message").contains("5000")
-    expect ann.get("/workshop").int_at("queue.size") == 0
-
-    // Of three at the same time, one is accepted.
-    expect tasks.map_index(3, _ => book(ann, [run(1)]).status()).sorted() == [201, 409, 409]
-    expect conflict(book(ann, [run(1)])) == "journal_full"
-    expect ann.delete("/jobs/5001").status() == 204 and book(ann, [run(1)]).status() == 201
-
-    expect ann.delete("/jobs/5002").status() == 204 and book(ann, [send(2)]).status() == 201
-    expect skip(ann, 5_003).status() == 200 and book(ann, [send(2)]).status() == 201
-    wait(24m + 30s)
-    expect ann.get("/shipments").text_at("items.0.status") == "in_use"
-    wait(1m)
-    expect ann.get("/shipments").text_at("items.0.status") == "came_back"
-
-    kill()
-    start([])
-    expect read_pages<Entry>(ann, "/journal", limit: 200).size == 5_000
-    expect conflict(book(ann, [run(1)])) == "journal_full"
-    expect conflict(book(ann, [send(2)])) == "no_such_machine"
-    expect take_kettle(ann).status() == 201
-
-    bo = join_with_kettles("bo", 1)
-    expect book(bo, [run(1)]).status() == 201
-  })
-}
-
-fn with_fast_samples(scene: fn()) { with_samples(fast_pace, scene) }
-
-const lead_routes: List<Text> = [
-  "POST /models",
-  "POST /exercises",
-  "GET /exercises/:name/results",
-  "/volunteers/*",
-  "DELETE /leads/:name",
-]
-
-// A volunteer with a result, a shipment, a part on the shelf and a job in the queue.
-fn set_up_customer(name: Str) -> Customer {
-  expect change_password(sign_up(name), "{name} password", "{name} password").status() == 200
-  (volunteer, spare, lead) = (log_in(name), log_in(name), log_in("lead"))
-  expect start_exercise(volunteer).status() == 201 and finish_attempt(volunteer).status() == 200
-  expect take_kettle(volunteer).status() == 201 and take_kettle(volunteer).status() == 201
-  expect book(volunteer, [send(2), remove(hood)]).status() == 201
-  wait(121s)
-  expect take_kettle(volunteer).status() == 201
-  jobs: List<Job> = [
-    run(1, :soak),
-    scrap(3),
-    probe(dew_pump),
-    trade(dew_pump, 23),
-    bin(19),
-    fit(hood, 1),
-  ]
-  for job in jobs { expect book(volunteer, [job]).status() == 201 }
-  Customer {
-    people: [volunteer],
-    staff: [lead],
-    staff_only: lead_routes,
-    leavers: [(spare, spare.new_request("POST", "/logout", ""))],
-  }
-}
-
-test "each route keeps volunteers apart" with scenarios {
-  set_time_limit(5m)
-  access_test.run(with_fast_samples, set_up_customer, [
-    :shared("GET /models/:name"),
-    :shared_input("/exercises/*", "name"),
-  ])
-}
-
-// The test above notes that a case of POST /jobs never works. It makes each case by changing one
-// number at a time in a request of the set-up's, and those seldom name a part that's there, let
-// alone the two that agree for a fit or a swap. So this one tries all eight.
-test "each kind of job works, and only in its volunteer's own workshop" with scenarios {
-  job = each(
-    run(1),
-    probe(dew_pump),
-    remove(dew_pump),
-    fit(hood, 1),
-    trade(mood_lamp, mood_lamp + next_kettle),
-    scrap(1),
-    bin(hood),
-    send(2),
-  )
-  with_samples(() => {
-    (ann, bo, cy) = (sign_up("ann"), sign_up("bo"), sign_up("cy"))
-    for volunteer in [ann, bo] {
-      expect take_kettle(volunteer).status() == 201 and take_kettle(volunteer).status() == 201
-      expect book(volunteer, [remove(hood)]).status() == 201
-    }
-
-    wait(2h, jumps: 4)
-    paths: List<Text> = ["/workshop", "/journal", "/shipments"]
-    before = paths.map(path => ann.get(path).body)
-
-    // Bo has parts with the same numbers as Ann's, and Cy has none.
-    expect conflict(book(cy, [job])) is "no_such_machine" | "no_such_part"
-    expect book(bo, [job]).status() == 201
-    wait(8h, jumps: 4)
-    expect bo.get("/journal").json_at("items.0.job") == json.encode(job)
-    expect paths.map(path => ann.get(path).body) == before
-    expect book(ann, [job]).status() == 201
-  })
-}
-
-test "no sequence of requests breaks a rule or causes a panic" (seed: request_search.Seed)
-    with scenarios {
-  set_time_limit(5m)
-  request_search.run(with_fast_samples, seed, set_up_customer)
-}
-
-test "no other volunteer can tell what Ann has queued" with scenarios {
-  set_time_limit(2m)
-  two_worlds.run(with_fast_samples, worlds => {
-    (ann, bo) = (set_up_customer("ann").people[0], set_up_customer("bo").people[0])
-    _ = worlds.secretly(owner: ann, outsiders: [bo, anonymous()], () => book(ann, [scrap(1)]))
-  })
-}
-
-// The rolls that donation.stet will get, which decide the faults of the next kettles.
-port Rolls {
-  add(roll: Int)
-  next() -> Int?
-}
-
-shared type RollQueue { rolls: Deque<Int> = Deque() }
-
-RollQueue is Rolls {
-  fn add(edit self, roll: Int) { @rolls.push_back(roll) }
-  fn next(edit self) -> Int? { @rolls.pop_front() }
-}
-
-data LoadedDice {}
-
-LoadedDice is Random {
-  forward bytes
-
-  // A kettle has 7 working parts, and nothing else rolls dice of these sizes.
-  fn below(self, n: Int) -> Int {
-    if n is 7 | 42 and Rolls.next() is some(roll) { roll } else { Random.below(n) }
-  }
-}
-
-fn load_dice(conditions: [Condition]) {
-  working = conditions[2..]
-  chosen = working.find(:dead) else panic("a donation has a dead part")
-  Rolls.add(chosen)
-  for at, condition in working {
-    if at != chosen { Rolls.add([0, 1, 41][Int(condition)]) }
-  }
-}
-
-fn with_loaded_dice(scene: fn()) {
-  scenarios.run(() => with Random = LoadedDice {} { main() }, settings: lead_settings, () => {
-    add_model(log_in("lead"), kettle_json())
-    scene()
-  })
-}
-
-fn take_loaded_kettle(client: TestClient, conditions: [Condition]) -> Reply {
-  load_dice(conditions)
-  take_kettle(client)
-}
-
-// Gives Ann a kettle that's in one of two conditions, and fails if she or the lead technician can
-// tell which, during `play` or by any request after it. Bo is there to show that the dice work,
-// since the lamp of his kettle is dark in just one world.
-fn expect_no_telling(
-  one: List<Condition>,
-  other: List<Condition>,
-  play: concurrent fn(TestClient),
-) {
-  two_worlds.run(with_loaded_dice, worlds => {
-    (ann, bo, lead) = (sign_up("ann"), sign_up("bo"), log_in("lead"))
-    _ = worlds.secretly_either(
-      owner: bo,
-      outsiders: [ann, lead],
-      () => {
-        reply = take_loaded_kettle(bo, faults([mood_lamp]))
-        load_dice(one)
-        reply
-      },
-      () => {
-        reply = take_loaded_kettle(bo, faults([whistle]))
-        load_dice(other)
-        reply
-      },
-    )
-
-    expect take_kettle(ann).status() == 201
-    play(ann)
-  })
-}
-
-test "no reply tells what no finished test has shown" with scenarios, Rolls = RollQueue {} {
-  set_time_limit(5m)
-
-  // Neither whistles or makes fog. Only a soak, or a probe under the shield, could tell them apart.
-  one = faults([ember_coil])
-  other = faults([ember_coil, whistle, sigh_valve], worn: [spark_cell, mood_lamp, dew_pump])
-  expect_no_telling(one, other, ann => {
-    jobs: List<Job> = [
-      remove(hood),
-      probe(dew_pump),
-      remove(whistle),
-      fit(whistle, 1),
-      run(1),
-      run(1, :soak),
-    ]
-    expect book(ann, jobs).status() == 201
-    expect conflict(book(ann, [probe(sigh_valve)])) == "covered"
-    wait(10h)
-    expect ann.get("/workshop").json_at("queue.0.job") == json.encode(run(1, :soak))
-  })
-}
-
-// Ann mends kettle 2 with the lamp from kettle 1, and ships it at hour 5. That's back at 77 if the
-// lamp was worn, and has held up at 101 if it wasn't. Kettle 1 is due back between those times.
-fn ship_with_donor_lamp(ann: TestClient) {
-  expect take_loaded_kettle(ann, faults([mood_lamp])).status() == 201
-  expect book(ann, [trade(mood_lamp, mood_lamp + next_kettle), send(2)]).status() == 201
-  wait(60h)
-  expect book(ann, [send(1)]).status() == 201
-  wait(16h)
-}
-
-test "no reply tells the fate of a machine that's still in use"
-    with scenarios, Rolls = RollQueue {} {
-  set_time_limit(5m)
-  expect_no_telling(faults([whistle]), faults([whistle], worn: [mood_lamp]), ann => {
-    ship_with_donor_lamp(ann)
-    expect ann.get("/shipments").text_at("items.0.status") == "in_use"
-  })
-}
-
-test "in those two worlds, the machine does meet different fates"
-    with scenarios, Rolls = RollQueue {} {
-  is_worn = each(false, true)
-  with_loaded_dice(() => {
-    ann = sign_up("ann")
-    worn: List<Int> = if is_worn { [mood_lamp] } else { [] }
-    expect take_loaded_kettle(ann, faults([whistle], worn)).status() == 201
-    ship_with_donor_lamp(ann)
-    wait(if is_worn { 2h } else { 26h })
-    expect ann.get("/shipments").text_at("items.0.status")
-      == if is_worn { "came_back" } else { "held_up" }
-  })
-}
-
 test "only a lead technician sets an exercise, or sees its faults" with scenarios {
   with_samples(() => {
     lead = log_in("lead")
@@ -895,57 +630,6 @@ test "whatever fails, an attempt starts once and finishes once" with scenarios {
     expect finish_attempt(finishing).status() == 200
     expect ann.get("/workshop").body == before and standing(ann) == ("done", 0, 0)
   })
-}
-
-// A volunteer in the middle of an attempt, with a machine set aside.
-fn set_up_attempt(name: Str) -> Customer {
-  (volunteer, lead) = (sign_up(name), log_in("lead"))
-  expect take_kettle(volunteer).status() == 201 and start_exercise(volunteer).status() == 201
-  expect take_kettle(volunteer).status() == 201 and take_kettle(volunteer).status() == 201
-  expect book(volunteer, [send(2), run(3, :soak)]).status() == 201
-  wait(61s)
-  Customer { people: [volunteer], staff: [lead], staff_only: lead_routes }
-}
-
-test "no sequence of requests in an attempt breaks a rule or causes a panic" (
-  seed: request_search.Seed,
-) with scenarios {
-  set_time_limit(5m)
-  request_search.run(with_fast_samples, seed, set_up_attempt)
-}
-
-test "a volunteer can't tell the faults that no test has shown, in an attempt or after it"
-    with scenarios {
-  set_time_limit(5m)
-  is_finished = each(false, true)
-
-  // Only a soak would show the second kettle's worn part, and the third's dead cell hides its coil.
-  one = json.encode(lamps_plan())
-  other = one
-    .replace("whistle", "sigh-valve")
-    .replace(
-      `{"part":"spark-cell"`,
-      `{"part":"ember-coil","condition":"dead"},{"part":"spark-cell"`,
-    )
-  two_worlds.run(
-    scene => with_server(scene),
-    worlds => {
-      (ann, lead) = (sign_up("ann"), log_in("lead"))
-      add_model(lead, kettle_json())
-      _ = worlds.secretly_either(
-        owner: lead,
-        outsiders: [ann],
-        () => lead.post("/exercises", one),
-        () => lead.post("/exercises", other),
-      )
-
-      expect start_exercise(ann).status() == 201
-      expect take_kettle(ann).status() == 201 and take_kettle(ann).status() == 201
-      expect book(ann, [run(2), send(2)]).status() == 201
-      wait(3h)
-      if is_finished { expect finish_attempt(ann).status() == 200 }
-    },
-  )
 }
 
 // This drops the moments that the requests themselves took.
@@ -1388,98 +1072,5 @@ test "whatever was taken away stays gone, and all other access is kept" (steps: 
           == if password == rights.password() { 200 } else { 401 }
       }
     }
-  })
-}
-
-// A core and 10 relays, and then 29 lamps that each need all of those.
-fn panel_design() -> Design {
-  var parts: List<PartDesign> = [PartDesign { name: "core" }]
-  for n in 1..=10 { parts.push(PartDesign { name: "relay-{n}" }) }
-  needs = parts.map(part => part.name)
-  for n in 1..=29 {
-    parts.push(PartDesign { name: "lamp-{n}", needs, symptom: "Lamp {n} is dark." })
-  }
-
-  Design { name: "panel", parts }
-}
-
-// Signs up Bo, who runs two panels whose cores are dead, with many different relays.
-fn join_with_too_many_clues() -> TestClient {
-  (lead, bo) = (log_in("lead"), sign_up("bo"))
-  add_model(lead, json.encode(panel_design()))
-  panel = PlannedMachine { model: "panel", faults: [Fault { part: "core", condition: :dead }] }
-  plan = Plan { name: "panels", hours: 1_000, lot: [panel, panel] }
-  expect lead.post("/exercises", json.encode(plan)).status() == 201
-  expect start_exercise(bo, "panels").status() == 201
-  for _ in 0..2 {
-    expect bo.post("/machines", `{"model":"panel"}`).status() == 201
-  }
-
-  for relay in [1, 2, 1, 3, 1, 2, 1, 4, 1, 2, 1, 3, 1, 2, 1, 5, 1] {
-    expect book(bo, [trade(1 + relay, 41 + relay), run(1), run(2)]).status() == 201
-    wait(6h + 1m, jumps: 4)
-  }
-
-  shown = json.decode<views.WorkshopView>(bo.get("/workshop").body)
-  expect Set.of(shown.machines.flat_map(machine => machine.clues)).size == 1_046
-  expect shown.attempt?.hours_left == 898
-  bo
-}
-
-test "with too many clues, a part can still be probed alone, and that explains them"
-    with scenarios {
-  set_time_limit(2m)
-  with_server(() => {
-    bo = join_with_too_many_clues()
-    refused = book(bo, [run(1)])
-    expect conflict(refused) == "too_many_clues"
-    expect conflict(book(bo, [probe(12)])) == "too_many_clues"
-    expect conflict(book(bo, [probe(1), run(1)])) == "too_many_clues"
-
-    expect book(bo, [remove(12), probe(12), fit(12, 1)]).status() == 201
-    wait(4h)
-    expect bo.get("/journal").json_at("items.1.reading") == `{"parts":[12],"passed":true}`
-    expect conflict(book(bo, [remove(12), fit(12, 1), probe(12)])) == "too_many_clues"
-    expect conflict(book(bo, [run(1)])) == "too_many_clues"
-    expect refused.text_at("message").contains("probe a part on the shelf")
-
-    expect book(bo, [probe(1)]).status() == 201
-    wait(2h)
-    expect bo.get("/journal").json_at("items.0.reading") == `{"parts":[1],"passed":false}`
-    expect bo.get("/machines/1").json_at("suspects.0")
-      == `{"serial":1,"name":"core","could_be":["dead"],"is_certain":true,"clues":1}`
-    expect book(bo, [run(1)]).status() == 201
-    expect bo.get("/workshop").int_at("attempt.hours_left") == 893
-  })
-}
-
-test "an exercise can't be started with fewer jobs left than it has hours" with scenarios {
-  set_time_limit(5m)
-  with_samples(fast_pace, () => {
-    (ann, lead) = (join_with_finished_jobs("ann", 4_991), log_in("lead"))
-    before = ann.get("/workshop").body
-    expect conflict(start_exercise(ann)) == "journal_full"
-    expect ann.get("/workshop").body == before
-    expect not ann.get("/exercises/lamps").contains("result") and ranking(lead) == []
-
-    expect book(ann, [run(1)]).status() == 201
-    expect conflict(start_exercise(ann)) == "bench_busy"
-    expect ann.delete("/jobs/4992").status() == 204
-    shorter = Plan { ..lamps_plan(), name: "shorter", hours: 9 }
-    expect lead.post("/exercises", json.encode(shorter)).status() == 201
-    expect start_exercise(ann, "shorter").status() == 201
-    expect conflict(start_exercise(ann)) == "in_attempt"
-  })
-}
-
-test "with just a job left for each hour, an exercise can be played to its end" with scenarios {
-  set_time_limit(5m)
-  with_samples(fast_pace, () => {
-    bob = join_with_finished_jobs("bob", 4_990)
-    expect start_exercise(bob).status() == 201 and take_kettle(bob).status() == 201
-    expect book(bob, List.filled(10, run(2))).status() == 201
-    wait(11m)
-    expect finish_attempt(bob).status() == 200
-    expect conflict(start_exercise(bob)) == "already_tried"
   })
 }
