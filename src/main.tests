@@ -1,6 +1,6 @@
 // Starting the server: its settings, and data that an older release saved. The other tests of the
 // whole server are in scenes/.
-import server/scenarios { kill, start, wait }
+import server/scenarios { kill, run_command, start, wait }
 import server/verbs { Verbs }
 import ./model { Design, Model }
 import ./samples { run }
@@ -15,6 +15,13 @@ test "BENCH_HOUR sets the pace" with scenarios {
     expect book(lead, [run(1, :soak), run(1)]).status() == 201
     wait(65s)
     expect lead.get("/journal").int_at("items.size") == 1
+  })
+}
+
+test "the server doesn't start with a BENCH_HOUR that's out of range" with scenarios {
+  scenarios.run(main, autostart: false, () => {
+    ended = run_command("BENCH_HOUR={each("0s", "25h")}")
+    expect ended.exit_code == 2 and ended.stderr.contains("BENCH_HOUR")
   })
 }
 

@@ -1,11 +1,24 @@
-// Passwords and sessions.
+// Sessions, passwords and leaving.
 import json
 import tasks
 import server/scenarios { as_user, start, wait }
 import ../samples { lamps_plan, run }
 import ./helpers {
-  book, change_password, is_wrong_password, join_with_kettles, lead_settings, log_in, try_login,
-  with_samples, with_server,
+  book, change_password, is_wrong_password, join_with_kettles, lead_settings, log_in, sign_up,
+  try_login, with_samples, with_server,
+}
+
+test "logging out ends one session, and a request that's badly formed ends none" with scenarios {
+  with_samples(() => {
+    (ended, dee) = (sign_up("dee"), log_in("dee"))
+    expect ended.post("/logout", "").status() == 204
+    expect ended.get("/workshop").status() == 401 and dee.get("/workshop").status() == 200
+
+    expect change_password(dee, "a wrong guess", "short").status() == 400
+    expect dee.post("/me/password", `{"new_password":"a new secret"}`).status() == 400
+    expect log_in("lead").call("DELETE", "/leads/dee", `{}`).status() == 400
+    expect dee.get("/workshop").status() == 200
+  })
 }
 
 test "a new password ends every session, and a restart doesn't bring the old one back"
@@ -100,5 +113,16 @@ test "whatever fails, a password and its sessions end together" with scenarios {
 
     expect statuses == [401, 401, 200]
       or (statuses == [200, 200, 401] and reply.end is not :status(200))
+  })
+}
+
+test "deleting an account needs its password from ten minutes after logging in" with scenarios {
+  with_server(() => {
+    (ann, bo) = (sign_up("ann"), sign_up("bo"))
+    wait(9m + 50s)
+    expect ann.delete("/me").status() == 204
+    wait(20s)
+    expect is_wrong_password(bo.delete("/me"))
+    expect bo.call("DELETE", "/me", `{"password":"bo password"}`).status() == 204
   })
 }

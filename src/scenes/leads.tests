@@ -1,10 +1,11 @@
 // Adding and removing lead technicians, and who has access afterward.
+import json
 import tasks
-import server/scenarios { TestClient, as_user }
-import ../samples { remove }
+import server/scenarios { TestClient, as_user, start }
+import ../samples { lamps_plan, remove }
 import ./helpers {
-  change_password, conflict, doorbell, finish_attempt, is_wrong_password, log_in, ranking,
-  remove_lead, restart_for, sign_up, start_exercise, take_kettle, try_login, with_samples,
+  change_password, conflict, doorbell, finish_attempt, is_wrong_password, join_lamps, log_in,
+  ranking, remove_lead, restart_for, sign_up, start_exercise, take_kettle, try_login, with_samples,
   with_server,
 }
 
@@ -69,6 +70,20 @@ test "a removed lead can't get back in by deleting their account, or by joining 
     joined = sign_up("lead")
     restart_for("lead")
     expect joined.get("/volunteers").status() == 403
+  })
+}
+
+test "the only lead can leave, and the game goes on until there's a new one" with scenarios {
+  with_samples(() => {
+    expect log_in("lead").delete("/me").status() == 204
+    start([])
+    expect try_login("lead", "lead password").status() == 401
+    _ = join_lamps("eve")
+
+    restart_for("second")
+    second = log_in("second")
+    expect second.get("/exercises/lamps").body == json.encode(lamps_plan())
+    expect ranking(second) == ["eve"]
   })
 }
 

@@ -1,12 +1,29 @@
-// What a lead technician sees of journals, shipments and results.
+// Reading journals, shipments and results.
 import json
 import server/scenarios { TestClient, start, wait }
 import ../job { Job }
 import ../samples { run, send, trade }
 import ../scorecard { ResultView }
+import ../workshop { Entry }
 import ./helpers {
   book, finish_attempt, join_lamps, join_with_kettles, log_in, ranking, set_lamps, sign_up,
   start_exercise, take_kettle, with_samples,
+}
+
+test "the journal comes newest first, in pages of 50 unless a limit is given" with scenarios {
+  with_samples(() => {
+    dee = join_with_kettles("dee", 1)
+    expect book(dee, List.filled(51, run(1))).status() == 201
+    wait(52h)
+    first = dee.get("/journal")
+    expect json.decode<List<Entry>>(first.json_at("items")).map(entry => entry.number)
+      == List.filled_by(50, at => 51 - at)
+
+    last = dee.get("/journal?from={first.text_at("next")}")
+    expect last.int_at("items.size") == 1 and last.int_at("items.0.number") == 1
+    expect json.parse(last.body).at("next").opt_text() is none
+    expect [0, 200, 201].map(limit => dee.get("/journal?limit={limit}").status()) == [400, 200, 400]
+  })
 }
 
 test "only a lead technician reads another's journal" with scenarios {

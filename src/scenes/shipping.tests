@@ -1,11 +1,14 @@
 // Shipping a machine, and what becomes of it.
 import json
-import server/scenarios { TestClient, wait }
+import server/scenarios { TestClient, send_sigterm, start, wait }
+import ../exercise { Fault, Plan, PlannedMachine }
 import ../job { Job }
 import ../samples { probe, run, scrap, send, trade }
+import ../shipment { Report }
 import ../views
 import ./helpers {
-  add_model, book, doorbell, join_with_kettles, log_in, sign_up, with_samples, with_server,
+  add_model, begin, book, doorbell, fast_pace, join_lamps, join_with_kettles, log_in, read_pages,
+  sign_up, start_exercise, with_samples, with_server,
 }
 
 test "a machine that's shipped as it came is back a day later, with its fault named"
@@ -60,6 +63,51 @@ test "a machine that's rebuilt from cleared parts has no suspects, and holds up"
     wait(2h)
     expect ann.get("/shipments").text_at("items.0.status") == "held_up"
     expect ann.get("/workshop").int_at("tally.held_up") == 1
+  })
+}
+
+test "a part that's shipped takes its clues with it, even if its machine holds up" with scenarios {
+  lot = ["bell", "cell"].map(part => PlannedMachine {
+    model: "doorbell",
+    faults: [Fault { part, condition: :dead }],
+  })
+
+  with_samples(() => {
+    (lead, cy) = (log_in("lead"), sign_up("cy"))
+    add_model(lead, doorbell)
+    expect lead.post("/exercises", json.encode(Plan { name: "bells", hours: 10, lot })).status()
+      == 201
+    expect start_exercise(cy, "bells").status() == 201
+    for _ in 0..2 {
+      expect cy.post("/machines", `{"model":"doorbell"}`).status() == 201
+    }
+
+    expect cy.get("/machines/1").json_at("clues") == `[{"load":"quick","parts":[1,2]}]`
+
+    expect book(cy, [trade(1, 3), send(2)]).status() == 201
+    wait(102h)
+    expect cy.get("/shipments").text_at("items.0.status") == "held_up"
+    left = json.decode<views.MachineView>(cy.get("/machines/1").body)
+    expect left.clues == [] and left.suspects.map(suspect => suspect.serial) == [2, 3]
+    for suspect in left.suspects {
+      expect suspect.could_be == [:dead, :worn] and not suspect.is_certain and suspect.clues == 0
+    }
+  })
+}
+
+test "a machine that leaves while the server is down is timed at the new pace" with scenarios {
+  with_samples(() => {
+    eve = join_lamps("eve")
+    began = begin(eve, [send(1), run(2, :soak), send(3)])
+    wait(1.5h)
+    send_sigterm()
+    wait(7.5h)
+    start(fast_pace)
+    wait(17h)
+    reports = read_pages<Report>(eve, "/shipments", limit: 2)
+    expect reports.all(report => report.status is :came_back)
+    expect reports.map(report => (report.machine, report.shipped_at, report.settled_at))
+      == [(3, began + 8h, some(began + 8h + 24m)), (1, began + 1h, some(began + 25h))]
   })
 }
 

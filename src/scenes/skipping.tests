@@ -4,7 +4,7 @@ import tasks
 import server/scenarios { TestClient, anonymous, kill, start, wait }
 import ../job { Job }
 import ../queue { Booking }
-import ../samples { bin, dew_pump, hood, probe, remove, run, send, trade }
+import ../samples { bin, dew_pump, fit, hood, probe, remove, run, send, trade }
 import ../workshop { Entry }
 import ./helpers {
   begin, book, conflict, join_lamps, join_with_kettles, sign_up, skip, standing, with_samples,
@@ -105,6 +105,37 @@ test "a skip is refused if the jobs behind couldn't be done, or not in the hours
     expect ann.get("/workshop").body == before
     wait(11h)
     expect standing(ann) == ("open", 0, 10)
+  })
+}
+
+test "skipping a repair doesn't stop the shipping behind it" with scenarios {
+  with_samples(() => {
+    ann = join_lamps("ann")
+    began = begin(ann, [trade(4, 13), send(1)])
+    expect skip_and_list(ann, 1, began) == [(2, 1h)]
+    wait(26h)
+    shipments = ann.get("/shipments")
+    expect shipments.int_at("items.0.machine") == 1
+    expect shipments.text_at("items.0.status") == "came_back"
+    expect shipments.json_at("items.0.faults")
+      == `[{"serial":4,"name":"mood-lamp","condition":"dead"}]`
+    expect standing(ann) == ("open", -1, 1)
+  })
+}
+
+test "a cover's removal and refitting can be skipped only from the back" with scenarios {
+  with_samples(() => {
+    bo = join_lamps("bo")
+    expect book(bo, [remove(hood), probe(dew_pump), fit(hood, 1), send(1)]).status() == 201
+    expect skip(bo, 2).status() == 200
+    for (number, needed_by) in [(1, 3), (3, 4)] {
+      refused = skip(bo, number)
+      expect conflict(refused) == "needed_later"
+      expect refused.text_at("message").contains("job {needed_by} ")
+    }
+
+    for number in [4, 3, 1] { expect skip(bo, number).status() == 200 }
+    expect bo.get("/workshop").int_at("attempt.hours_left") == 10
   })
 }
 
