@@ -2,7 +2,7 @@
 //
 // Each proof makes one request of two workshops that differ only in their parts' conditions, even
 // those that are set aside or still in a lot. What a finished job or a donation adds to the
-// evidence is claimed in workshop.stet.
+// evidence is claimed in workshop/finishing.stet and workshop/intake.stet.
 import error
 import ./bench
 import ./exercise { Exercise }

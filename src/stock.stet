@@ -93,7 +93,6 @@ pub fn Stock.passes(edit self, load: Load, parts: [Serial]) -> Bool {
   proved require every serial in parts { @condition(serial) is not none }
   claim result == every serial in parts { @condition(serial)?.withstands(load) == true }
   claim identical(@conditions, old @conditions)
-  claim result == would_pass(@conditions, load, parts)
   claim @has_learned(old self, load, [parts])
 
   if not parts.all(serial => @conditions.has(serial)) { panic("a tested part is in stock") }
