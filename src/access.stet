@@ -53,3 +53,7 @@ pub fn count_jobs(state: State, viewer: Viewer) -> Int {
   saved = viewer.open(state.workshops.get(viewer.volunteer()) else return 0)
   state.journal.count_under(viewer.volunteer()) + saved.queue.bookings.size
 }
+
+pub fn last_job_number(state: State, viewer: Viewer) -> Int {
+  viewer.open(state.workshops.get(viewer.volunteer()) else return 0).queue.last_number
+}

@@ -121,10 +121,6 @@ fn Replay.explains_skip(self, kept: [Booking], gap: Int, now: Moment) -> Bool {
   queue.bookings == kept
 }
 
-pub fn Replay.has_new_jobs(self, saved: Workshop) -> Bool {
-  saved.queue.last_number > @workshop.queue.last_number
-}
-
 // Whether the tally has gained just those jobs, and the fates that became known in this change.
 pub fn Replay.explains_tally(
   self,
