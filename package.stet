@@ -12,9 +12,10 @@ limits src/main.stet
   // These reach a hidden condition, or a machine's fate, so a route can't try them on a copy.
   only src/workshop may use src/stock.stet, src/exercise.Lot.take_next, src/shipment.Shipment.settle
   only src/syllabus may use src/exercise.Lot.with_faults
-  only src/passing_time, src/audit may use src/workshop.Workshop.finish_job
-  only src/passing_time may use src/workshop.Workshop.settle
+  only src/saving, src/audit may use src/workshop.Workshop.finish_job
+  only src/saving may use src/workshop.Workshop.settle
+  only src/passing_time may use src/saving.finish_next_job, src/saving.settle
   only src/state may use src/shipment.Shipment.settles_at, src/audit.stet
   only src/audit may use src/shipment.Shipment.is_same_at_any_pace
   only src/state, src/workshop may use src/shipment.Shipment.goes_on_from
-  only src/state, src/passing_time may use src/workshop.Workshop.goes_on_from
+  only src/state, src/saving may use src/workshop.Workshop.goes_on_from

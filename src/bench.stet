@@ -1,9 +1,12 @@
-// The routes by which a volunteer plays. secrecy.stet's proofs cover the functions whose names end
-// in `_reply`, so put any new logic in those, and not in a handler.
+// The routes by which a volunteer plays. secrecy.stet proves that the functions whose names end in
+// `_reply` answer alike for two workshops that differ only in hidden conditions. So put any new
+// logic in those, and not in a handler. Two things can't go there:
+// - `take_in`, since a new machine's symptoms are meant to depend on its conditions.
+//   `Workshop.receive` claims how much they show.
+// - The scorecards, which are rows of their own and no part of a workshop. They hold no condition.
 import error
 import json { Json }
 import server/http { Created, Reply, Request, Response, SignedIn }
-import server/private_rows { Private }
 import server/saved_state { Tx }
 import server/verbs { Verbs }
 import ./access
@@ -12,10 +15,11 @@ import ./exercise { Exercise }
 import ./job { Job }
 import ./layout { Tag }
 import ./model { Model, Name }
-import ./passing_time { Pace, change_workshop }
+import ./passing_time
 import ./queue { Booking }
 import ./refusals
-import ./scorecard { ResultView, Scorecard }
+import ./saving { change_workshop }
+import ./scorecard { ResultView }
 import ./state { State, database }
 import ./views { AttemptView, MachineView, WorkshopView }
 import ./workshop { Workshop }
@@ -29,6 +33,16 @@ pub fn add_routes(edit router: http.Router<Text>) {
   router.write("POST /jobs/:number/skip", skip)
   router.write("POST /exercises/:name/start", start)
   router.write("POST /attempt/finish", finish)
+}
+
+// Makes a route's change, which is also given how long a bench hour takes.
+fn write(
+  caller: SignedIn<Text>,
+  request: Request,
+  change: fn(edit State, Tx, Duration) -> Response fails error.Error,
+) -> Response {
+  hour = passing_time.bench_hour()
+  database.write(request, caller, (state, tx) => change(edit state, tx, hour))
 }
 
 fn show_workshop(caller: SignedIn<Text>, request: Request) -> WorkshopView {
@@ -50,10 +64,9 @@ pub fn machine_reply(workshop: Workshop, tag: Tag) -> MachineView {
 data Donation is Json { model: Name }
 
 fn take_donation(caller: SignedIn<Text>, request: Request, wanted: Donation) -> Response {
-  pace = passing_time.pace()
-  database.write(request, caller, (state, tx) => {
+  write(caller, request, (state, tx, hour) => {
     model = error.check_field("model", state.models.get(wanted.model), "isn't in the catalog")
-    change_workshop(edit state, tx, pace, workshop => {
+    change_workshop(edit state, tx, hour, workshop => {
       tag = take_in(edit workshop, model) catch why { fail refusals.to_error(why) }
       Created(views.machine(workshop, tag)).respond()
     })
@@ -70,14 +83,13 @@ data NewJobs is Json { jobs: Jobs }
 data Booked is Json { jobs: List<Booking> }
 
 fn book(caller: SignedIn<Text>, request: Request, new: NewJobs) -> Response {
-  pace = passing_time.pace()
-  database.write(request, caller, (state, tx) => {
+  write(caller, request, (state, tx, hour) => {
     job_count = access.count_jobs(state, access.writer_for(tx))
     change_workshop(
       edit state,
       tx,
-      pace,
-      workshop => book_reply(edit workshop, new.jobs, tx.now, pace.hour, job_count),
+      hour,
+      workshop => book_reply(edit workshop, new.jobs, tx.now, hour, job_count),
     )
   })
 }
@@ -94,9 +106,8 @@ pub fn book_reply(
 }
 
 fn cancel(caller: SignedIn<Text>, request: Request, number: Int) -> Response {
-  pace = passing_time.pace()
-  database.write(request, caller, (state, tx) => {
-    change_workshop(edit state, tx, pace, workshop => cancel_reply(edit workshop, number))
+  write(caller, request, (state, tx, hour) => {
+    change_workshop(edit state, tx, hour, workshop => cancel_reply(edit workshop, number))
   })
 }
 
@@ -106,13 +117,12 @@ pub fn cancel_reply(edit workshop: Workshop, number: Int) -> Response {
 }
 
 fn skip(caller: SignedIn<Text>, request: Request, number: Int) -> Response {
-  pace = passing_time.pace()
-  database.write(request, caller, (state, tx) => {
+  write(caller, request, (state, tx, hour) => {
     change_workshop(
       edit state,
       tx,
-      pace,
-      workshop => skip_reply(edit workshop, number, tx.now, pace.hour),
+      hour,
+      workshop => skip_reply(edit workshop, number, tx.now, hour),
     )
   })
 }
@@ -123,31 +133,29 @@ pub fn skip_reply(edit workshop: Workshop, number: Int, now: Moment, hour: Durat
 }
 
 fn start(caller: SignedIn<Text>, request: Request, name: Str) -> Response {
-  pace = passing_time.pace()
-  database.write(request, caller, (state, tx) => {
+  write(caller, request, (state, tx, hour) => {
     exercise = error.found(state.exercises.get(name))
     volunteer = error.found(tx.members.get(tx.user_id))
-    Created(start_attempt(edit state, tx, pace, exercise, volunteer.name)).respond()
+    Created(start_with_scorecard(edit state, tx, hour, exercise, volunteer.name)).respond()
   })
 }
 
-pub fn start_attempt(
+pub fn start_with_scorecard(
   edit state: State,
   tx: Tx,
-  pace: Pace,
+  hour: Duration,
   exercise: Exercise,
   volunteer: Str,
 ) -> AttemptView {
-  key: (Text, Text) = (tx.user_id, exercise.name)
-  was_tried = state.scorecards.has(key)
+  was_tried = state.scorecards.has((tx.user_id, exercise.name))
   job_count = access.count_jobs(state, access.writer_for(tx))
   reply = change_workshop(
     edit state,
     tx,
-    pace,
+    hour,
     workshop => start_reply(edit workshop, exercise, was_tried, job_count),
   )
-  state.scorecards.insert(key, Private(tx.user_id, Scorecard { name: volunteer }))
+  saving.open_scorecard(edit state, tx, exercise.name, volunteer)
   reply
 }
 
@@ -165,21 +173,14 @@ pub fn start_reply(
 }
 
 fn finish(caller: SignedIn<Text>, request: Request) -> Response {
-  pace = passing_time.pace()
-  database.write(
-    request,
-    caller,
-    (state, tx) => http.json_of(200, finish_attempt(edit state, tx, pace)),
-  )
+  write(caller, request, (state, tx, hour) => {
+    http.json_of(200, finish_with_scorecard(edit state, tx, hour))
+  })
 }
 
-pub fn finish_attempt(edit state: State, tx: Tx, pace: Pace) -> ResultView {
-  exercise = change_workshop(edit state, tx, pace, workshop => finish_reply(edit workshop))
-  var card = access.scorecard(state, access.writer_for(tx), exercise)
-    else panic("an attempt has a scorecard")
-  card.is_open = false
-  state.scorecards.put((tx.user_id, exercise), Private(tx.user_id, card))
-  card.view(tx.user_id)
+pub fn finish_with_scorecard(edit state: State, tx: Tx, hour: Duration) -> ResultView {
+  exercise = change_workshop(edit state, tx, hour, workshop => finish_reply(edit workshop))
+  saving.close_scorecard(edit state, tx, exercise).view(tx.user_id)
 }
 
 // Returns the exercise whose result is to be sent.

@@ -5,7 +5,7 @@ import ./bench
 import ./exercise { Budget, Plan }
 import ./job { Job }
 import ./model { Design, PartDesign }
-import ./passing_time { Pace, change_workshop }
+import ./saving { change_workshop }
 import ./samples {
   dew_pump, faults, hood, kettle, kettle_design, lamps, lamps_plan, loom, mood_lamp, probe, remove,
   run, scrap, send, trade, whistle,
@@ -76,7 +76,7 @@ fn at_hour(hours: Int) -> Tx { saved_state.fake_tx("ann", Moment.epoch() + 1h * 
 
 // Changes Ann's workshop as a route does.
 fn visit(edit state: State, hours: Int, change: fn(edit Workshop)) {
-  change_workshop(edit state, at_hour(hours), Pace { hour: 1h }, change)
+  change_workshop(edit state, at_hour(hours), 1h, change)
 }
 
 // This doesn't count the jobs, so that only the rule can stop one past the limit.
@@ -366,7 +366,7 @@ test "a volunteer who was already past the limit keeps their jobs, and can finis
 const fair_attempt = "an attempt has just its lot and its hours, and leaves what's set aside alone"
 
 fn start(edit state: State, exercise: Exercise) {
-  _ = bench.start_attempt(edit state, at_hour(9), Pace { hour: 1h }, exercise, "ann") catch _ {
+  _ = bench.start_with_scorecard(edit state, at_hour(9), 1h, exercise, "ann") catch _ {
     panic("the bench is free")
   }
 }
@@ -471,7 +471,7 @@ test "a result can't leave out a job, or stay open after its attempt" {
 
 test "an exercise can't be tried again" {
   var before = game_in_attempt()
-  _ = bench.finish_attempt(edit before, at_hour(9), Pace { hour: 1h })
+  _ = bench.finish_with_scorecard(edit before, at_hour(9), 1h)
   expect broken_from(before, 9, state => {
     state.scorecards.remove(("ann", "lamps"))
     start(edit state, lamps())
@@ -507,6 +507,6 @@ test "an attempt can be started just if each of its hours could be spent" (
   if spare >= 0 {
     start(edit before, exercise)
   } else {
-    expect bench.start_attempt(edit before, at_hour(9), Pace { hour: 1h }, exercise, "ann") fails _
+    expect bench.start_with_scorecard(edit before, at_hour(9), 1h, exercise, "ann") fails _
   }
 }

@@ -12,20 +12,13 @@ import ./samples {
 import ./views
 import ./workshop { Suspect, Tally }
 
-const usual = Pace { hour: 1h }
-
 fn after(time: Duration) -> Tx { saved_state.fake_tx("ann", Moment.epoch() + time) }
 
 fn state_with_four_jobs() -> State {
   var state = State {}
-  change_workshop(edit state, after(0h), usual, workshop => {
+  change_workshop(edit state, after(0h), 1h, workshop => {
     _ = workshop.receive(kettle(), faults([whistle]))
-    workshop.book(
-      [remove(hood), bin(hood), run(1), run(1)],
-      Moment.epoch(),
-      usual.hour,
-      job_count: 0,
-    )
+    workshop.book([remove(hood), bin(hood), run(1), run(1)], Moment.epoch(), 1h, job_count: 0)
   })
 
   state
@@ -33,7 +26,7 @@ fn state_with_four_jobs() -> State {
 
 test "a job whose time is up can't be canceled, even if the background task is late" {
   var state = state_with_four_jobs()
-  expect not change_workshop(edit state, after(2h), usual, workshop => workshop.cancel_from(3))
+  expect not change_workshop(edit state, after(2h), 1h, workshop => workshop.cancel_from(3))
   expect state.journal.size() == 3
 }
 
@@ -43,15 +36,15 @@ test "a job whose time is up can't be skipped, even if the background task is la
   expect change_workshop(
     edit state,
     tx,
-    usual,
-    workshop => workshop.skip(3, tx.now, usual.hour),
+    1h,
+    workshop => workshop.skip(3, tx.now, 1h),
   ) fails :not_queued
 }
 
 // The library only saves a step that changes its row's time.
 test "a background step finishes one job, and any that end at the same moment" {
   var state = state_with_four_jobs()
-  finish_next_job(edit state, after(24h), usual)
+  finish_next_job(edit state, after(24h), 1h)
   expect state.journal.all().keys() == [("ann", 1), ("ann", 2)]
 }
 
@@ -93,7 +86,7 @@ fn Match.change(edit self, edit_state: fn(edit State, Tx) -> Bool) -> Bool {
 // Makes a request as a route does, and returns whether it was accepted.
 fn Match.request(edit self, change: fn(edit Workshop, Moment) -> Bool) -> Bool {
   @change(
-    (state, tx) => change_workshop(edit state, tx, usual, workshop => change(edit workshop, tx.now))
+    (state, tx) => change_workshop(edit state, tx, 1h, workshop => change(edit workshop, tx.now))
   )
 }
 
@@ -135,7 +128,7 @@ fn Match.start(edit self, plan: Plan) {
   is_allowed = not @tried.has(plan.name) and @open is none and @queue == []
   expect is_allowed == @change((state, tx) => {
     exercise = state.exercises.get(plan.name) else panic("it was set")
-    _ = bench.start_attempt(edit state, tx, usual, exercise, "ann") catch _ { return false }
+    _ = bench.start_with_scorecard(edit state, tx, 1h, exercise, "ann") catch _ { return false }
     true
   })
 
@@ -148,7 +141,7 @@ fn Match.start(edit self, plan: Plan) {
 fn Match.finish(edit self) {
   is_allowed = @open is not none and @queue == []
   expect is_allowed == @change((state, tx) => {
-    _ = bench.finish_attempt(edit state, tx, usual) catch _ { return false }
+    _ = bench.finish_with_scorecard(edit state, tx, 1h) catch _ { return false }
     true
   })
 
@@ -200,7 +193,7 @@ fn Match.book(edit self, jobs: [Job]) {
   is_allowed = added.size == jobs.size and @queue.size + jobs.size <= 100 and not is_over
   job_count = @journal.size + @queue.size
   expect is_allowed == @request((workshop, now) => {
-    workshop.book(jobs, now, usual.hour, job_count) catch _ { return false }
+    workshop.book(jobs, now, 1h, job_count) catch _ { return false }
     true
   })
 
@@ -219,7 +212,7 @@ fn Match.cancel(edit self, number: Int) {
 
 fn Match.skip(edit self, number: Int) {
   is_skipped = @request((workshop, now) => {
-    workshop.skip(number, now, usual.hour) catch _ { return false }
+    workshop.skip(number, now, 1h) catch _ { return false }
     true
   })
 
@@ -280,7 +273,7 @@ fn Match.catch_up(edit self, settles_first: Bool) {
   if settles_first { @settle_all() }
   while @workshop().queue.next_finish() is some(due) and hour_of(due) <= @now {
     _ = @change((state, tx) => {
-      finish_next_job(edit state, tx, usual)
+      finish_next_job(edit state, tx, 1h)
       true
     })
   }
@@ -293,7 +286,7 @@ fn Match.settle_all(edit self) {
     due = access.writer_for(after(0h)).open(stored).settles_at() else continue
     if hour_of(due) > @now { continue }
     _ = @change((state, tx) => {
-      settle(edit state, tx, usual, machine)
+      settle(edit state, tx, 1h, machine)
       true
     })
   }
