@@ -5,7 +5,7 @@ import ./exercise { Fault, Plan, PlannedMachine }
 import ./job { Job }
 import ./model { Design, PartDesign }
 import ./plain_game { Place, Plain }
-import ./samples { bin, fit, probe, remove, run, scrap, send, trade }
+import ./samples { bin, fit, probe, remove, run, ship, swap, tear_down }
 
 fn pick<T: Copy + Owned>(edit rng: Rng, choices: [T]) -> T { choices[rng.below(choices.size)] }
 
@@ -121,9 +121,9 @@ fn draw_job(edit rng: Rng, part: Int, other: Int, machine: Int) -> Job {
     2..=4 => probe(part, load)
     5 => remove(part)
     6 | 7 => fit(part, machine)
-    8..=10 => trade(part, other)
-    11 => scrap(machine)
+    8..=10 => swap(part, other)
+    11 => tear_down(machine)
     12 => bin(part)
-    else => send(machine)
+    else => ship(machine)
   }
 }

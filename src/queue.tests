@@ -1,5 +1,5 @@
 import ./samples {
-  bin, dew_pump, fit, hood, kettles, mood_lamp, probe, remove, run, scrap, send, trade,
+  bin, dew_pump, fit, hood, kettles, mood_lamp, probe, remove, run, ship, swap, tear_down,
 }
 
 const noon = Moment.epoch() + 12h
@@ -24,7 +24,7 @@ test "idle hours aren't saved up" {
 
 test "if one job couldn't be done in its turn, none is added" {
   var queue = Queue()
-  expect queue.book(kettles(1), [run(1), scrap(1), run(1)], noon, 1h) fails Blocked {
+  expect queue.book(kettles(1), [run(1), tear_down(1), run(1)], noon, 1h) fails Blocked {
     at: 2,
     why: :no_such_machine(1),
   }
@@ -79,8 +79,8 @@ test "a job can't be skipped if one behind it couldn't then be done" {
   (first, skipped, last) = each(
     (run(1), remove(hood), probe(dew_pump)),
     (run(1), remove(hood), fit(hood, 1)),
-    (run(1), scrap(1), bin(hood)),
-    (remove(hood), fit(hood, 1), send(1)),
+    (run(1), tear_down(1), bin(hood)),
+    (remove(hood), fit(hood, 1), ship(1)),
     (remove(mood_lamp), fit(mood_lamp, 1), run(1)),
   )
   var queue = queue_of([first, skipped, run(2), last])
@@ -94,9 +94,9 @@ test "a job can't be skipped if one behind it couldn't then be done" {
 
 test "a job behind a skipped one takes the hours that it would have without it" {
   (skipped, last, hours_before, hours_after) = each(
-    (remove(mood_lamp), trade(mood_lamp, 13), 2, 4),
-    (fit(hood, 1), trade(hood, 10), 4, 2),
-    (remove(dew_pump), scrap(1), 5, 6),
+    (remove(mood_lamp), swap(mood_lamp, 13), 2, 4),
+    (fit(hood, 1), swap(hood, 10), 4, 2),
+    (remove(dew_pump), tear_down(1), 5, 6),
   )
   var queue = queue_of([remove(hood), skipped, last])
   expect queue.bookings[2].hours == hours_before

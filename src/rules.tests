@@ -8,7 +8,7 @@ import ./model { Design, PartDesign }
 import ./saving { change_workshop }
 import ./samples {
   dew_pump, faults, hood, kettle, kettle_design, lamps, lamps_plan, loom, mood_lamp, probe, remove,
-  run, scrap, send, trade, whistle,
+  run, ship, swap, tear_down, whistle,
 }
 
 // Returns whether the rules let this user make this edit, in a State where Ann has begun.
@@ -96,7 +96,7 @@ fn game_so_far(dead: Int = whistle) -> State {
   state.models.put("fog-kettle", kettle())
   visit(edit state, 0, workshop => {
     for _ in 0..3 { take_kettle(edit workshop, dead) }
-    book(edit workshop, [send(2), remove(hood), run(1, :soak), send(3)], 0)
+    book(edit workshop, [ship(2), remove(hood), run(1, :soak), ship(3)], 0)
   })
 
   visit(edit state, 1, _ => {})
@@ -139,7 +139,7 @@ test "a workshop can't be replaced by a new one, or by one whose parts have othe
 test "a workshop can't be put back to before a machine was shipped" {
   var earlier = Workshop()
   for _ in 0..3 { take_kettle(edit earlier, whistle) }
-  book(edit earlier, [send(2), remove(hood), run(1, :soak), send(3)], 0)
+  book(edit earlier, [ship(2), remove(hood), run(1, :soak), ship(3)], 0)
   expect broken_by(1, state => put_workshop(edit state, earlier))
     == "a part keeps its condition, and never returns once it has left"
 }
@@ -251,7 +251,7 @@ fn broken_by_unrecorded(jobs: [Job]) -> Text? {
 
 test "no part moves or leaves, and nothing is learned, without a job in the journal" {
   expect broken_by_unrecorded([]) is none
-  for job in [remove(hood), trade(3, 21), scrap(1), send(1)] {
+  for job in [remove(hood), swap(3, 21), tear_down(1), ship(1)] {
     expect broken_by_unrecorded([job]) == "a part moves or leaves only by a finished job"
   }
 
@@ -276,7 +276,7 @@ test "a queued job can't be exchanged for another" {
   var other = State {}
   visit(edit other, 0, workshop => {
     for _ in 0..3 { take_kettle(edit workshop, whistle) }
-    book(edit workshop, [send(2), run(1), run(1, :soak), send(3)], 0)
+    book(edit workshop, [ship(2), run(1), run(1, :soak), ship(3)], 0)
   })
 
   visit(edit other, 1, _ => {})

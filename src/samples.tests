@@ -1,4 +1,4 @@
-// Models and an exercise that the tests share.
+// The models, the exercise and the jobs that the tests share.
 import json
 import ./evidence { Condition, Load, Serial }
 import ./exercise { Exercise, Plan }
@@ -55,7 +55,7 @@ pub fn run(machine: Tag, load: Load = :quick) -> Job { :run(job.Run { machine, l
 pub fn probe(part: Serial, load: Load = :quick) -> Job { :probe(job.Probe { part, load }) }
 pub fn remove(part: Serial) -> Job { :remove(job.OnePart { part }) }
 pub fn fit(part: Serial, machine: Tag) -> Job { :fit(job.Fitting { part, machine }) }
-pub fn trade(part: Serial, other: Serial) -> Job { :swap(job.Swap { part, other }) }
-pub fn scrap(machine: Tag) -> Job { :tear_down(job.OneMachine { machine }) }
+pub fn swap(part: Serial, other: Serial) -> Job { :swap(job.Swap { part, other }) }
+pub fn tear_down(machine: Tag) -> Job { :tear_down(job.OneMachine { machine }) }
 pub fn bin(part: Serial) -> Job { :bin(job.OnePart { part }) }
-pub fn send(machine: Tag) -> Job { :ship(job.OneMachine { machine }) }
+pub fn ship(machine: Tag) -> Job { :ship(job.OneMachine { machine }) }

@@ -7,7 +7,7 @@ import ./job { Job }
 import ./model { Design, Model }
 import ./plain_game { Done, Place, Plain }
 import ./samples {
-  bin, faults, hood, kettle, kettle_design, loom_design, remove, run, scrap, whistle,
+  bin, faults, hood, kettle, kettle_design, loom_design, remove, run, tear_down, whistle,
 }
 import ./views
 import ./workshop { Suspect, Tally }
@@ -430,7 +430,7 @@ fn Match.try_exercises(edit self, edit rng: random.Rng, plans: [Plan]) {
 // removals and fittings ahead of it.
 fn Match.try_skips(edit self, edit rng: random.Rng) {
   if rng.below(2) > 0 { return }
-  if rng.below(6) == 0 and @planned().rack.keys().last() is some(tag) { @book([scrap(tag)]) }
+  if rng.below(6) == 0 and @planned().rack.keys().last() is some(tag) { @book([tear_down(tag)]) }
   @wait(0)
   @skip(@last_number - rng.below(6))
   @wait(0)

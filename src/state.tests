@@ -1,8 +1,8 @@
-import ./samples { send }
+import ./samples { ship }
 
 // rules.tests uses this too.
 fn add_history(edit state: State, volunteer: Str, number: Int) {
-  entry = Entry { number, job: send(number), hours: 1, finished_at: Moment.epoch() }
+  entry = Entry { number, job: ship(number), hours: 1, finished_at: Moment.epoch() }
   state.journal.put((volunteer, number), Private(volunteer, entry))
   shipment = Shipment(number, "toy", [], Moment.epoch(), 1h)
   state.shipments.put((volunteer, number), Private(volunteer, shipment))

@@ -6,7 +6,7 @@ import ./views
 import ./model { Design, PartDesign }
 import ./samples {
   bin, dew_pump, ember_coil, faults, fit, hood, kettle, lamps, loom, mood_lamp, next_kettle, probe,
-  remove, run, scrap, send, sigh_valve, spark_cell, trade, whistle,
+  remove, run, ship, sigh_valve, spark_cell, swap, tear_down, whistle,
 }
 
 const noon = Moment.epoch() + 12h
@@ -67,7 +67,7 @@ test "a test tells nothing until its hours have passed" {
 
 test "a fault, and what's known of it, moves with its part" {
   var workshop = workshop_with([faults([mood_lamp]), faults([sigh_valve])])
-  done = workshop.work([trade(mood_lamp, mood_lamp + next_kettle), run(1), run(2)])
+  done = workshop.work([swap(mood_lamp, mood_lamp + next_kettle), run(1), run(2)])
   expect done[1].entry.symptoms == some([])
   expect done[2].entry.symptoms == some(["The lamp stays dark."])
   expect workshop.suspects(2).count(suspect => suspect.is_certain) == 2
@@ -77,12 +77,12 @@ test "a fault, and what's known of it, moves with its part" {
 test "a worn part from a donor gets through a quick run, and the machine comes back" {
   var workshop = workshop_with([faults([dew_pump]), faults([mood_lamp], worn: [dew_pump])])
   spare = dew_pump + next_kettle
-  done = workshop.work([scrap(2), remove(hood), trade(dew_pump, spare), fit(hood, 1), run(1)])
+  done = workshop.work([tear_down(2), remove(hood), swap(dew_pump, spare), fit(hood, 1), run(1)])
   expect done[4].entry.symptoms == some([])
   expect workshop.suspects(1)
     .any(suspect => suspect.serial == spare and suspect.could_be == [:worn])
 
-  var shipment = copy workshop.work([send(1)])[0].shipment else panic("it was shipped")
+  var shipment = copy workshop.work([ship(1)])[0].shipment else panic("it was shipped")
   shipment.settle()
   expect shipment.report().faults
     == [ShippedPart { serial: spare, name: "dew-pump", condition: :worn }]
@@ -159,7 +159,7 @@ fn are_all_open(suspects: [Suspect]) -> Bool {
 test "failures that a dead part explains don't stop the tests, and leave with that part" {
   var workshop = two_chains()
   for at in 1..40 {
-    expect workshop.work([trade(1 + at, 41 + at), run(1), run(2)]).size == 3
+    expect workshop.work([swap(1 + at, 41 + at), run(1), run(2)]).size == 3
   }
 
   for (tag, first) in [(1, 1), (2, 41)] {
@@ -183,7 +183,7 @@ test "explained failures of any kind neither stop the tests nor pile up" {
   _ = workshop.work([probe(1), probe(41)])
   for _ in 0..600 {
     at = 1 + rng.below(39)
-    _ = workshop.work([trade(1 + at, 41 + at), run(1, load), run(2, load)])
+    _ = workshop.work([swap(1 + at, 41 + at), run(1, load), run(2, load)])
     expect workshop.stock.evidence.clues.size <= 2 + max_unseen
   }
 
@@ -232,7 +232,7 @@ test "the 1,000th unexplained clue stops tests of several parts, and no other jo
   expect chains_with_clues(999).work([run(1)]).size == 1
   var workshop = chains_with_clues(1_000)
   expect workshop.book_at_noon([each(run(1), probe(2))]) fails :too_many_clues
-  expect workshop.work([each(scrap(2), probe(1), probe(1, :soak))]).size == 1
+  expect workshop.work([each(tear_down(2), probe(1), probe(1, :soak))]).size == 1
 }
 
 test "at 1,000 clues, a batch that only probes parts alone gets its usual refusal" {
@@ -250,8 +250,8 @@ test "at 1,000 clues, a volunteer is told why a part can't be taken out to be pr
   var workshop = chains_with_clues(1_000)
   for _ in 0..2 { _ = workshop.receive(kettle(), faults([whistle])) }
   pump = 80 + dew_pump
-  workshop.book_at_noon([scrap(4)])
-  shelving = each(remove(pump), trade(pump, pump + next_kettle), trade(pump + next_kettle, pump))
+  workshop.book_at_noon([tear_down(4)])
+  shelving = each(remove(pump), swap(pump, pump + next_kettle), swap(pump + next_kettle, pump))
   expect workshop.book_at_noon([shelving, probe(pump)]) fails :refused(0, :covered_by(81))
   workshop.book_at_noon([remove(81), shelving, probe(pump)])
 }
@@ -267,12 +267,12 @@ test "at 1,000 clues, a removal can be skipped though it widens the probe behind
 test "any other refusal is given in place of a full journal" {
   var workshop = chains_with_clues(1_000)
   expect workshop.book_at_noon([run(1)], job_count: 5_000) fails :too_many_clues
-  expect workshop.book_at_noon(List.filled(101, trade(2, 42)), job_count: 5_000) fails :queue_full
-  expect workshop.book_at_noon([scrap(1), scrap(1)], job_count: 5_000) fails :refused(
+  expect workshop.book_at_noon(List.filled(101, swap(2, 42)), job_count: 5_000) fails :queue_full
+  expect workshop.book_at_noon([tear_down(1), tear_down(1)], job_count: 5_000) fails :refused(
     1,
     :no_such_machine(1),
   )
-  expect workshop.book_at_noon([scrap(1)], job_count: 5_000) fails :journal_full
+  expect workshop.book_at_noon([tear_down(1)], job_count: 5_000) fails :journal_full
 }
 
 test "a soak of a part that's known to be dead is shown, but isn't the 1,000th clue" {
@@ -399,7 +399,7 @@ test "a full rack uses up none of the lot, and is refused ahead of an empty lot"
   var workshop = attempt_at(5, kettle())
   for _ in 0..4 { _ = workshop.receive_from_lot(kettle()) }
   expect workshop.receive_from_lot(each(kettle(), loom())) fails :rack_full
-  _ = workshop.work([scrap(1)])
+  _ = workshop.work([tear_down(1)])
   expect workshop.receive_from_lot(kettle()) == 5
 }
 
@@ -408,7 +408,7 @@ test "a full shelf is refused ahead of an empty lot" {
   var workshop = attempt_at(12, chain)
   for _ in 0..12 {
     tag = workshop.receive_from_lot(chain)
-    _ = workshop.work([scrap(tag)])
+    _ = workshop.work([tear_down(tag)])
   }
 
   expect workshop.receive_from_lot(chain) fails :shelf_full
@@ -418,7 +418,7 @@ test "parts that are set aside don't fill the shelf, and numbering carries on" {
   var workshop = Workshop()
   for tag in 1..=55 {
     _ = workshop.receive(kettle(), faults([mood_lamp]))
-    _ = workshop.work([scrap(tag)])
+    _ = workshop.work([tear_down(tag)])
   }
 
   workshop.take_all_lamps()
@@ -471,7 +471,7 @@ test "any other refusal is given in place of too few hours" {
 test "a skip that makes a swap longer may use an attempt's last hour, but no more" {
   var workshop = Workshop()
   workshop.take_all_lamps()
-  workshop.book_at_noon([remove(4), trade(4, 13), run(3, :soak), run(3)])
+  workshop.book_at_noon([remove(4), swap(4, 13), run(3, :soak), run(3)])
   before = workshop.queue
   expect workshop.hours_left() == 0
   expect workshop.skip(1, noon, 1h) fails :over_budget
@@ -486,16 +486,16 @@ test "a skip that makes a swap longer may use an attempt's last hour, but no mor
 test "a skip is refused as needed later ahead of too few hours" {
   var workshop = Workshop()
   workshop.take_all_lamps()
-  workshop.book_at_noon([remove(4), trade(4, 13), run(3, :soak), run(3), bin(13)])
+  workshop.book_at_noon([remove(4), swap(4, 13), run(3, :soak), run(3), bin(13)])
   expect workshop.skip(1, noon, 1h) fails :needed_by(5)
 }
 
 test "only an attempt's entries and shipments carry its exercise" {
   var workshop = workshop_with([faults([mood_lamp])])
   workshop.take_all_lamps()
-  var done = workshop.work([send(2)])
+  var done = workshop.work([ship(2)])
   _ = workshop.finish_attempt()
-  done += workshop.work([send(1)])
+  done += workshop.work([ship(1)])
   expect done.map(each => (each.entry.number, each.entry.exercise))
     == [(1, some("lamps")), (2, none)]
   expect done.map(each => each.shipment?.report().exercise) == [some("lamps"), none]
@@ -610,10 +610,10 @@ fn Move.job(self) -> Job {
     :probe(serial, load) => probe(serial, load)
     :remove(serial) => remove(serial)
     :fit(serial, tag) => fit(serial, tag)
-    :swap(serial, tag) => trade(serial, twin(serial, tag))
-    :tear_down(tag) => scrap(tag)
+    :swap(serial, tag) => swap(serial, twin(serial, tag))
+    :tear_down(tag) => tear_down(tag)
     :bin(serial) => bin(serial)
-    :ship(tag) => send(tag)
+    :ship(tag) => ship(tag)
   }
 }
 

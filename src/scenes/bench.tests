@@ -2,7 +2,7 @@
 import tasks
 import server/scenarios { kill, start, wait }
 import ../job { Job }
-import ../samples { dew_pump, fit, hood, probe, remove, run, send }
+import ../samples { dew_pump, fit, hood, probe, remove, run, ship }
 import ./helpers { book, conflict, join_with_kettles, sign_up, take_kettle, with_samples }
 
 test "a donated machine is shown only to its volunteer, and outlasts a crash" with scenarios {
@@ -94,7 +94,7 @@ test "whatever fails, a job is queued once and done once" with scenarios {
   with_samples(() => {
     ann = join_with_kettles("ann", 1)
     retrying = ann.with_header("idempotency-key", "morning")
-    jobs: List<Job> = [run(1), send(1)]
+    jobs: List<Job> = [run(1), ship(1)]
     first = simulate(() => book(retrying, jobs))
     if first.end is :status(201) { expect ann.get("/workshop").int_at("queue.size") == 2 }
     expect book(retrying, jobs).status() == 201

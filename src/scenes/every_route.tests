@@ -6,7 +6,7 @@ import server/scenarios { anonymous, wait }
 import server/two_worlds
 import ../job { Job }
 import ../samples {
-  bin, dew_pump, fit, hood, mood_lamp, next_kettle, probe, remove, run, scrap, send, trade,
+  bin, dew_pump, fit, hood, mood_lamp, next_kettle, probe, remove, run, ship, swap, tear_down,
 }
 import ./helpers {
   book, change_password, conflict, fast_pace, finish_attempt, log_in, sign_up, start_exercise,
@@ -29,14 +29,14 @@ fn set_up_customer(name: Str) -> Customer {
   (volunteer, spare, lead) = (log_in(name), log_in(name), log_in("lead"))
   expect start_exercise(volunteer).status() == 201 and finish_attempt(volunteer).status() == 200
   expect take_kettle(volunteer).status() == 201 and take_kettle(volunteer).status() == 201
-  expect book(volunteer, [send(2), remove(hood)]).status() == 201
+  expect book(volunteer, [ship(2), remove(hood)]).status() == 201
   wait(121s)
   expect take_kettle(volunteer).status() == 201
   jobs: List<Job> = [
     run(1, :soak),
-    scrap(3),
+    tear_down(3),
     probe(dew_pump),
-    trade(dew_pump, 23),
+    swap(dew_pump, 23),
     bin(19),
     fit(hood, 1),
   ]
@@ -66,10 +66,10 @@ test "each kind of job works, and only in its volunteer's own workshop" with sce
     probe(dew_pump),
     remove(dew_pump),
     fit(hood, 1),
-    trade(mood_lamp, mood_lamp + next_kettle),
-    scrap(1),
+    swap(mood_lamp, mood_lamp + next_kettle),
+    tear_down(1),
     bin(hood),
-    send(2),
+    ship(2),
   )
   with_samples(() => {
     (ann, bo, cy) = (sign_up("ann"), sign_up("bo"), sign_up("cy"))
@@ -96,7 +96,7 @@ test "no other volunteer can tell what Ann has queued" with scenarios {
   set_time_limit(2m)
   two_worlds.run(with_fast_samples, worlds => {
     (ann, bo) = (set_up_customer("ann").people[0], set_up_customer("bo").people[0])
-    _ = worlds.secretly(owner: ann, outsiders: [bo, anonymous()], () => book(ann, [scrap(1)]))
+    _ = worlds.secretly(owner: ann, outsiders: [bo, anonymous()], () => book(ann, [tear_down(1)]))
   })
 }
 
@@ -111,7 +111,7 @@ fn set_up_attempt(name: Str) -> Customer {
   (volunteer, lead) = (sign_up(name), log_in("lead"))
   expect take_kettle(volunteer).status() == 201 and start_exercise(volunteer).status() == 201
   expect take_kettle(volunteer).status() == 201 and take_kettle(volunteer).status() == 201
-  expect book(volunteer, [send(2), run(3, :soak)]).status() == 201
+  expect book(volunteer, [ship(2), run(3, :soak)]).status() == 201
   wait(61s)
   Customer { people: [volunteer], staff: [lead], staff_only: lead_routes }
 }

@@ -2,7 +2,7 @@
 import json
 import tasks
 import server/scenarios { kill, start, wait }
-import ../samples { bin, lamps_plan, remove, run, scrap, send, trade }
+import ../samples { bin, lamps_plan, remove, run, ship, swap, tear_down }
 import ./helpers {
   book, conflict, finish_attempt, join_lamps, join_with_kettles, log_in, set_lamps, sign_up,
   standing, start_exercise, take_kettle, with_samples,
@@ -93,7 +93,7 @@ test "the lot's machines come in order, with the lead's faults" with scenarios {
 test "an attempt keeps to its hours, and its result waits for its machines" with scenarios {
   with_samples(() => {
     ann = join_lamps("ann")
-    expect book(ann, [trade(4, 13), send(1)]).status() == 201
+    expect book(ann, [swap(4, 13), ship(1)]).status() == 201
     wait(5h + 1m)
     expect ann.get("/workshop").json_at("attempt")
       == `{"exercise":"lamps","hours_left":5,"lot_left":[]}`
@@ -125,7 +125,7 @@ test "an attempt keeps to its hours, and its result waits for its machines" with
 test "a volunteer's own machines are set aside, and come back after a restart" with scenarios {
   with_samples(() => {
     bob = join_with_kettles("bob", 4)
-    expect book(bob, [send(1), remove(10)]).status() == 201
+    expect book(bob, [ship(1), remove(10)]).status() == 201
     expect conflict(start_exercise(bob)) == "bench_busy"
     wait(3h)
     expect take_kettle(bob).status() == 201
@@ -148,7 +148,7 @@ test "a volunteer's own machines are set aside, and come back after a restart" w
     start([])
     expect bob.get("/workshop").json_at("attempt")
       == `{"exercise":"lamps","hours_left":10,"lot_left":["fog-kettle","fog-kettle"]}`
-    expect book(bob, [send(6)]).status() == 201
+    expect book(bob, [ship(6)]).status() == 201
     wait(61m)
     expect finish_attempt(bob).status() == 200
     for field in ["machines", "shelf"] {
@@ -156,7 +156,7 @@ test "a volunteer's own machines are set aside, and come back after a restart" w
     }
 
     wait(24h)
-    expect book(bob, [scrap(5)]).status() == 201
+    expect book(bob, [tear_down(5)]).status() == 201
     wait(7h)
     expect standing(bob) == ("done", -1, 1)
     expect take_kettle(bob).int_at("machine") == 7
@@ -168,7 +168,7 @@ test "a machine counts for the attempt that shipped it, even during another" wit
     lead = log_in("lead")
     expect set_lamps(lead, "more-lamps").status() == 201
     ann = join_lamps("ann")
-    expect book(ann, [send(1)]).status() == 201
+    expect book(ann, [ship(1)]).status() == 201
     expect conflict(start_exercise(ann)) == "already_tried"
     expect conflict(start_exercise(ann, "more-lamps")) == "in_attempt"
     wait(2h)

@@ -4,7 +4,7 @@ import tasks
 import server/scenarios { TestClient, kill, start, wait }
 import ../exercise { Fault, Plan, PlannedMachine }
 import ../model { Design, PartDesign }
-import ../samples { fit, lamps_plan, probe, remove, run, send, trade }
+import ../samples { fit, lamps_plan, probe, remove, run, ship, swap }
 import ../views
 import ../workshop { Entry }
 import ./helpers {
@@ -31,8 +31,8 @@ test "a volunteer has 5,000 jobs, finished or queued, and all else goes on at th
     expect conflict(book(ann, [run(1)])) == "journal_full"
     expect ann.delete("/jobs/5001").status() == 204 and book(ann, [run(1)]).status() == 201
 
-    expect ann.delete("/jobs/5002").status() == 204 and book(ann, [send(2)]).status() == 201
-    expect skip(ann, 5_003).status() == 200 and book(ann, [send(2)]).status() == 201
+    expect ann.delete("/jobs/5002").status() == 204 and book(ann, [ship(2)]).status() == 201
+    expect skip(ann, 5_003).status() == 200 and book(ann, [ship(2)]).status() == 201
     wait(24m + 30s)
     expect ann.get("/shipments").text_at("items.0.status") == "in_use"
     wait(1m)
@@ -42,7 +42,7 @@ test "a volunteer has 5,000 jobs, finished or queued, and all else goes on at th
     start([])
     expect read_pages<Entry>(ann, "/journal", limit: 200).size == 5_000
     expect conflict(book(ann, [run(1)])) == "journal_full"
-    expect conflict(book(ann, [send(2)])) == "no_such_machine"
+    expect conflict(book(ann, [ship(2)])) == "no_such_machine"
     expect take_kettle(ann).status() == 201
 
     bo = join_with_kettles("bo", 1)
@@ -106,7 +106,7 @@ fn join_with_too_many_clues() -> TestClient {
   }
 
   for relay in [1, 2, 1, 3, 1, 2, 1, 4, 1, 2, 1, 3, 1, 2, 1, 5, 1] {
-    expect book(bo, [trade(1 + relay, 41 + relay), run(1), run(2)]).status() == 201
+    expect book(bo, [swap(1 + relay, 41 + relay), run(1), run(2)]).status() == 201
     wait(6h + 1m, jumps: 4)
   }
 

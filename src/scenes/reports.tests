@@ -2,7 +2,7 @@
 import json
 import server/scenarios { TestClient, start, wait }
 import ../job { Job }
-import ../samples { run, send, trade }
+import ../samples { run, ship, swap }
 import ../scorecard { ResultView }
 import ../workshop { Entry }
 import ./helpers {
@@ -30,7 +30,7 @@ test "only a lead technician reads another's journal" with scenarios {
   with_samples(() => {
     ann = join_with_kettles("ann", 1)
     lead = log_in("lead")
-    expect book(ann, [run(1), send(1)]).status() == 201
+    expect book(ann, [run(1), ship(1)]).status() == 201
     wait(3h)
     path = "/volunteers/{lead.get("/volunteers").text_at("items.0.id")}/journal"
     expect lead.get(path).int_at("items.size") == 2
@@ -44,7 +44,7 @@ test "a lead technician sees whose machines came back, until the volunteer leave
   with_samples(() => {
     ann = join_with_kettles("ann", 1)
     lead = log_in("lead")
-    expect book(ann, [send(1)]).status() == 201
+    expect book(ann, [ship(1)]).status() == 201
     wait(26h)
     standings = lead.get("/volunteers")
     expect standings.text_at("items.0.name") == "ann"
@@ -53,7 +53,7 @@ test "a lead technician sees whose machines came back, until the volunteer leave
     expect lead.get(path).body == ann.get("/shipments").body
     expect ann.get("/volunteers").status() == 403 and ann.get(path).status() == 403
 
-    expect take_kettle(ann).status() == 201 and book(ann, [send(2)]).status() == 201
+    expect take_kettle(ann).status() == 201 and book(ann, [ship(2)]).status() == 201
     expect ann.call("DELETE", "/me", `{"password":"ann password"}`).status() == 204
     wait(26h)
     expect lead.get("/volunteers").int_at("items.size") == 0 and lead.get(path).status() == 404
@@ -71,9 +71,9 @@ fn play_lamps(name: Str, jobs: List<Job>) -> TestClient {
 test "a lead technician reads the results, and how a volunteer got there" with scenarios {
   with_samples(() => {
     lead = log_in("lead")
-    ann = play_lamps("ann", [trade(4, 13), send(1)])
-    _ = play_lamps("bob", [send(1)])
-    cy = play_lamps("cy", [trade(4, 13), run(1), send(1)])
+    ann = play_lamps("ann", [swap(4, 13), ship(1)])
+    _ = play_lamps("bob", [ship(1)])
+    cy = play_lamps("cy", [swap(4, 13), run(1), ship(1)])
     _ = play_lamps("dee", [])
     expect start_exercise(sign_up("abe")).status() == 201
     wait(96h)
@@ -87,7 +87,7 @@ test "a lead technician reads the results, and how a volunteer got there" with s
 
     journal = lead.get("/volunteers/{results.text_at("items.0.id")}/journal")
     expect journal.int_at("items.size") == 2
-    for at, job in [send(1), trade(4, 13)] {
+    for at, job in [ship(1), swap(4, 13)] {
       expect journal.json_at("items.{at}.job") == json.encode(job)
       expect journal.text_at("items.{at}.exercise") == "lamps"
     }
@@ -106,9 +106,9 @@ test "the best score comes first, and then the most mended, finished or not" wit
     (abe, bea) = (sign_up("abe"), sign_up("bea"))
     expect start_exercise(abe).status() == 201
     expect start_exercise(bea).status() == 201 and finish_attempt(bea).status() == 200
-    _ = play_lamps("cy", [send(1)])
-    _ = play_lamps("dee", [trade(4, 13), send(1), send(3)])
-    expect book(join_lamps("eve"), [trade(4, 13), send(1), trade(21, 12), send(3)]).status() == 201
+    _ = play_lamps("cy", [ship(1)])
+    _ = play_lamps("dee", [swap(4, 13), ship(1), ship(3)])
+    expect book(join_lamps("eve"), [swap(4, 13), ship(1), swap(21, 12), ship(3)]).status() == 201
     wait(107h)
 
     for is_restarted in [false, true] {
@@ -136,9 +136,9 @@ test "ties go by hours and then name, whatever their status, and exercises are k
     _ = play_lamps("eve", [run(1)])
     _ = play_lamps("Zed", [])
     _ = play_lamps("yan", [])
-    _ = play_lamps("cal", [send(1)])
+    _ = play_lamps("cal", [ship(1)])
     _ = join_lamps("bea")
-    _ = play_lamps("abe", [run(1), send(1)])
+    _ = play_lamps("abe", [run(1), ship(1)])
     expect ranking(lead) == ["bea", "yan", "Zed", "cal", "eve", "abe"]
     expect ranking(lead, "lamps-2") == ["lead"]
   })

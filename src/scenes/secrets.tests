@@ -8,7 +8,7 @@ import ../job { Job }
 import ../main
 import ../samples {
   dew_pump, ember_coil, faults, fit, hood, kettle_json, lamps_plan, mood_lamp, next_kettle, probe,
-  remove, run, send, sigh_valve, spark_cell, trade, whistle,
+  remove, run, ship, sigh_valve, spark_cell, swap, whistle,
 }
 import ./helpers {
   add_model, book, conflict, finish_attempt, lead_settings, log_in, sign_up, start_exercise,
@@ -116,9 +116,9 @@ test "no reply tells what no finished test has shown" with scenarios, Rolls = Ro
 // lamp was worn, and has held up at 101 if it wasn't. Kettle 1 is due back between those times.
 fn ship_with_donor_lamp(ann: TestClient) {
   expect take_loaded_kettle(ann, faults([mood_lamp])).status() == 201
-  expect book(ann, [trade(mood_lamp, mood_lamp + next_kettle), send(2)]).status() == 201
+  expect book(ann, [swap(mood_lamp, mood_lamp + next_kettle), ship(2)]).status() == 201
   wait(60h)
-  expect book(ann, [send(1)]).status() == 201
+  expect book(ann, [ship(1)]).status() == 201
   wait(16h)
 }
 
@@ -172,7 +172,7 @@ test "a volunteer can't tell the faults that no test has shown, in an attempt or
 
       expect start_exercise(ann).status() == 201
       expect take_kettle(ann).status() == 201 and take_kettle(ann).status() == 201
-      expect book(ann, [run(2), send(2)]).status() == 201
+      expect book(ann, [run(2), ship(2)]).status() == 201
       wait(3h)
       if is_finished { expect finish_attempt(ann).status() == 200 }
     },

@@ -3,7 +3,7 @@ import json
 import server/scenarios { TestClient, send_sigterm, start, wait }
 import ../exercise { Fault, Plan, PlannedMachine }
 import ../job { Job }
-import ../samples { probe, run, scrap, send, trade }
+import ../samples { probe, run, ship, swap, tear_down }
 import ../shipment { Report }
 import ../views
 import ./helpers {
@@ -15,7 +15,7 @@ test "a machine that's shipped as it came is back a day later, with its fault na
     with scenarios {
   with_samples(() => {
     ann = join_with_kettles("ann", 2)
-    expect book(ann, [send(1), scrap(2)]).status() == 201
+    expect book(ann, [ship(1), tear_down(2)]).status() == 201
     wait(24h + 59m)
     early = ann.get("/shipments")
     expect early.text_at("items.0.status") == "in_use" and early.int_at("items.0.faults.size") == 0
@@ -41,7 +41,7 @@ fn salvage(client: TestClient, name: Str) -> Int {
 
     donor = client.post("/machines", `{"model":"doorbell"}`)
     (cell, bell) = (donor.int_at("parts.0.serial"), donor.int_at("parts.1.serial"))
-    jobs: List<Job> = [scrap(donor.int_at("machine")), probe(cell, :soak), probe(bell, :soak)]
+    jobs: List<Job> = [tear_down(donor.int_at("machine")), probe(cell, :soak), probe(bell, :soak)]
     expect book(client, jobs).status() == 201
     wait(14h)
   }
@@ -52,12 +52,11 @@ test "a machine that's rebuilt from cleared parts has no suspects, and holds up"
     add_model(log_in("lead"), doorbell)
     ann = sign_up("ann")
     expect ann.post("/machines", `{"model":"doorbell"}`).status() == 201
-    expect book(ann, [trade(1, salvage(ann, "cell")), trade(2, salvage(ann, "bell"))]).status()
-      == 201
+    expect book(ann, [swap(1, salvage(ann, "cell")), swap(2, salvage(ann, "bell"))]).status() == 201
     wait(5h)
     expect ann.get("/machines/1").int_at("suspects.size") == 0
 
-    expect book(ann, [send(1)]).status() == 201
+    expect book(ann, [ship(1)]).status() == 201
     wait(96h)
     expect ann.get("/shipments").text_at("items.0.status") == "in_use"
     wait(2h)
@@ -84,7 +83,7 @@ test "a part that's shipped takes its clues with it, even if its machine holds u
 
     expect cy.get("/machines/1").json_at("clues") == `[{"load":"quick","parts":[1,2]}]`
 
-    expect book(cy, [trade(1, 3), send(2)]).status() == 201
+    expect book(cy, [swap(1, 3), ship(2)]).status() == 201
     wait(102h)
     expect cy.get("/shipments").text_at("items.0.status") == "held_up"
     left = json.decode<views.MachineView>(cy.get("/machines/1").body)
@@ -98,7 +97,7 @@ test "a part that's shipped takes its clues with it, even if its machine holds u
 test "a machine that leaves while the server is down is timed at the new pace" with scenarios {
   with_samples(() => {
     eve = join_lamps("eve")
-    began = begin(eve, [send(1), run(2, :soak), send(3)])
+    began = begin(eve, [ship(1), run(2, :soak), ship(3)])
     wait(1.5h)
     send_sigterm()
     wait(7.5h)
@@ -114,7 +113,7 @@ test "a machine that leaves while the server is down is timed at the new pace" w
 test "whatever fails between visits, a machine ships once and comes back once" with scenarios {
   with_samples(() => {
     ann = join_with_kettles("ann", 1)
-    expect book(ann, [run(1), send(1)]).status() == 201
+    expect book(ann, [run(1), ship(1)]).status() == 201
 
     // The faults come as the run finishes, as the machine ships, or as it comes back.
     wait(each(1h, 2h, 26h) - 1s)

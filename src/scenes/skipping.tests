@@ -4,7 +4,7 @@ import tasks
 import server/scenarios { TestClient, anonymous, kill, start, wait }
 import ../job { Job }
 import ../queue { Booking }
-import ../samples { bin, dew_pump, fit, hood, probe, remove, run, send, trade }
+import ../samples { bin, dew_pump, fit, hood, probe, remove, run, ship, swap }
 import ../workshop { Entry }
 import ./helpers {
   begin, book, conflict, join_lamps, join_with_kettles, sign_up, skip, standing, with_samples,
@@ -51,7 +51,7 @@ test "a skipped job costs an attempt nothing, and the rest are done sooner" with
       == `{"load":"quick","symptoms":["No fog comes out."]}`
     expect skip(ann, 1).status() == 404
 
-    expect book(ann, [run(2), trade(4, 13), send(1)]).status() == 201
+    expect book(ann, [run(2), swap(4, 13), ship(1)]).status() == 201
     wait(30m)
     expect skip_and_list(ann, 5, began) == [(6, 8.5h), (7, 9.5h)]
     expect ann.get("/workshop").int_at("attempt.hours_left") == 2
@@ -96,7 +96,7 @@ test "a skip is refused if the jobs behind couldn't be done, or not in the hours
     with scenarios {
   with_samples(() => {
     ann = join_lamps("ann")
-    jobs: List<Job> = [remove(hood), remove(4), probe(dew_pump, :soak), trade(4, 13)]
+    jobs: List<Job> = [remove(hood), remove(4), probe(dew_pump, :soak), swap(4, 13)]
     expect book(ann, jobs).status() == 201
     before = ann.get("/workshop").body
     needed = skip(ann, 1)
@@ -111,7 +111,7 @@ test "a skip is refused if the jobs behind couldn't be done, or not in the hours
 test "skipping a repair doesn't stop the shipping behind it" with scenarios {
   with_samples(() => {
     ann = join_lamps("ann")
-    began = begin(ann, [trade(4, 13), send(1)])
+    began = begin(ann, [swap(4, 13), ship(1)])
     expect skip_and_list(ann, 1, began) == [(2, 1h)]
     wait(26h)
     shipments = ann.get("/shipments")
@@ -126,7 +126,7 @@ test "skipping a repair doesn't stop the shipping behind it" with scenarios {
 test "a cover's removal and refitting can be skipped only from the back" with scenarios {
   with_samples(() => {
     bo = join_lamps("bo")
-    expect book(bo, [remove(hood), probe(dew_pump), fit(hood, 1), send(1)]).status() == 201
+    expect book(bo, [remove(hood), probe(dew_pump), fit(hood, 1), ship(1)]).status() == 201
     expect skip(bo, 2).status() == 200
     for (number, needed_by) in [(1, 3), (3, 4)] {
       refused = skip(bo, number)
@@ -201,7 +201,7 @@ test "a skip and a booking that needs the skipped job are never both accepted" w
 test "whatever fails, a job is skipped once and the rest are done once" with scenarios {
   with_samples(() => {
     ann = join_with_kettles("ann", 1)
-    began = begin(ann, [run(1), run(1, :soak), send(1)])
+    began = begin(ann, [run(1), run(1, :soak), ship(1)])
     retrying = ann.with_header("idempotency-key", "skip")
     first = simulate(() => skip(retrying, 2))
     if first.end is :status(200) { expect ann.get("/workshop").int_at("queue.size") == 2 }
