@@ -1,8 +1,6 @@
 import ./samples {
-  bin, dew_pump, fit, hood, kettles, mood_lamp, probe, remove, run, ship, swap, tear_down,
+  bin, dew_pump, fit, hood, kettles, mood_lamp, noon, probe, remove, run, ship, swap, tear_down,
 }
-
-const noon = Moment.epoch() + 12h
 
 fn Queue.hours_from_noon(self) -> List<Duration> { @bookings.map(each => each.finishes_at - noon) }
 

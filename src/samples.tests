@@ -32,6 +32,8 @@ pub fn lamps_plan() -> Plan { json.decode<Plan>(lamps_bytes) }
 
 pub fn lamps() -> Exercise { Exercise(lamps_plan(), [kettle()]) }
 
+pub const noon = Moment.epoch() + 12h
+
 // The serials of the first kettle in a workshop. Add `next_kettle` for each one after it.
 pub const hood = 1
 pub const drip_shield = 2

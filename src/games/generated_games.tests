@@ -1,11 +1,11 @@
 // Generated models, and generated things for a volunteer to try with them.
 import random { Rng }
-import ./evidence { Condition, Load }
-import ./exercise { Fault, Plan, PlannedMachine }
-import ./job { Job }
-import ./model { Design, PartDesign }
+import ../evidence { Condition, Load }
+import ../exercise { Fault, Plan, PlannedMachine }
+import ../job { Job }
+import ../model { Design, PartDesign }
 import ./plain_game { Place, Plain }
-import ./samples { bin, fit, probe, remove, run, ship, swap, tear_down }
+import ../samples { bin, fit, probe, remove, run, ship, swap, tear_down }
 
 fn pick<T: Copy + Owned>(edit rng: Rng, choices: [T]) -> T { choices[rng.below(choices.size)] }
 

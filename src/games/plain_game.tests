@@ -1,8 +1,8 @@
 // A plain version of the game, for any models. It's written from README.md and NOTES.md, reads the
 // lead technician's description as it stands, and calls nothing of the program's.
-import ./evidence { Condition, Load }
-import ./job { Job }
-import ./model { Design }
+import ../evidence { Condition, Load }
+import ../job { Job }
+import ../model { Design }
 
 pub type Place = inside(Int) | shelf | gone
 
