@@ -42,7 +42,8 @@ pub fn Workshop.book(edit self, jobs: [Job], now: Moment, hour: Duration, job_co
   claim if fails NotBooked.journal_full { job_count + jobs.size > max_jobs }
 
   claim if succeeds and (old self).hours_left() is some(left) {
-    @queue.hours() <= (old @queue).hours() + left
+    @queue.bookings.sum(booking => booking.hours)
+      <= (old @queue).bookings.sum(booking => booking.hours) + left
   }
 
   claim if fails NotBooked.over_budget { old @attempt is not none }
